@@ -1,0 +1,68 @@
+// One person, and the times that they've belonged to the club.
+import ./days { Day }
+
+// An unbroken time as a member. It includes the day of joining, but not the day of leaving.
+pub data Spell { joined: Day, left: Day? = none }
+  where if left is some(day) { joined < day } else { true }
+
+pub fn Spell.has_ended_by(self, day: Int) -> Bool { @left is some(left) and left <= day }
+
+pub fn Spell.covers(self, day: Int) -> Bool { @joined <= day and not @has_ended_by(day) }
+
+pub fn Spell.overlaps(self, other: Spell) -> Bool {
+  claim result == (@covers(other.joined) or other.covers(@joined))
+  claim result or every day: Int { not (@covers(day) and other.covers(day)) }
+
+  not @has_ended_by(other.joined) and not other.has_ended_by(@joined)
+}
+
+// How many whole days of this spell had passed when `day` began.
+pub fn Spell.days_by(self, day: Day) -> Int { max(0, min(@left else day, day) - Int(@joined)) }
+
+// Someone who rejoins is still one person, with one more spell.
+pub type Person { pub readonly name: Text, pub readonly spells: List<Spell> }
+  claim @spells.size > 0
+  // The spells are in order, and no day is in two of them.
+  claim every later in 0..@spells.size {
+    every earlier in 0..later { @spells[earlier].has_ended_by(@spells[later].joined) }
+  }
+
+pub fn Person.new(name: Str, spell: Spell) -> Person { Person { name, spells: [spell] } }
+
+// A spell was refused, because the person was already a member for some of it.
+pub data Overlap { name: Text, existing: Spell }
+
+pub fn Person.add(edit self, spell: Spell) {
+  claim fails == (old @spells).any(other => other.overlaps(spell))
+  claim if fails { self == old self } else { is_permutation(@spells, old @spells + [spell]) }
+  claim @name == old @name
+
+  if @spells.first_where(other => other.overlaps(spell)) is some(existing) {
+    fail Overlap { name: @name, existing }
+  }
+
+  at = @spells.find_where(other => other.joined > spell.joined) else @spells.size
+  @spells.insert(at, spell)
+}
+
+pub fn Person.is_member_on(self, day: Int) -> Bool { @spells.any(spell => spell.covers(day)) }
+
+pub fn Person.first_joined(self) -> Day {
+  claim @is_member_on(result)
+  claim every day: Int { day >= result or not @is_member_on(day) }
+
+  @spells[0].joined
+}
+
+// The day on which they last left, if they had been a member and were no longer one on `day`.
+pub fn Person.away_since(self, day: Day) -> Day? {
+  claim (result is none) == (@is_member_on(day) or day < @first_joined())
+  claim if result is some(left) {
+    left <= day
+      and @is_member_on(left - 1)
+      and every since in left..=day { not @is_member_on(since) }
+  }
+
+  latest = try @spells.last_where(spell => spell.joined <= day)
+  if latest.has_ended_by(day) { latest.left } else { none }
+}

@@ -1,0 +1,53 @@
+// Everyone who has ever belonged to the club.
+import unicode
+import ./person { Person, Spell }
+
+// Two names are the same person's if they differ only in capitals or spacing.
+pub fn key_of(name: Str) -> Text { unicode.name_key(tidy(name)) }
+
+pub fn tidy(name: Str) -> Text {
+  unicode.trim(name).replace("\u{a0}", " ").words().list().join(" ")
+}
+
+pub type Roll { pub readonly people: Map<Text, Person> }
+  // Each person is filed under their own name, so nobody can be on the roll twice.
+  claim every key, person in @people { key == key_of(person.name) }
+
+pub fn Roll.new() -> Roll { Roll { people: Map() } }
+
+pub fn Roll.find(self, name: Str) -> read Person? { @people.get(key_of(name)) }
+
+// Records a spell. If the name is already on the roll, it's that person who has rejoined.
+pub fn Roll.add(edit self, name: Str, spell: Spell) {
+  spec known = (old @people).get(key_of(name))
+  claim fails == (known is some(person) and person.spells.any(other => other.overlaps(spell)))
+  claim if fails { self == old self }
+  claim if succeeds {
+    @people.get(key_of(name)) is some(person) and person.spells.has(spell)
+  }
+
+  claim if known is not none { @people.size == old @people.size }
+  claim every key, person in old @people { key == key_of(name) or @people.get(key) == person }
+
+  key = key_of(name)
+  if edit @people.get(key) is some(person) {
+    person.add(spell)
+  } else {
+    @people[key] = Person(name, spell)
+  }
+}
+
+pub fn Roll.remove(edit self, name: Str) {
+  claim not @people.has(key_of(name))
+  claim every key, person in old @people { key == key_of(name) or @people.get(key) == person }
+
+  _ = @people.swap_remove(key_of(name))
+}
+
+// Everyone, from the first to join to the latest.
+pub fn Roll.by_seniority(self) -> List<Person> {
+  claim is_permutation(result, @people.values())
+  claim every i in 1..result.size { result[i - 1].first_joined() <= result[i].first_joined() }
+
+  @people.values().sorted_by(person => (person.first_joined(), person.name[..]))
+}
