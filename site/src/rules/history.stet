@@ -1,0 +1,35 @@
+// The people of a club, and the layer that each belongs to.
+import ./days { Day, year_of }
+import ./person { Person }
+import ./roll { Roll }
+
+// The founders are a layer of their own, under any others who joined in the same year.
+pub type Intake = founders | year(Int)
+
+pub fn Intake.label(self) -> Text {
+  match self {
+    :founders => "Founders"
+    :year(year) => "{year}"
+  }
+}
+
+// The other rules know a person by their place in `people`.
+pub data History { people: List<Person>, founders_by: Day, today: Day }
+
+// The founders are those who joined on the first day, or by `founders_by` if that's later.
+pub fn History.new(roll: Roll, founders_by: Day?, today: Day) -> History {
+  claim is_permutation(result.people, roll.people.values())
+
+  people = roll.by_seniority()
+  first_day = people.first()?.first_joined() else today
+  History { people, founders_by: max(first_day, founders_by else first_day), today }
+}
+
+pub fn History.first_day(self) -> Day { min(@people.first()?.first_joined() else @today, @today) }
+
+pub fn History.is_founder(self, person: Person) -> Bool { person.first_joined() <= @founders_by }
+
+// Only a first joining counts, so someone who rejoins goes back to their old layer.
+pub fn History.intake_of(self, person: Person) -> Intake {
+  if @is_founder(person) { :founders } else { :year(year_of(person.first_joined())) }
+}
