@@ -1,0 +1,34 @@
+// How long each person has stayed, which is what the staying curves are made from.
+import ./days { Day }
+import ./history { History, Intake }
+import ./person { Person }
+
+// Unless `has_left`, the story is unfinished, and `days` is only how long it has been so far.
+pub data Stay { days: Size, has_left: Bool }
+
+// Someone who rejoined has one stay, which adds up their spells and leaves out the gaps.
+pub fn stay_of(person: Person, today: Day) -> Stay {
+  claim result.has_left == (person.first_joined() <= today and not person.is_member_on(today))
+
+  Stay {
+    days: person.spells.sum(spell => spell.days_by(today)),
+    has_left: person.away_since(today) is not none,
+  }
+}
+
+// Returns those of an intake who have joined by today, or with no intake, all who have.
+pub fn people_of(history: History, intake: Intake?) -> List<Person> {
+  history.people.filter(person => {
+    person.first_joined() <= history.today
+      and (intake is none or intake == history.intake_of(person))
+  })
+}
+
+pub fn stays_of(people: [Person], today: Day) -> List<Stay> {
+  claim result.size == people.size
+
+  // A current member never counts as a departure, even one who left once or has given notice.
+  claim every i in 0..people.size { not (people[i].is_member_on(today) and result[i].has_left) }
+
+  people.map(person => stay_of(person, today))
+}
