@@ -1,0 +1,14 @@
+// All that a secretary enters.
+import ./days { Day }
+import ./roll { Roll }
+
+pub data Club {
+  name: Text = "",
+  founders_by: Day? = none,
+  roll: Roll = Roll(),
+  is_sample: Bool = false,
+}
+
+pub fn Club.title(self) -> Text {
+  if @name.is_blank() { "Your club" } else { @name }
+}
