@@ -1,0 +1,29 @@
+// The pictures' colors. style.css has the same `deep`, `ink`, `muted` and `founders`.
+import ../rules/days { Day, day_of, days_per_year }
+import ../rules/history { Intake }
+import ./geometry { mix }
+
+pub const deep = "#0a222c"
+pub const ink = "#f4efe2"
+pub const muted = "#a9c3c6"
+pub const founders = "#ff8a50"
+
+// A layer's color, as a hue, a saturation and a lightness.
+pub data Dye { hue: F64, saturation: F64, lightness: F64 }
+
+pub fn Dye.color(self, lighter: F64 = 0.0, opacity: F64 = 1.0) -> Text {
+  "hsl({@hue.round()} {@saturation.round()}% {(@lightness + lighter).round()}% / {opacity})"
+}
+
+// A layer is laid green, and as of `day` it has dried toward straw and then brown. Every other year
+// is darker, so that neighbors can be told apart. The founders are always orange.
+pub fn dye_of(intake: Intake, day: Day) -> Dye {
+  :year(year) = intake else return Dye { hue: 20.0, saturation: 100.0, lightness: 66.0 }
+  age = max(F64(Int(day) - day_of(year)) / days_per_year, 0.0)
+  (green, bright) = ((-age / 5.0).exp(), (-age / 25.0).exp())
+  Dye {
+    hue: mix(34.0, 104.0, green),
+    saturation: mix(30.0, 68.0, bright) - 22.0 * green,
+    lightness: mix(44.0, 62.0, bright) + (if year % 2 == 0 { 5.0 } else { -7.0 }),
+  }
+}

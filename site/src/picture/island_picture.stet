@@ -1,0 +1,83 @@
+// Paints the island from its weave.
+import browser
+import ../rules/days { Day }
+import ./geometry { Extent, scatter, xy }
+import ./inks { Dye, dye_of }
+import ./pen { Pen, line, write }
+import ./scenery
+import ./weave { Band, Pose, Reed, Weave }
+
+const label_gap = 16.0
+
+pub fn paint_island(pen: Pen, stage: Extent, day: Day, woven: Weave, seconds: F64) {
+  scenery.paint_lake(pen, stage, seconds)
+  pen.save()
+  pen.translate(0, 1.5 * (seconds * 0.9).sin())
+  if not woven.bands.is_empty() { scenery.paint_clubhouse(pen, woven.hull) }
+  for reed in woven.reeds { paint_reed(pen, reed, dye_of(reed.intake, day)) }
+
+  pen.restore()
+  scenery.paint_surface(pen, stage, seconds)
+  paint_labels(pen, woven.bands)
+}
+
+// A reed is drawn as a sheaf with pointed ends.
+fn paint_reed(pen: Pen, reed: Reed, dye: Dye) {
+  pose = reed.pose
+  girth = pose.thickness * 0.66
+  pen.save()
+  pen.translate(pose.x, pose.y)
+  pen.rotate(pose.tilt)
+  pen.global_alpha = pose.opacity
+  trace_sheaf(pen, pose.length / 2.0, pose.bend - girth, pose.bend + girth)
+  pen.stroke_style = dye.color(lighter: -32.0)
+  pen.line_width = min(girth, 2.5)
+  pen.stroke()
+  pen.fill_style = dye.color(lighter: 2.5 * scatter(reed.who, 5))
+  pen.fill()
+  if girth > 1.5 { paint_grain(pen, pose, girth, dye) }
+  pen.restore()
+}
+
+// The fibers fray out at each end, and one tie round the middle makes the reeds easy to count.
+fn paint_grain(pen: Pen, pose: Pose, girth: F64, dye: Dye) {
+  pen.line_width = min(girth * 0.2, 1.3)
+  for (offset, lighter) in [(-0.62, 14.0), (-0.2, -9.0), (0.15, 7.0), (0.58, -14.0)] {
+    (reach, fray) = (pose.length / 2.0 + 5.0 + lighter * 0.25, -offset * girth * 0.45)
+    pull = (pose.bend + offset * girth - fray / 4.0) / 0.75
+    pen.begin_path()
+    pen.move_to(-reach, fray)
+    pen.bezier_curve_to(-reach * 0.7, pull, reach * 0.7, pull, reach, fray)
+    pen.stroke_style = dye.color(lighter: lighter)
+    pen.stroke()
+  }
+
+  tie = [xy(0.0, pose.bend - girth), xy(0.0, pose.bend + girth)]
+  line(pen, tie, dye.color(lighter: -30.0), width: 3.0)
+}
+
+// The middle of a cubic curve is three quarters of the way to its control points.
+fn trace_sheaf(pen: Pen, reach: F64, top: F64, bottom: F64) {
+  shoulder = reach * 0.8
+  pen.begin_path()
+  pen.move_to(-reach, 0)
+  pen.bezier_curve_to(-shoulder, top / 0.75, shoulder, top / 0.75, reach, 0)
+  pen.bezier_curve_to(shoulder, bottom / 0.75, -shoulder, bottom / 0.75, -reach, 0)
+}
+
+// The oldest layer is always named, and each one above it is if there's room.
+fn paint_labels(pen: Pen, bands: [Band]) {
+  var last_y = F64.infinity()
+  pen.save()
+  pen.shadow_color = inks.deep
+  pen.shadow_blur = 4
+  for band in bands {
+    (x, y) = (band.edge.x, band.edge.y)
+    if last_y - y < label_gap { continue }
+    line(pen, [xy(x - 22.0, y), xy(x - 13.0, y)], inks.muted)
+    write(pen, band.intake.label(), xy(x - 26.0, y), inks.ink, align: :right)
+    last_y = y
+  }
+
+  pen.restore()
+}
