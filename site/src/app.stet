@@ -1,6 +1,5 @@
-import ./records
 import ./views/island_stage { IslandStage }
-import ./voyage
+import ./views/timeline { Timeline }
 
 view Page() {
   <div class="dark">
@@ -9,14 +8,7 @@ view Page() {
     </header>
     <main>
       <IslandStage/>
-      <input
-        type="range"
-        aria-label="Timeline"
-        min={records.history.first_day()}
-        max={records.today}
-        value={voyage.day}
-        on.input={voyage.go_to(value)}
-      />
+      <Timeline/>
     </main>
   </div>
 }

@@ -1,11 +1,13 @@
 // Which day of the club's history the island shows.
+import ./frames
 import ./records
-import ./rules/days { Day }
+import ./rules/days { Day, days_per_year }
 import ./rules/founders { census_on }
 import ./rules/tide { tide_of }
 
 // With none, the island shows today.
 var chosen: Day? = none
+pub var is_playing = false
 
 pub live day: Day = max(records.history.first_day(), min(@chosen else records.today, records.today))
 pub live census = census_on(records.history, @day)
@@ -13,5 +15,33 @@ pub live tide = tide_of(records.history)
 pub live most_members = @tide.map(reading => reading.members).max() else 0
 
 pub fn go_to(target: Day) {
+  pause()
   @chosen = if target < records.today { target } else { none }
+}
+
+pub fn pause() { @is_playing = false }
+
+pub fn play_or_pause() {
+  if not @is_playing and @day == records.today { @chosen = records.history.first_day() }
+  @is_playing = not @is_playing
+}
+
+// A year takes about a second, unless the whole history would then be very short or very long.
+fn days_per_second() -> F64 {
+  span = F64(Int(records.today) - records.history.first_day())
+  span / (span / days_per_year).clamp(10.0, 60.0)
+}
+
+task play {
+  run while @is_playing
+
+  var reached = F64(@day), last_frame = await Window.next_frame()
+  while reached < F64(records.today) {
+    @chosen = Day(reached.floor().to_int_clamped())
+    now = await Window.next_frame()
+    reached += frames.seconds_between(last_frame, now) * days_per_second()
+    last_frame = now
+  }
+
+  go_to(records.today)
 }
