@@ -1,3 +1,4 @@
+import ./records
 import ./views/island_stage { IslandStage }
 import ./views/timeline { Timeline }
 
@@ -7,6 +8,11 @@ view Page() {
       <h1>"The Ever Renewed Island"</h1>
     </header>
     <main>
+      if records.is_unreadable {
+        <p class="alert warning" role="alert">
+          "The club that was saved in this browser couldn't be read, so this is the sample."
+        </p>
+      }
       <IslandStage/>
       <Timeline/>
     </main>

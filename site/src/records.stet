@@ -1,5 +1,6 @@
-// The club that the page shows.
+// The club that the page shows, which is kept in the browser.
 import locale
+import storage
 import time
 import ./rules/days { Day }
 import ./rules/history { History }
@@ -7,7 +8,10 @@ import ./rules/sample { sample_club }
 
 pub var today = local_day()
 
-pub live club = sample_club()
+live saved = storage.slot("club", sample_club())
+
+pub live club = @saved.value
+pub live is_unreadable = @saved.is_unreadable
 pub live history = History(@club.roll, @club.founders_by, @today)
 
 fn local_day() -> Day {

@@ -1,4 +1,5 @@
 // All that a secretary enters.
+import json { Json }
 import ./days { Day }
 import ./roll { Roll }
 
@@ -8,6 +9,8 @@ pub data Club {
   roll: Roll = Roll(),
   is_sample: Bool = false,
 }
+
+pub Club is Json
 
 pub fn Club.title(self) -> Text {
   if @name.is_blank() { "Your club" } else { @name }

@@ -1,9 +1,12 @@
 // One person, and the times that they've belonged to the club.
+import json { Json }
 import ./days { Day }
 
 // An unbroken time as a member. It includes the day of joining, but not the day of leaving.
 pub data Spell { joined: Day, left: Day? = none }
   where if left is some(day) { joined < day } else { true }
+
+pub Spell is Json
 
 pub fn Spell.has_ended_by(self, day: Int) -> Bool { @left is some(left) and left <= day }
 
@@ -26,6 +29,8 @@ pub type Person { pub readonly name: Text, pub readonly spells: List<Spell> }
   claim every later in 0..@spells.size {
     every earlier in 0..later { @spells[earlier].has_ended_by(@spells[later].joined) }
   }
+
+pub Person is Json
 
 pub fn Person.new(name: Str, spell: Spell) -> Person { Person { name, spells: [spell] } }
 

@@ -1,4 +1,5 @@
 // Everyone who has ever belonged to the club.
+import json { Json }
 import unicode
 import ./person { Person, Spell }
 
@@ -12,6 +13,8 @@ pub fn tidy(name: Str) -> Text {
 pub type Roll { pub readonly people: Map<Text, Person> }
   // Each person is filed under their own name, so nobody can be on the roll twice.
   claim every key, person in @people { key == key_of(person.name) }
+
+pub Roll is Json
 
 pub fn Roll.new() -> Roll { Roll { people: Map() } }
 

@@ -1,0 +1,34 @@
+// A club that's small enough to work out by hand. In a page test, today is March 1, 2027.
+import json
+import test_tabs { BrowserTab, open_blank_tab }
+import ../rules/club { Club }
+import ../rules/days { day_of }
+import ../rules/person { Spell }
+import ../rules/roll { Roll }
+
+// Ann is a founder who came back for a while, Ed came back and is still here, and Gus has given
+// notice.
+pub fn choir() -> Club {
+  var singers = Roll()
+  singers.add("Ann", Spell { joined: day_of(2010, 3, 1), left: day_of(2012, 6, 1) })
+  singers.add("Ann", Spell { joined: day_of(2014, 1, 15), left: day_of(2020, 9, 30) })
+  singers.add("Bo", Spell { joined: day_of(2010, 3, 1), left: day_of(2015, 5, 1) })
+  singers.add("Cy", Spell { joined: day_of(2011, 2, 1), left: day_of(2013, 8, 1) })
+  singers.add("Di", Spell { joined: day_of(2011, 7, 1) })
+  singers.add("Ed", Spell { joined: day_of(2011, 10, 1), left: day_of(2012, 1, 1) })
+  singers.add("Ed", Spell { joined: day_of(2023, 1, 1) })
+  singers.add("Flo", Spell { joined: day_of(2011, 11, 15), left: day_of(2019, 5, 15) })
+  singers.add("Gus", Spell { joined: day_of(2024, 5, 1), left: day_of(2027, 12, 31) })
+  Club { name: "The Choir", roll: singers }
+}
+
+// The frames are few, since each one is painted in software.
+pub fn open_club(saved: Club) -> BrowserTab {
+  tab = open_blank_tab()
+  tab.set_frame_rate(4)
+  tab.store(:local, "club", json.encode(saved))
+  tab.visit("/")
+  tab
+}
+
+pub fn open_choir() -> BrowserTab { open_club(choir()) }
