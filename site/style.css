@@ -41,3 +41,17 @@ h1, h2, h3 { font-family: var(--font-heading); font-weight: 500; letter-spacing:
 }
 
 .masthead h1 { font-size: 1.35rem; margin: 0; }
+
+/* The marked days show the founders waning like a moon. */
+.moon {
+  display: inline-block;
+  width: 12px;
+  height: 12px;
+  border: 2px solid var(--founders);
+  border-radius: 50%;
+  vertical-align: -1px;
+}
+
+.moon-founding { background: var(--founders); }
+.moon-minority { background: linear-gradient(90deg, var(--founders) 50%, transparent 50%); }
+.moon-today { background: #9ed27e; border-color: #9ed27e; }

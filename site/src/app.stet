@@ -1,5 +1,6 @@
 import ./records
 import ./views/island_stage { IslandStage }
+import ./views/milestone_list { MilestoneList }
 import ./views/timeline { Timeline }
 
 view Page() {
@@ -15,6 +16,7 @@ view Page() {
       }
       <IslandStage/>
       <Timeline/>
+      <MilestoneList/>
     </main>
   </div>
 }

@@ -1,5 +1,6 @@
 // Which day of the club's history the island shows.
 import ./frames
+import ./milestones { milestones_of }
 import ./records
 import ./rules/days { Day, days_per_year }
 import ./rules/founders { census_on }
@@ -11,6 +12,7 @@ pub var is_playing = false
 
 pub live day: Day = max(records.history.first_day(), min(@chosen else records.today, records.today))
 pub live census = census_on(records.history, @day)
+pub live marked = milestones_of(records.history)
 pub live tide = tide_of(records.history)
 pub live most_members = @tide.map(reading => reading.members).max() else 0
 
@@ -32,16 +34,26 @@ fn days_per_second() -> F64 {
   span / (span / days_per_year).clamp(10.0, 60.0)
 }
 
+// Playing lingers on each marked day.
 task play {
   run while @is_playing
 
-  var reached = F64(@day), last_frame = await Window.next_frame()
-  while reached < F64(records.today) {
-    @chosen = Day(reached.floor().to_int_clamped())
-    now = await Window.next_frame()
-    reached += frames.seconds_between(last_frame, now) * days_per_second()
-    last_frame = now
+  loop {
+    ahead = @marked.filter_map(milestone => milestone.day).filter(marked_day => marked_day > @day)
+    await sail_to(ahead.min() else records.today)
+    if @day == records.today { break }
+    await sleep(2s)
   }
 
   go_to(records.today)
+}
+
+fn sail_to(stop: Day) {
+  var reached = F64(@day), last_frame = await Window.next_frame()
+  while reached < F64(stop) {
+    now = await Window.next_frame()
+    reached += frames.seconds_between(last_frame, now) * days_per_second()
+    last_frame = now
+    @chosen = Day(min(reached.floor().to_int_clamped(), stop))
+  }
 }

@@ -25,3 +25,14 @@ canvas {
   text-overflow: ellipsis;
   white-space: nowrap;
 }
+
+.caption .occasion {
+  justify-self: start;
+  margin-top: 0.4rem;
+  padding: 0.2rem 0.8rem;
+  border-radius: 1rem;
+  background: var(--founders);
+  color: var(--deep);
+  font-weight: 600;
+  text-shadow: none;
+}

@@ -47,6 +47,10 @@ pub view IslandStage() {
       <p class="club-name">{records.club.title()}</p>
       <h2>{words.long_date(voyage.day)}</h2>
       <p class="headcount">{words.headcount(voyage.census)}</p>
+      for milestone in voyage.marked
+          if milestone.day == voyage.day and milestone.occasion != :today {
+        <p class="occasion">{milestone.occasion.title}</p>
+      }
     </hgroup>
   </div>
 }

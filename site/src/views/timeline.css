@@ -8,6 +8,15 @@
 
 .scrubber { position: relative; height: 68px; }
 canvas { display: block; width: 100%; height: 100%; }
+.moon { position: absolute; top: -4px; translate: -50%; }
+
+.moon::after {
+  content: "";
+  position: absolute;
+  inset: 100% auto auto calc(50% - 0.5px);
+  height: 41px;
+  border-left: 1px dotted var(--ink);
+}
 
 /* The slider overhangs by half a thumb on each side, so that the thumb lines up with the picture. */
 input[type="range"] {

@@ -2,6 +2,7 @@
 import browser
 import icons { Icon }
 import time
+import ../picture/axis { Axis }
 import ../picture/geometry { Extent }
 import ../picture/pen { extent_of, fresh_pen }
 import ../picture/tide_picture { paint_tide }
@@ -27,6 +28,12 @@ pub view Timeline() {
 
 view Scrubber() {
   var size = Extent { width: 0.0, height: 0.0 }
+  live percents = Axis {
+    first: records.history.first_day(),
+    last: records.today,
+    left: 0.0,
+    right: 100.0,
+  }
 
   task paint {
     restart on @size, records.history
@@ -43,6 +50,10 @@ view Scrubber() {
       aria-hidden="true"
       on.mount={ResizeObserver(_ => @size = extent_of(element)).observe(element)}
     ></canvas>
+    for milestone in voyage.marked {
+      day = milestone.day else continue
+      <span class="moon moon-{milestone.occasion.name}" style.left="{@percents.x(day)}%"></span>
+    }
     <input
       type="range"
       aria-label="Timeline"

@@ -1,0 +1,25 @@
+import ../voyage
+import ../words
+
+// Each marked day is a button that takes the island there.
+pub view MilestoneList() {
+  <ol class="milestones" aria-label="Marked days">
+    for milestone in voyage.marked {
+      <li>
+        <button
+          class="plain"
+          id="go-to-{milestone.occasion.name}"
+          aria-current={if milestone.day == voyage.day { "date" } else { "false" }}
+          disabled={milestone.day is none}
+          on.click={if milestone.day is some(day) { voyage.go_to(day) }}
+        >
+          <div>
+            <span class="moon moon-{milestone.occasion.name}"></span>{milestone.occasion.title}
+          </div>
+          <div class="when">{milestone.day.map(day => words.long_date(day)) else "Not so far"}</div>
+          <div class="muted">{milestone.story}</div>
+        </button>
+      </li>
+    }
+  </ol>
+}
