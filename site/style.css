@@ -55,3 +55,13 @@ h1, h2, h3 { font-family: var(--font-heading); font-weight: 500; letter-spacing:
 .moon-founding { background: var(--founders); }
 .moon-minority { background: linear-gradient(90deg, var(--founders) 50%, transparent 50%); }
 .moon-today { background: #9ed27e; border-color: #9ed27e; }
+
+.sheet {
+  display: grid;
+  grid-template-columns: minmax(0, 1fr);
+  gap: 1rem;
+  padding: 1.5rem var(--margin);
+}
+
+.sheet h2 { margin: 0; font-size: 1.6rem; overflow-wrap: anywhere; }
+.sheet p { margin: 0; }

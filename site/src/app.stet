@@ -1,6 +1,7 @@
 import ./records
 import ./views/island_stage { IslandStage }
 import ./views/milestone_list { MilestoneList }
+import ./views/roll_call { RollCall }
 import ./views/timeline { Timeline }
 
 view Page() {
@@ -17,6 +18,7 @@ view Page() {
       <IslandStage/>
       <Timeline/>
       <MilestoneList/>
+      <RollCall/>
     </main>
   </div>
 }

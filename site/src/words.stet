@@ -2,8 +2,16 @@
 import locale
 import ./rules/days { Day, date_of }
 import ./rules/founders { Census }
+import ./rules/person { Spell }
 
 pub fn long_date(day: Day) -> Text { locale.date(date_of(day), :long) }
+
+pub fn short_date(day: Day) -> Text { locale.date(date_of(day)) }
+
+pub fn spell_dates(spell: Spell) -> Text {
+  left = spell.left else return "since {short_date(spell.joined)}"
+  "from {short_date(spell.joined)} to {short_date(left)}"
+}
 
 pub fn headcount(census: Census) -> Text {
   members = census.members.with_noun("member", "members")

@@ -12,7 +12,7 @@ const label_gap = 16.0
 pub fn paint_island(pen: Pen, stage: Extent, day: Day, woven: Weave, seconds: F64) {
   scenery.paint_lake(pen, stage, seconds)
   pen.save()
-  pen.translate(0, 1.5 * (seconds * 0.9).sin())
+  pen.translate(0, bob(seconds))
   if not woven.bands.is_empty() { scenery.paint_clubhouse(pen, woven.hull) }
   for reed in woven.reeds { paint_reed(pen, reed, dye_of(reed.intake, day)) }
 
@@ -20,6 +20,20 @@ pub fn paint_island(pen: Pen, stage: Extent, day: Day, woven: Weave, seconds: F6
   scenery.paint_surface(pen, stage, seconds)
   paint_labels(pen, woven.bands)
 }
+
+// Paints one person's reed again, in front and glowing.
+pub fn paint_spotlight(pen: Pen, day: Day, woven: Weave, who: Size, seconds: F64) {
+  reed = woven.reeds.first_where(it => it.who == who) else return
+  pen.save()
+  pen.translate(0, bob(seconds))
+  pen.shadow_color = "white"
+  pen.shadow_blur = 10
+  pose = Pose { ..reed.pose, thickness: max(reed.pose.thickness, 6.0), opacity: 1.0 }
+  paint_reed(pen, Reed { ..reed, pose }, Dye { ..dye_of(reed.intake, day), lightness: 84.0 })
+  pen.restore()
+}
+
+fn bob(seconds: F64) -> F64 { 1.5 * (seconds * 0.9).sin() }
 
 // A reed is drawn as a sheaf with pointed ends.
 fn paint_reed(pen: Pen, reed: Reed, dye: Dye) {

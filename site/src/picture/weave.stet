@@ -5,6 +5,8 @@ import ../rules/island { Drifter, adrift_on, drift_days, layers_on }
 import ./geometry { Extent, Point, mix, scatter }
 import ./hull { Hull }
 
+const pointer_reach = 10.0
+
 // A reed's ends are `length` apart, on either side of x and y. Its middle is `bend` lower.
 pub data Pose { x: F64, y: F64, length: F64, thickness: F64, tilt: F64, bend: F64, opacity: F64 }
 
@@ -44,6 +46,21 @@ pub fn weave_on(history: History, day: Day, stage: Extent, most_members: Size) -
   }
 
   Weave { hull: outline, reeds, bands }
+}
+
+// Returns whose reed is nearest to a point, if any is within reach of it.
+pub fn Weave.who_is_at(self, point: Point) -> Size? {
+  nearest = try @reeds.min_by(reed => reed.pose.distance_to(point))
+  if nearest.pose.distance_to(point) < pointer_reach { nearest.who } else { none }
+}
+
+// This is negative for a point that's inside the reed.
+fn Pose.distance_to(self, point: Point) -> F64 {
+  (dx, dy) = (point.x - @x, point.y - @y)
+  (along, below) = (dx * @tilt.cos() + dy * @tilt.sin(), dy * @tilt.cos() - dx * @tilt.sin())
+  to_end = min(along.abs() * 2.0 / @length, 1.0)
+  past_end = max(along.abs() - @length / 2.0, 0.0)
+  past_end.hypot(below - @bend * (1.0 - to_end * to_end)) - @thickness / 2.0
 }
 
 // A larger island has more reeds end to end, which keeps each about twenty times as long as thick.

@@ -6,6 +6,8 @@ canvas {
   height: clamp(440px, 100svh - 250px, 760px);
 }
 
+canvas.pointing { cursor: pointer; }
+
 .caption {
   position: absolute;
   inset: 1.1rem var(--margin) auto;
@@ -35,4 +37,37 @@ canvas {
   color: var(--deep);
   font-weight: 600;
   text-shadow: none;
+}
+
+.finder { position: absolute; inset: 1.1rem var(--margin) auto auto; }
+
+.aside {
+  position: absolute;
+  inset: auto auto 1.2rem var(--margin);
+  max-width: 19rem;
+  font-size: 0.9rem;
+  pointer-events: none;
+}
+
+.aside p { margin: 0; }
+.aside button { pointer-events: auto; }
+
+.name-tag {
+  display: flex;
+  justify-content: space-between;
+  gap: 0.5rem;
+  padding: 0.5rem 0.8rem;
+  border: 1px solid var(--border);
+  border-radius: 10px;
+  background: var(--card);
+  overflow-wrap: anywhere;
+}
+
+/* On a narrow screen there's no spare water to write on, so these go under the picture. */
+@media (max-width: 760px) {
+  .stage { display: grid; grid-template-columns: minmax(0, 1fr); }
+  canvas { height: 440px; }
+  .finder, .aside { position: static; max-width: none; margin: 0 var(--margin) 0.9rem; }
+  .finder { display: grid; order: 1; }
+  .aside { min-height: 4.2rem; }
 }

@@ -1,23 +1,37 @@
 // The picture of the island, with its caption.
 import browser
+import icons { Icon }
 import ../frames
-import ../picture/geometry { Extent }
-import ../picture/island_picture { paint_island }
+import ../picture/geometry { Extent, Point, xy }
+import ../picture/island_picture { paint_island, paint_spotlight }
 import ../picture/motion { ease }
 import ../picture/pen { extent_of, fresh_pen }
 import ../picture/weave { weave_on }
 import ../records
+import ../rules/person { Person }
+import ../spotlight
 import ../voyage
 import ../words
+import ./member_finder { MemberFinder }
 
 const settling_seconds = 0.16
 
 var stage = Extent { width: 0.0, height: 0.0 }
+var pointer: Point? = none
 
 live woven = weave_on(records.history, voyage.day, @stage, voyage.most_members)
+live lit = pointed_at() else spotlight.followed
+
+fn pointed_at() -> Size? { @woven.who_is_at(try @pointer) }
+
+// A click on the water lets go of whoever was followed.
+fn follow_reed_at(point: Point) {
+  spotlight.follow(@woven.who_is_at(point).map(who => records.history.people[who].name))
+}
 
 fn animate(canvas: HTMLCanvasElement) {
   @stage = extent_of(canvas)
+  @pointer = none
   var shown = @woven, last_frame = 0.0
   loop {
     now = await Window.next_frame()
@@ -27,7 +41,9 @@ fn animate(canvas: HTMLCanvasElement) {
     shown = if is_still { @woven } else { ease(shown, @woven, part) }
     last_frame = now
     pen = fresh_pen(canvas) else return
-    paint_island(pen, @stage, voyage.day, shown, if is_still { 0.0 } else { now / 1000.0 })
+    seconds = if is_still { 0.0 } else { now / 1000.0 }
+    paint_island(pen, @stage, voyage.day, shown, seconds)
+    if @lit is some(who) { paint_spotlight(pen, voyage.day, shown, who, seconds) }
   }
 }
 
@@ -41,7 +57,11 @@ pub view IslandStage() {
       id="island"
       role="img"
       aria-label="An island of {@reeds} in {@layers}, with {@adrift} drifting away"
+      class.pointing={pointed_at() is not none}
       on.mount={await animate(element)}
+      on.pointermove={if not event.touch { @pointer = xy(event.x, event.y) }}
+      on.pointerleave={@pointer = none}
+      on.click={follow_reed_at(xy(event.x, event.y))}
     ></canvas>
     <hgroup class="caption">
       <p class="club-name">{records.club.title()}</p>
@@ -52,5 +72,37 @@ pub view IslandStage() {
         <p class="occasion">{milestone.occasion.title}</p>
       }
     </hgroup>
+    <div class="finder"><MemberFinder/></div>
+    <div class="aside" role="status">
+      if @lit is some(who) {
+        <NameTag person={records.history.people[who]} is_followed={spotlight.followed == who}/>
+      } else {
+        <p class="muted">
+          "Each reed is a member. Every year's newcomers are laid on top, and those who leave "
+          "drift away below. Pick a reed to follow it."
+        </p>
+      }
+    </div>
+  </div>
+}
+
+view NameTag(person: Person, is_followed: Bool) {
+  <div class="name-tag">
+    <div>
+      <strong>{person.name}</strong>
+      if records.history.is_founder(person) { ", a founder" }
+      for spell in person.spells key spell.joined {
+        <div class="muted">{words.spell_dates(spell)}</div>
+      }
+    </div>
+    if is_followed {
+      <button
+        class="ghost icon small"
+        aria-label="Stop following"
+        on.click={spotlight.follow(none)}
+      >
+        <Icon name={icons.x}/>
+      </button>
+    }
   </div>
 }
