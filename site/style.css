@@ -41,6 +41,19 @@ h1, h2, h3 { font-family: var(--font-heading); font-weight: 500; letter-spacing:
 }
 
 .masthead h1 { font-size: 1.35rem; margin: 0; }
+.masthead [role="tablist"] { width: auto; margin: 0; border: 0; box-shadow: none; }
+[role="tabpanel"] { display: block; margin: 0; padding: 0; }
+
+.open-water {
+  display: grid;
+  place-content: center;
+  justify-items: center;
+  gap: 0.75rem;
+  min-height: 70svh;
+  background: linear-gradient(#1f5f6c, var(--deep));
+}
+
+.open-water h2 { font-size: 1.6rem; }
 
 /* The marked days show the founders waning like a moon. */
 .moon {

@@ -1,13 +1,23 @@
+import widgets/tabs
+import widgets/toasts
+import ./navigation { Chapter }
 import ./records
-import ./views/island_stage { IslandStage }
-import ./views/milestone_list { MilestoneList }
-import ./views/roll_call { RollCall }
-import ./views/timeline { Timeline }
+import ./views/island_chapter { IslandChapter }
+import ./views/members_chapter { MembersChapter }
 
 view Page() {
   <div class="dark">
     <header class="masthead">
       <h1>"The Ever Renewed Island"</h1>
+      <tabs.Tabs
+        id="chapters"
+        aria-label="Chapters"
+        items={Chapter.all}
+        selected={navigation.chapter}
+        on.select={navigation.open(value)}
+      >
+        view label(chapter) { {chapter.label} }
+      </tabs.Tabs>
     </header>
     <main>
       if records.is_unreadable {
@@ -15,10 +25,22 @@ view Page() {
           "The club that was saved in this browser couldn't be read, so this is the sample."
         </p>
       }
-      <IslandStage/>
-      <Timeline/>
-      <MilestoneList/>
-      <RollCall/>
+      <tabs.Panel id="chapters">
+        match navigation.chapter {
+          :members => <MembersChapter/>
+          _ if records.history.people.is_empty() => <OpenWater/>
+          :island => <IslandChapter/>
+        }
+      </tabs.Panel>
     </main>
+    <toasts.ToastList/>
   </div>
+}
+
+view OpenWater() {
+  <section class="open-water">
+    <h2>"Nothing here but open water"</h2>
+    <p>"The island begins with its first member."</p>
+    <button class="primary" on.click={navigation.open(:members)}>"Enter the members"</button>
+  </section>
 }

@@ -3,6 +3,7 @@ import locale
 import storage
 import time
 import ./rules/days { Day }
+import ./rules/entry { Dates }
 import ./rules/history { History }
 import ./rules/sample { sample_club }
 
@@ -13,6 +14,11 @@ live saved = storage.slot("club", sample_club())
 pub live club = @saved.value
 pub live is_unreadable = @saved.is_unreadable
 pub live history = History(@club.roll, @club.founders_by, @today)
+
+pub fn add_member(name: Str, dates: Dates) {
+  day = @today
+  @saved.change(it => entry.enter(edit it.roll, name, dates, day))
+}
 
 fn local_day() -> Day {
   now = Clock.now()

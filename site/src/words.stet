@@ -1,8 +1,9 @@
 // How the page words its dates and figures.
 import locale
 import ./rules/days { Day, date_of }
+import ./rules/entry { Mistake }
 import ./rules/founders { Census }
-import ./rules/person { Spell }
+import ./rules/person { Person, Spell }
 
 pub fn long_date(day: Day) -> Text { locale.date(date_of(day), :long) }
 
@@ -11,6 +12,33 @@ pub fn short_date(day: Day) -> Text { locale.date(date_of(day)) }
 pub fn spell_dates(spell: Spell) -> Text {
   left = spell.left else return "since {short_date(spell.joined)}"
   "from {short_date(spell.joined)} to {short_date(left)}"
+}
+
+// Tells of the dates that come between a person's first joining and last leaving, or are yet to
+// come.
+pub fn remarks(person: Person, today: Day) -> Text {
+  var sentences = List<Text>()
+  for i, spell in person.spells {
+    left = spell.left else continue
+    if person.spells.get(i + 1) is some(next) {
+      sentences.push("Left {short_date(left)}, rejoined {short_date(next.joined)}.")
+    } else if left > today {
+      sentences.push("Will leave {short_date(left)}.")
+    }
+  }
+
+  sentences.join(" ")
+}
+
+pub fn advice(mistake: Mistake) -> Text {
+  match mistake {
+    :no_name => "A name is needed."
+    :no_joining_date => "A joining date is needed."
+    :short_year => "Write the year in full, such as 1987."
+    :joins_in_future => "The joining date is in the future."
+    :leaves_too_soon => "The leaving date has to be after the joining date."
+    :overlap(clash) => "{clash.name} is already down as a member {spell_dates(clash.existing)}."
+  }
 }
 
 pub fn headcount(census: Census) -> Text {

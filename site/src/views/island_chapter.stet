@@ -1,0 +1,11 @@
+import ./island_stage { IslandStage }
+import ./milestone_list { MilestoneList }
+import ./roll_call { RollCall }
+import ./timeline { Timeline }
+
+pub view IslandChapter() {
+  <IslandStage/>
+  <Timeline/>
+  <MilestoneList/>
+  <RollCall/>
+}

@@ -1,0 +1,49 @@
+// The form for entering people one after another.
+import widgets/toasts
+import ../records
+import ../rules/entry { Dates, Mistake }
+import ../rules/roll { tidy }
+import ../words
+
+// These are outside the view, so that a look at the island doesn't wipe a half-filled form.
+var name = ""
+var dates = Dates {}
+
+pub view MemberForm() {
+  var mistake: Mistake? = none
+  live known_name = records.club.roll.find(@name).map(person => copy person.name)
+
+  fn add() {
+    done = if @known_name is some(known) { "{known} has rejoined." } else { "Added {tidy(@name)}." }
+    records.add_member(@name, @dates) catch refusal {
+      @mistake = refusal
+      return
+    }
+
+    (@name, @dates, @mistake) = ("", Dates {}, none)
+    toasts.show(done)
+    Window.focus("new-name")
+  }
+
+  <form class="member-form" aria-label="Add a member" on.submit={add()} on.input={@mistake = none}>
+    <div class="fields">
+      <label class="name">
+        "Name" <input id="new-name" autocomplete="off" value={edit @name}/>
+      </label>
+      <label>"Joined" <input type="date" value={edit @dates.joined}/></label>
+      <label>"Left, if they have" <input type="date" value={edit @dates.left}/></label>
+      <button class="primary">
+        if @known_name is none { "Add member" } else { "Add their return" }
+      </button>
+    </div>
+    if @mistake is some(refusal) {
+      <p class="alert danger" role="alert">{words.advice(refusal)}</p>
+    }
+    if @known_name is some(known) {
+      <p class="muted" role="status">
+        "{known} is already on the roll, so this will count as rejoining. If it's someone else, add "
+        "an initial or a nickname."
+      </p>
+    }
+  </form>
+}

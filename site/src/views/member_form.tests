@@ -1,0 +1,69 @@
+import test_tabs { BrowserTab, css, open_tab, role }
+import ../rules/club { Club }
+import ./fixtures { open_choir, open_club }
+
+with test_tabs
+
+fn fill_in(tab: BrowserTab, who: Str, joined: Str, left: Str = "") {
+  tab.click("Members")
+  tab.type(role(:field, "Name"), who)
+  tab.type("Joined", joined)
+  if left != "" { tab.type("Left, if they have", left) }
+}
+
+test "the roll has one row for each person" {
+  tab = open_choir()
+  tab.click("Members")
+  expect tab.texts(css("tbody tr")) == [
+    "Ann Founders Mar 1, 2010 Sep 30, 2020 9.0 Left Jun 1, 2012, rejoined Jan 15, 2014.",
+    "Bo Founders Mar 1, 2010 May 1, 2015 5.2",
+    "Cy 2011 Feb 1, 2011 Aug 1, 2013 2.5",
+    "Di 2011 Jul 1, 2011 Still here 15.7",
+    "Ed 2011 Oct 1, 2011 Still here 4.4 Left Jan 1, 2012, rejoined Jan 1, 2023.",
+    "Flo 2011 Nov 15, 2011 May 15, 2019 7.5",
+    "Gus 2024 May 1, 2024 Still here 2.8 Will leave Dec 31, 2027.",
+  ]
+}
+
+test "the first member raises an island, which is there after a reload" {
+  tab = open_club(Club {})
+  tab.click("Enter the members")
+  fill_in(tab, "Ann", "2027-03-01")
+  tab.click("Add member")
+  expect tab.value(role(:field, "Name")) == "" and tab.is_focused(role(:field, "Name"))
+  tab.reload()
+  expect tab.texts(css(".headcount")) == ["1 member, a founder"]
+  expect tab.is_disabled("Play the years")
+}
+
+test "a founder who rejoins is one reed again, and the last founder hasn't left after all" {
+  tab = open_choir()
+  fill_in(tab, " bo", "2026-01-01")
+  tab.click("Add their return")
+  expect tab.count(css("tbody tr")) == 7
+  tab.click("Island")
+  expect tab.texts(css(".roll-call div")) == ["2024 Gus", "2011 Di · Ed", "Founders Bo"]
+  expect tab.has_text(css("#go-to-last_founder"), "Still here: Bo.")
+}
+
+test "a mistake is explained, and what was typed is kept to be mended" {
+  tab = open_choir()
+  fill_in(tab, "Di", "2020-01-01", left: "2019-01-01")
+  tab.click("Add their return")
+  expect tab.texts(css("form .alert")) == ["The leaving date has to be after the joining date."]
+  tab.type("Left, if they have", "2021-01-01")
+  tab.click("Island")
+  tab.click("Members")
+  tab.click("Add their return")
+  expect tab.texts(css("form .alert")) == ["Di is already down as a member since Jul 1, 2011."]
+}
+
+test "two tabs that enter the same person don't double them" {
+  (first, second) = (open_choir(), open_tab("/"))
+  fill_in(first, "Hal", "2020-01-01")
+  fill_in(second, "Hal", "2020-01-01")
+  first.click(css("form button"))
+  second.click(css("form button"))
+  expect second.has_text(css("form .alert"), "Hal is already down as a member")
+  expect first.count(css("tbody tr")) == 8 and second.count(css("tbody tr")) == 8
+}

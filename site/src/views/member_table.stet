@@ -1,0 +1,54 @@
+// The roll, with a row for each person.
+import fields
+import locale
+import time { Date }
+import extra/data_table { DataTable, column }
+import ../records
+import ../rules/days { date_of, days_per_year }
+import ../rules/history { History }
+import ../rules/person { Person }
+import ../rules/stays { stay_of }
+import ../words
+
+data MemberRow { name: Text, layer: Text, joined: Date, left: Date?, years: F64, remarks: Text }
+pub MemberRow is fields.Fields
+
+fn row_of(history: History, person: Person) -> MemberRow {
+  MemberRow {
+    name: person.name,
+    layer: history.intake_of(person).label(),
+    joined: date_of(person.first_joined()),
+    left: person.away_since(history.today).map(day => date_of(day)),
+    years: F64(stay_of(person, history.today).days) / days_per_year,
+    remarks: words.remarks(person, history.today),
+  }
+}
+
+pub view MemberTable() {
+  live rows = records.history.people.map(person => row_of(records.history, person))
+  live columns = [
+    column("name", "Name", cell_class: "wrap"),
+    column("layer", "Layer", sortable: false),
+    column("joined", "First joined"),
+    column("left", "Last left"),
+    column("years", "Years in all", searchable: false),
+    column("remarks", "Remarks", sortable: false, cell_class: "wrap"),
+  ]
+  live table = data_table.table(@rows, row => row.name, @columns, default_sort: "joined")
+
+  <DataTable
+    table={@table}
+    label="The roll"
+    empty="Nobody is on the roll yet. Begin with the founders."
+  >
+    view cell(row, field) {
+      match field {
+        "joined" => "{locale.date(row.joined)}"
+        "left" if row.left is some(left) => "{locale.date(left)}"
+        "left" => <span class="badge success">"Still here"</span>
+        "years" => "{row.years.to_fixed(1)}"
+        else => "{@table.cell_text(row, field)}"
+      }
+    }
+  </DataTable>
+}
