@@ -2,6 +2,8 @@
 import locale
 import storage
 import time
+import extra/undo
+import ./rules/club { Club }
 import ./rules/days { Day }
 import ./rules/entry { Dates }
 import ./rules/history { History }
@@ -9,15 +11,42 @@ import ./rules/sample { sample_club }
 
 pub var today = local_day()
 
-live saved = storage.slot("club", sample_club())
+var steps = undo.History<Club>.new(max_steps: 50)
+
+// Once another tab has changed the club, an Undo here would erase that tab's work.
+live saved = storage.slot("club", sample_club(), on.outside_change: @steps.clear())
 
 pub live club = @saved.value
 pub live is_unreadable = @saved.is_unreadable
+pub live can_undo = @steps.can_undo()
+pub live can_redo = @steps.can_redo()
 pub live history = History(@club.roll, @club.founders_by, @today)
 
 pub fn add_member(name: Str, dates: Dates) {
-  day = @today
+  (before, day) = (@club, @today)
   @saved.change(it => entry.enter(edit it.roll, name, dates, day))
+  @steps.record(before)
+}
+
+pub fn correct_member(old_name: Str, name: Str, spells: [Dates]) {
+  (before, day) = (@club, @today)
+  @saved.change(it => entry.correct(edit it.roll, old_name, name, spells, day))
+  @steps.record(before)
+}
+
+pub fn erase_member(name: Str) {
+  @steps.record(@club)
+  @saved.change(it => it.roll.remove(name))
+}
+
+pub fn step_back() {
+  var restored = copy @club
+  if @steps.undo(edit restored) { @saved.set(restored) }
+}
+
+pub fn step_forward() {
+  var restored = copy @club
+  if @steps.redo(edit restored) { @saved.set(restored) }
 }
 
 fn local_day() -> Day {

@@ -1,6 +1,6 @@
 // A club that's small enough to work out by hand. In a page test, today is March 1, 2027.
 import json
-import test_tabs { BrowserTab, open_blank_tab }
+import test_tabs { BrowserTab, css, open_blank_tab }
 import ../rules/club { Club }
 import ../rules/days { day_of }
 import ../rules/person { Spell }
@@ -32,3 +32,11 @@ pub fn open_club(saved: Club) -> BrowserTab {
 }
 
 pub fn open_choir() -> BrowserTab { open_club(choir()) }
+
+pub fn open_choir_roll() -> BrowserTab {
+  tab = open_choir()
+  tab.click("Members")
+  tab
+}
+
+pub fn table_rows(tab: BrowserTab) -> List<Text> { tab.texts(css("tbody tr")) }

@@ -1,5 +1,6 @@
 // The roll, with a row for each person.
 import fields
+import icons { Icon }
 import locale
 import time { Date }
 import extra/data_table { DataTable, column }
@@ -9,6 +10,7 @@ import ../rules/history { History }
 import ../rules/person { Person }
 import ../rules/stays { stay_of }
 import ../words
+import ./member_editor { MemberEditor }
 
 data MemberRow { name: Text, layer: Text, joined: Date, left: Date?, years: F64, remarks: Text }
 pub MemberRow is fields.Fields
@@ -25,6 +27,7 @@ fn row_of(history: History, person: Person) -> MemberRow {
 }
 
 pub view MemberTable() {
+  var editing: Person? = none
   live rows = records.history.people.map(person => row_of(records.history, person))
   live columns = [
     column("name", "Name", cell_class: "wrap"),
@@ -33,6 +36,7 @@ pub view MemberTable() {
     column("left", "Last left"),
     column("years", "Years in all", searchable: false),
     column("remarks", "Remarks", sortable: false, cell_class: "wrap"),
+    data_table.actions_column("Edit"),
   ]
   live table = data_table.table(@rows, row => row.name, @columns, default_sort: "joined")
 
@@ -47,8 +51,20 @@ pub view MemberTable() {
         "left" if row.left is some(left) => "{locale.date(left)}"
         "left" => <span class="badge success">"Still here"</span>
         "years" => "{row.years.to_fixed(1)}"
+        "actions" => {
+          <button
+            class="ghost icon small"
+            aria-label="Edit {row.name}"
+            on.click={@editing = records.club.roll.find(row.name)}
+          >
+            <Icon name={icons.pencil}/>
+          </button>
+        }
         else => "{@table.cell_text(row, field)}"
       }
     }
   </DataTable>
+  if @editing is some(person) {
+    <MemberEditor person={person} on.close={@editing = none}/>
+  }
 }

@@ -1,3 +1,4 @@
+import icons { Icon }
 import ../records
 import ./member_form { MemberForm }
 import ./member_table { MemberTable }
@@ -9,6 +10,14 @@ pub view MembersChapter() {
         <h2>{records.club.title()}</h2>
         <p class="muted">"Enter everyone who ever belonged. The roll stays in this browser."</p>
       </hgroup>
+      <div class="row end">
+        <button class="ghost" disabled={not records.can_undo} on.click={records.step_back()}>
+          <Icon name={icons.undo_2}/>"Undo"
+        </button>
+        <button class="ghost" disabled={not records.can_redo} on.click={records.step_forward()}>
+          <Icon name={icons.redo_2}/>"Redo"
+        </button>
+      </div>
     </header>
     <MemberForm/>
     <MemberTable/>

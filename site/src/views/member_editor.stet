@@ -1,0 +1,72 @@
+// The dialog for correcting or removing one person.
+import icons { Icon }
+import widgets/dialog { AlertDialog }
+import widgets/toasts
+import ../records
+import ../rules/days { date_of }
+import ../rules/entry { Dates, Mistake }
+import ../rules/person { Person }
+import ../words
+
+pub view MemberEditor(person: Person, on.close) {
+  var name = person.name
+  var spells = person.spells.map(spell => Dates {
+    joined: date_of(spell.joined),
+    left: spell.left.map(day => date_of(day)),
+  })
+
+  var mistake: Mistake? = none
+
+  fn save() {
+    records.correct_member(person.name, @name, @spells) catch refusal {
+      @mistake = refusal
+      return
+    }
+
+    on.close()
+  }
+
+  fn erase() {
+    records.erase_member(person.name)
+    toasts.show("Erased {person.name}. Undo will bring them back.")
+    on.close()
+  }
+
+  <AlertDialog aria-labelledby="editor-title" on.close={on.close()}>
+    <form on.submit={save()} on.input={@mistake = none}>
+      <h2 id="editor-title">{person.name}</h2>
+      <label>"Their name" <input autocomplete="off" value={edit @name}/></label>
+      for i in 0..@spells.size {
+        <div class="spell">
+          <label>
+            if i == 0 { "Joined on" } else { "Rejoined on" }
+            <input type="date" id="joined-{i}" value={edit @spells[i].joined}/>
+          </label>
+          <label>"Left on" <input type="date" id="left-{i}" value={edit @spells[i].left}/></label>
+          <button
+            type="button"
+            class="ghost icon"
+            aria-label="Remove spell {i + 1}"
+            disabled={@spells.size == 1}
+            on.click={_ = @spells.remove(i)}
+          >
+            <Icon name={icons.x}/>
+          </button>
+        </div>
+      }
+      <div>
+        <button type="button" class="link" on.click={@spells.push(Dates {})}>
+          "They came back"
+        </button>
+      </div>
+      if @mistake is some(refusal) {
+        <p class="alert danger" role="alert">{words.advice(refusal)}</p>
+      }
+      <footer>
+        <button type="button" class="danger erase" on.click={erase()}>"Erase"</button>
+        <button type="button" on.click={on.close()}>"Cancel"</button>
+        <button class="primary">"Save"</button>
+      </footer>
+    </form>
+  </AlertDialog>
+}

@@ -1,0 +1,61 @@
+import test_tabs { css, open_tab }
+import ./fixtures { open_choir_roll, table_rows }
+
+with test_tabs
+
+test "a departure and a return can be recorded together" {
+  tab = open_choir_roll()
+  tab.click("Edit Di")
+  tab.type(css("#left-0"), "2012-07-01")
+  tab.click("They came back")
+  tab.click("Save")
+  expect tab.texts(css("dialog .alert")) == ["A joining date is needed."]
+  tab.type("Rejoined on", "2025-03-01")
+  tab.click("Save")
+  expect table_rows(tab)[3]
+    == "Di 2011 Jul 1, 2011 Still here 3.0 Left Jul 1, 2012, rejoined Mar 1, 2025."
+}
+
+test "removing someone's first spell moves them to a later layer" {
+  tab = open_choir_roll()
+  tab.click("Edit Ed")
+  tab.click("Remove spell 1")
+  expect tab.is_disabled("Remove spell 1")
+  tab.click("Save")
+  expect table_rows(tab)[5] == "Ed 2023 Jan 1, 2023 Still here 4.2"
+}
+
+test "a correction that's refused and then abandoned changes nothing" {
+  tab = open_choir_roll()
+  before = table_rows(tab)
+  tab.click("Edit Cy")
+  tab.type("Their name", "Di")
+  tab.click("Save")
+  expect tab.has_text(css("dialog .alert"), "Di is already down as a member")
+  tab.press("escape")
+  expect table_rows(tab) == before and tab.is_disabled("Undo")
+  tab.click("Edit Cy")
+  expect tab.value("Their name") == "Cy"
+}
+
+test "erasing can be undone and redone" {
+  tab = open_choir_roll()
+  before = table_rows(tab)
+  tab.click("Edit Ann")
+  tab.click("Erase")
+  expect table_rows(tab) == before[1..]
+  tab.click("Undo")
+  expect table_rows(tab) == before
+  tab.click("Redo")
+  expect table_rows(tab) == before[1..]
+}
+
+test "Undo can't erase what another tab has done since" {
+  (first, second) = (open_choir_roll(), open_tab("/"))
+  first.click("Edit Ann")
+  first.click("Erase")
+  second.click("Members")
+  second.click("Edit Bo")
+  second.click("Erase")
+  expect table_rows(first).size == 5 and first.is_disabled("Undo")
+}
