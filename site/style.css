@@ -42,8 +42,8 @@ h1, h2, h3 { font-family: var(--font-heading); font-weight: 500; letter-spacing:
 
 .masthead h1 { font-size: 1.35rem; margin: 0; }
 .masthead [role="tablist"] { width: auto; margin: 0; border: 0; box-shadow: none; }
+.club-menu { margin-inline-start: auto; }
 [role="tabpanel"] { display: block; margin: 0; padding: 0; }
-
 .open-water {
   display: grid;
   place-content: center;

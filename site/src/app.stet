@@ -1,7 +1,9 @@
+import widgets/dialog
 import widgets/tabs
 import widgets/toasts
 import ./navigation { Chapter }
 import ./records
+import ./views/club_menu { ClubMenu }
 import ./views/island_chapter { IslandChapter }
 import ./views/members_chapter { MembersChapter }
 
@@ -18,6 +20,7 @@ view Page() {
       >
         view label(chapter) { {chapter.label} }
       </tabs.Tabs>
+      <ClubMenu/>
     </header>
     <main>
       if records.is_unreadable {
@@ -33,6 +36,7 @@ view Page() {
         }
       </tabs.Panel>
     </main>
+    <dialog.ConfirmDialog/>
     <toasts.ToastList/>
   </div>
 }

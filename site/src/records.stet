@@ -7,6 +7,7 @@ import ./rules/club { Club }
 import ./rules/days { Day }
 import ./rules/entry { Dates }
 import ./rules/history { History }
+import ./rules/roll { tidy }
 import ./rules/sample { sample_club }
 
 pub var today = local_day()
@@ -37,6 +38,16 @@ pub fn correct_member(old_name: Str, name: Str, spells: [Dates]) {
 pub fn erase_member(name: Str) {
   @steps.record(@club)
   @saved.change(it => it.roll.remove(name))
+}
+
+pub fn set_details(name: Str, founders_by: Day?) {
+  @steps.record(@club)
+  @saved.change(it => (it.name, it.founders_by) = (tidy(name), founders_by))
+}
+
+pub fn start_over(replacement: Club) {
+  @steps.record(@club)
+  @saved.set(replacement)
 }
 
 pub fn step_back() {

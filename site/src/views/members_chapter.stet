@@ -1,9 +1,12 @@
 import icons { Icon }
 import ../records
+import ./club_details { ClubDetails }
 import ./member_form { MemberForm }
 import ./member_table { MemberTable }
 
 pub view MembersChapter() {
+  var shows_details = false
+
   <section class="sheet">
     <header class="row">
       <hgroup>
@@ -17,9 +20,11 @@ pub view MembersChapter() {
         <button class="ghost" disabled={not records.can_redo} on.click={records.step_forward()}>
           <Icon name={icons.redo_2}/>"Redo"
         </button>
+        <button on.click={@shows_details = true}>"Name and founders"</button>
       </div>
     </header>
     <MemberForm/>
     <MemberTable/>
   </section>
+  if @shows_details { <ClubDetails on.close={@shows_details = false}/> }
 }
