@@ -1,0 +1,45 @@
+import ./days { day_of }
+import ./helpers { Entry, roll_of }
+
+const now = day_of(2020)
+
+fn read_afresh(text: Str) -> Reading { read_sheet(text, :day_first, Roll(), now) }
+
+test "a roll reads back from its sheet" (entries: List<Entry>, odd_name: Text) {
+  var members = roll_of(entries)
+  enter(edit members, odd_name, Dates { joined: date_of(0) }, now) catch _ { return }
+  reading = read_afresh(sheet_of(members))
+  expect reading.problems.is_empty() and reading.roll == members
+}
+
+test "awkward names survive the trip" {
+  var members = Roll()
+  members.add(each("=1+1", `Lee, Ann "Nan"`, "Name", "007", "'t Hooft"), Spell { joined: 0 })
+  expect read_afresh(sheet_of(members)).roll == members
+}
+
+test "reading a sheet twice doubles nobody" (entries: List<Entry>) {
+  members = roll_of(entries)
+  reading = read_sheet(sheet_of(members), :month_first, members, now)
+  expect reading.roll == members and reading.added == 0 and reading.problems.is_empty()
+}
+
+test "pasted cells need no heading, and may have commas, blank rows and more columns" {
+  reading = read_afresh("Lee, Ann\tMay 1, 1990\t2/6/1995\tAlto\n\t\t\nlee, ann\t2001-01-01\n")
+  expect reading.added == 2 and reading.problems.is_empty()
+  expect reading.roll.by_seniority()[0].spells == [
+    Spell { joined: day_of(1990, 5, 1), left: day_of(1995, 6, 2) },
+    Spell { joined: day_of(2001) },
+  ]
+}
+
+test "each bad row is reported, and an unreadable leaving date isn't taken as staying" {
+  reading = read_afresh("Ann,unknown\nBo,1990-01-01,1995\n\nCy\nDi,1990-01-01\n\"Ed,1990-01-01")
+  expect reading.added == 1
+  expect reading.problems == [
+    Problem { line: 1, name: "Ann", fault: :not_a_date("unknown") },
+    Problem { line: 2, name: "Bo", fault: :not_a_date("1995") },
+    Problem { line: 4, name: "Cy", fault: :refused(:no_joining_date) },
+    Problem { line: 6, name: "", fault: :broken_quotes },
+  ]
+}
