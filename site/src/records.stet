@@ -45,7 +45,7 @@ pub fn set_details(name: Str, founders_by: Day?) {
   @saved.change(it => (it.name, it.founders_by) = (tidy(name), founders_by))
 }
 
-pub fn start_over(replacement: Club) {
+pub fn set_club(replacement: Club) {
   @steps.record(@club)
   @saved.set(replacement)
 }

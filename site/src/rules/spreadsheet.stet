@@ -48,10 +48,11 @@ pub fn read_sheet(text: Str, order: DateOrder, onto: Roll, today: Day) -> Readin
   }
 }
 
+// Any other heading is reported as a bad date, so a column of birthdays is never read as joinings.
 fn is_heading(cells: [Text]) -> Bool {
   second = cells[1].lower_ascii()
   if second.bytes.any(byte => byte.is_digit()) { return false }
-  cells[0].lower_ascii() == "name" or second.contains("join") or second.contains("start")
+  second.contains("join") or second.contains("start") or second is "from" | "since"
 }
 
 fn Reading.add_row(edit self, cells: [Text], order: DateOrder, today: Day) {

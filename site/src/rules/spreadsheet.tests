@@ -43,3 +43,5 @@ test "each bad row is reported, and an unreadable leaving date isn't taken as st
     Problem { line: 6, name: "", fault: :broken_quotes },
   ]
 }
+
+expect read_afresh("Name,Born,Joined").problems.map(it => it.fault) == [Fault.not_a_date("Born")]

@@ -23,7 +23,7 @@ action replace_club(replacement: Club) {
     if not is_sure { return }
   }
 
-  records.start_over(replacement)
+  records.set_club(replacement)
   voyage.go_to(records.today)
   spotlight.follow(none)
   navigation.open(if replacement.is_sample { :island } else { :members })

@@ -1,11 +1,19 @@
 import icons { Icon }
 import ../records
+import ../rules/spreadsheet { sheet_of }
 import ./club_details { ClubDetails }
 import ./member_form { MemberForm }
 import ./member_table { MemberTable }
+import ./sheet_import { SheetImport }
+
+fn download_roll() {
+  sheet = sheet_of(records.club.roll)
+  Files.download(Files.from_bytes("{records.club.title()}.csv", "text/csv", sheet))
+}
 
 pub view MembersChapter() {
   var shows_details = false
+  var shows_import = false
 
   <section class="sheet">
     <header class="row">
@@ -21,10 +29,15 @@ pub view MembersChapter() {
           <Icon name={icons.redo_2}/>"Redo"
         </button>
         <button on.click={@shows_details = true}>"Name and founders"</button>
+        <button on.click={@shows_import = true}>
+          <Icon name={icons.clipboard_paste}/>"Import"
+        </button>
+        <button on.click={download_roll()}><Icon name={icons.download}/>"Download"</button>
       </div>
     </header>
     <MemberForm/>
     <MemberTable/>
   </section>
+  if @shows_import { <SheetImport on.close={@shows_import = false}/> }
   if @shows_details { <ClubDetails on.close={@shows_details = false}/> }
 }

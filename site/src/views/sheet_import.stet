@@ -1,0 +1,113 @@
+// The dialog for adding many people at once.
+import locale
+import uploads { DropZone, FileButton }
+import widgets/dialog { AlertDialog }
+import widgets/toasts
+import ../records
+import ../rules/club { Club }
+import ../rules/spreadsheet { Problem, read_sheet }
+import ../rules/written_date { DateOrder }
+import ../words
+
+const most_problems_shown = 4
+
+// This is outside the view, so that closing the dialog by accident loses no corrections.
+var text = ""
+
+pub view SheetImport(on.close) {
+  var order = if locale.is_month_first() { DateOrder.month_first } else { DateOrder.day_first }
+
+  // Real people are never mixed in with the made-up ones.
+  live base = if records.club.is_sample { Club {} } else { records.club }
+  live reading = read_sheet(@text, @order, @base.roll, records.today)
+
+  // One bad row stops them all, since it may mean that days and months are swapped in the rest.
+  live is_ready = @reading.added > 0 and @reading.problems.is_empty()
+  live new_rows = @reading.added.with_noun("row", "rows")
+
+  action open_file(file: File) {
+    restart if running
+
+    if await Files.read_text(file) is some(contents) {
+      @text = contents
+    } else {
+      toasts.show(
+        "That file couldn't be read. Save it as CSV UTF-8, or paste its cells.",
+        kind: :error,
+      )
+    }
+  }
+
+  fn add_rows() {
+    toasts.show("Added {@new_rows}.")
+    records.set_club(Club { ..@base, roll: @reading.roll })
+    @text = ""
+    on.close()
+  }
+
+  <AlertDialog aria-labelledby="import-title" on.close={on.close()}>
+    <form on.submit={add_rows()}>
+      <h2 id="import-title">"Import a spreadsheet"</h2>
+      <p class="muted">
+        "Paste three columns: name, joined and left. Leave the last blank for a current member, and "
+        "give someone who rejoined a row for each time."
+        if records.club.is_sample { " These will replace the sample club." }
+      </p>
+      <DropZone class="stack" on.files={for file in value { open_file(file) }}>
+        <textarea
+          aria-label="Rows"
+          wrap="off"
+          placeholder="Ann Lee, 1987-04-03, 2001-09-30\nBo Marsh, 12 May 1990,"
+          value={edit @text}
+        ></textarea>
+        <FileButton
+          accept=".csv,.tsv,.txt"
+          multiple={false}
+          on.files={for file in value { open_file(file) }}
+        >
+          "Open a CSV file"
+        </FileButton>
+      </DropZone>
+      <label>
+        "3/4/1987 means"
+        <select value={edit @order}>
+          for choice in DateOrder.all { <option value={choice.name}>{choice.label}</option> }
+        </select>
+      </label>
+      if not @reading.problems.is_empty() { <Problems problems={@reading.problems}/> }
+      if @reading.repeated > 0 {
+        <p role="status">
+          "Skipping {@reading.repeated.with_noun("row", "rows")} already entered."
+        </p>
+      }
+      <footer>
+        <button type="button" on.click={on.close()}>"Cancel"</button>
+        <button class="primary" disabled={not @is_ready}>
+          if @is_ready { "Add {@new_rows}" } else { "Add rows" }
+        </button>
+      </footer>
+    </form>
+  </AlertDialog>
+}
+
+view Problems(problems: [Problem]) {
+  <ul class="problems danger" aria-live="polite">
+    for i, problem in problems key i {
+      if i < most_problems_shown { <li>{explanation(problem)}</li> }
+    }
+    if problems.size > most_problems_shown {
+      <li>"And {problems.size - most_problems_shown} more."</li>
+    }
+  </ul>
+}
+
+fn explanation(problem: Problem) -> Text {
+  reason = match problem.fault {
+    :broken_quotes => "A quotation mark or a line break is out of place."
+    :not_a_date(cell) => "“{cell}” isn't a full date, such as 1987-04-03."
+    :refused(mistake) => words.advice(mistake)
+  }
+
+  whose = if problem.name.is_empty() { "" } else { ", {problem.name}" }
+  "Line {problem.line}{whose}: {reason}"
+}

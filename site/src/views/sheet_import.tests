@@ -1,0 +1,49 @@
+import test_tabs { css }
+import ../rules/sample { sample_club }
+import ./fixtures { open_choir_roll, open_club, table_rows }
+
+with test_tabs
+
+test "nothing is added until every row can be read" {
+  tab = open_choir_roll()
+  tab.click("Import")
+  tab.paste("Rows", "Hal\t1/2/2025\nIda\t13/2/2025\t1/3/2026\nDi\t2011-07-01")
+  expect tab.texts(css(".problems li"))
+    == ["Line 2, Ida: “13/2/2025” isn't a full date, such as 1987-04-03."]
+  expect tab.is_disabled("Add rows")
+  tab.type("3/4/1987 means", "3 April 1987")
+  expect tab.is_visible("Skipping 1 row already entered.")
+  tab.click("Add 2 rows")
+  expect table_rows(tab)[7..]
+    == ["Hal 2025 Feb 1, 2025 Still here 2.1", "Ida 2025 Feb 13, 2025 Mar 1, 2026 1.0"]
+  tab.click("Undo")
+  expect table_rows(tab).size == 7
+}
+
+test "a downloaded roll can be dropped in to replace the sample" {
+  first = open_choir_roll()
+  rows = table_rows(first)
+  first.click("Download")
+  file = first.downloads()[0]
+  expect file.name == "The Choir.csv"
+
+  second = open_club(sample_club())
+  second.click("Members")
+  second.click("Import")
+  second.add_file(file.name, "text/csv", file.body)
+  second.drop_files("Rows", [file.name])
+  second.click("Add 9 rows")
+  expect table_rows(second) == rows and second.is_visible("Your club")
+}
+
+test "a file that isn't text is refused, and what was pasted outlasts an Escape" {
+  tab = open_choir_roll()
+  tab.click("Import")
+  tab.paste("Rows", "Hal,2025-02-01")
+  tab.add_file("roll.xlsx", "application/zip", [0x50, 0x4b, 0xff, 0xfe])
+  tab.drop_files("Rows", ["roll.xlsx"])
+  expect tab.has_text(css(".toast"), "That file couldn't be read.")
+  tab.press("escape")
+  tab.click("Import")
+  expect tab.value("Rows") == "Hal,2025-02-01"
+}
