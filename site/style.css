@@ -78,3 +78,4 @@ h1, h2, h3 { font-family: var(--font-heading); font-weight: 500; letter-spacing:
 
 .sheet h2 { margin: 0; font-size: 1.6rem; overflow-wrap: anywhere; }
 .sheet p { margin: 0; }
+.prose { max-width: 52rem; }

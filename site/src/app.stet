@@ -6,6 +6,7 @@ import ./records
 import ./views/club_menu { ClubMenu }
 import ./views/island_chapter { IslandChapter }
 import ./views/members_chapter { MembersChapter }
+import ./views/staying_chapter { StayingChapter }
 
 view Page() {
   <div class="dark">
@@ -33,6 +34,7 @@ view Page() {
           :members => <MembersChapter/>
           _ if records.history.people.is_empty() => <OpenWater/>
           :island => <IslandChapter/>
+          :staying => <StayingChapter/>
         }
       </tabs.Panel>
     </main>

@@ -1,5 +1,6 @@
 pub table Chapter | label: Str {
   island          | "Island"
+  staying         | "How long they stayed"
   members         | "Members"
 }
 

@@ -1,6 +1,7 @@
 // How the page words its dates and figures.
 import locale
-import ./rules/days { Day, date_of }
+import ./rules/curve { whole }
+import ./rules/days { Day, date_of, days_per_year }
 import ./rules/entry { Mistake }
 import ./rules/founders { Census }
 import ./rules/person { Person, Spell }
@@ -8,6 +9,13 @@ import ./rules/person { Person, Spell }
 pub fn long_date(day: Day) -> Text { locale.date(date_of(day), :long) }
 
 pub fn short_date(day: Day) -> Text { locale.date(date_of(day)) }
+
+pub fn percent(share: Int) -> Text { locale.percent(F64(share) / F64(whole)) }
+
+pub fn span(length: Int) -> Text {
+  if length < 365 { return length.with_noun("day", "days") }
+  "{(F64(length) / days_per_year).to_fixed(1)} years"
+}
 
 pub fn spell_dates(spell: Spell) -> Text {
   left = spell.left else return "since {short_date(spell.joined)}"

@@ -6,6 +6,10 @@ pub type Day = time.DayNumber
 
 pub const days_per_year = 365.25
 
+// This rounds up, so that someone who leaves on an anniversary never counts as staying past it,
+// however the leap days fell.
+pub fn days_in(years: Int) -> Int { (F64(years) * days_per_year).ceil().to_int_clamped() }
+
 pub fn date_of(day: Day) -> time.Date { time.Date.from_day_number(day) }
 
 pub fn year_of(day: Day) -> Int { date_of(day).year }
@@ -18,3 +22,8 @@ pub fn day_of(year: Int, month: Int = 1, day: Int = 1) -> Day {
 
 expect day_of(1970, 1, 2) == 1
 expect year_of(day_of(1999, 12, 31)) == 1999 and year_of(day_of(2000)) == 2000
+
+test "no run of years is longer than days_in says" {
+  (start, years) = (each(1996..2000), each(1..=10))
+  expect Int(day_of(start + years)) - day_of(start) <= days_in(years)
+}

@@ -1,0 +1,14 @@
+import ../comparison
+import ./staying_table { StayingTable }
+
+pub view StayingChapter() {
+  <section class="sheet">
+    <h2>"Every layer"</h2>
+    <p class="muted prose">
+      "The shares are Kaplan–Meier estimates. Someone who's still here counts for as long as they've "
+      "stayed so far, and never as a departure. Someone who rejoined counts once, with their spells "
+      "added up. In a small layer, one person makes a large difference."
+    </p>
+    <StayingTable cohorts={comparison.layers}/>
+  </section>
+}
