@@ -1,5 +1,5 @@
 // Lays a run of days along a line.
-import ../rules/days { Day, day_of, year_of }
+import ../rules/days { Day, day_of, days_in, year_of }
 import ./geometry { mix }
 
 pub data Axis { first: Int, last: Int, left: F64, right: F64 }
@@ -29,7 +29,19 @@ pub fn Axis.calendar_ticks(self) -> List<Tick> {
   ticks
 }
 
+// Marks some round numbers of years from the first day.
+pub fn Axis.anniversary_ticks(self) -> List<Tick> {
+  var ticks = List<Tick>(), years = 0
+  while @first + days_in(years) <= @last {
+    ticks.push(Tick { x: @x(@first + days_in(years)), label: "{years}" })
+    years += @years_per_tick()
+  }
+
+  ticks
+}
+
 test "years are marked as often as there's room for" {
   axis = Axis { first: day_of(1977, 4, 16), last: day_of(2001), left: 0.0, right: 300.0 }
   expect axis.calendar_ticks().map(tick => tick.label) == ["1980", "1985", "1990", "1995", "2000"]
+  expect axis.anniversary_ticks().map(tick => tick.label) == ["0", "5", "10", "15", "20"]
 }

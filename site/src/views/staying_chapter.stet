@@ -1,7 +1,12 @@
 import ../comparison
 import ./staying_table { StayingTable }
+import ./strata_chart { StrataChart }
 
 pub view StayingChapter() {
+  <section class="sheet">
+    <h2>"How long each intake stayed"</h2>
+    <StrataChart/>
+  </section>
   <section class="sheet">
     <h2>"Every layer"</h2>
     <p class="muted prose">
