@@ -7,6 +7,7 @@ pub const deep = "#0a222c"
 pub const ink = "#f4efe2"
 pub const muted = "#a9c3c6"
 pub const founders = "#ff8a50"
+pub const sides: [Str; 2] = ["#ffd166", "#7fd8ff"]
 
 // A layer's color, as a hue, a saturation and a lightness.
 pub data Dye { hue: F64, saturation: F64, lightness: F64 }

@@ -35,6 +35,28 @@ pub fn paint_strata(pen: Pen, chart: Chart, layers: [Stratum], today: Day) {
   pen.global_alpha = 1
 }
 
+// Picks out one curve, with a ring where its observations end.
+pub fn paint_compared(pen: Pen, curve: Trace, color: Str, opacity: F64) {
+  weight = ((curve.floor - curve.top) / 30.0).clamp(1.5, 3.0)
+  end = curve.steps[curve.steps.size - 1]
+  pen.global_alpha = opacity * 0.08
+  fill_under(pen, curve, color)
+  pen.global_alpha = opacity
+  line(pen, curve.steps, color, width: weight)
+  paint_shoots(pen, curve, color)
+  disc(pen, end, weight * 1.8, color)
+  disc(pen, end, weight, inks.deep)
+  pen.global_alpha = 1
+}
+
+// A length of stay has one place only when the layers begin together.
+pub fn paint_reading_line(pen: Pen, chart: Chart, length: Int) {
+  x = chart.time.left + chart.width_of(length)
+  if chart.slide < 1.0 or x > chart.time.right { return }
+  pen.set_line_dash([3, 4])
+  line(pen, [xy(x, chart.top), xy(x, chart.bottom)], inks.ink)
+}
+
 // The more curves there are, the fainter each is.
 fn outline_opacity(count: Size) -> F64 { (1.6 / F64(count).sqrt()).clamp(0.12, 0.7) }
 

@@ -1,11 +1,15 @@
 import ../comparison
+import ./comparison_panel { ComparisonPanel }
 import ./staying_table { StayingTable }
 import ./strata_chart { StrataChart }
 
 pub view StayingChapter() {
   <section class="sheet">
     <h2>"How long each intake stayed"</h2>
-    <StrataChart/>
+    <div class="comparing">
+      <StrataChart/>
+      <ComparisonPanel/>
+    </div>
   </section>
   <section class="sheet">
     <h2>"Every layer"</h2>

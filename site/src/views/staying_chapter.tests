@@ -49,3 +49,43 @@ test "the slider takes over from a glide" {
   wait(3s)
   expect tab.value("Slide the layers") == "0.5" and is_painted(tab, 8.0, 0.8)
 }
+
+// Of everyone, 6/7 stay past 2.5 years. Gus and Ed are set aside, and then Bo, Flo and Ann leave
+// in turn, which leaves a quarter of that.
+test "two groups are read at the same length of stay" {
+  tab = open_staying()
+  expect tab.texts(css(".group p")) == [
+    "100% stay over 5 years.",
+    "2 joined, 2 left, 0 still here.",
+    "86% stay over 5 years.",
+    "7 joined, 4 left, 3 still here.",
+  ]
+  tab.type(css("#years"), "10")
+  expect tab.texts(css(".group strong")) == ["All left", "21%"]
+  tab.type("With", "2024")
+  expect tab.is_visible("Too soon to say. The longest stay so far is 2.8 years.")
+}
+
+test "a layer that's clicked is drawn at its own shares, and no further than it was watched" {
+  tab = open_staying()
+  wait(500ms)
+  (x, y) = spot(tab, 3.0, 0.5)
+  tab.finger_down(css("#strata"), x, y)
+  tab.finger_up()
+  expect tab.value("Compare") == "2011"
+  tab.type("Slide the layers", "2")
+  wait(500ms)
+  expect is_painted(tab, 6.5, 0.75) and is_painted(tab, 15.3, 0.375)
+  expect is_painted(tab, 12.5, 3.0 / 14.0)
+  expect not is_painted(tab, 8.5, 0.75) and not is_painted(tab, 15.9, 0.375)
+}
+
+test "everyone stands in for a compared layer that has been erased" {
+  tab = open_staying()
+  tab.type("Compare", "2024")
+  tab.click("Members")
+  tab.click("Edit Gus")
+  tab.click("Erase")
+  tab.click("How long they stayed")
+  expect tab.value("Compare") == "Everyone"
+}

@@ -1,15 +1,17 @@
 // The picture of the sliding layers, with its controls.
 import browser
-import ../comparison { Arrangement }
-import ../picture/geometry { Extent }
-import ../picture/pen { extent_of, fresh_pen }
+import ../comparison { Arrangement, Group }
+import ../picture/geometry { Extent, xy }
+import ../picture/inks
+import ../picture/pen { Pen, extent_of, fresh_pen }
 import ../picture/strata { Chart }
-import ../picture/strata_picture { paint_strata }
+import ../picture/strata_picture { paint_compared, paint_reading_line, paint_strata }
 import ../records
+import ../rules/days { days_in }
 
 table caption(arrangement: Arrangement) -> Str {
   :as_laid => "Each layer begins at full thickness in its own year, and thins as its people leave."
-  :aligned => "Now everyone starts together. A short layer may only be young: look for its buds."
+  :aligned => "Now everyone starts together. A short layer may only be young."
   :overlaid => "Each curve is the share who stay that long. It ends where its observations end."
 }
 
@@ -19,11 +21,29 @@ pub view StrataChart() {
   live layers = @chart.strata(comparison.layers)
 
   task paint {
-    restart on @chart, @layers
+    restart on @chart, @layers, comparison.groups, comparison.years
 
     await next_draw()
     pen = fresh_pen(document.element("canvas#strata")) else return
     paint_strata(pen, @chart, @layers, records.today)
+    for side, group in reverse comparison.groups { paint_group(pen, group, inks.sides[side]) }
+
+    paint_reading_line(pen, @chart, days_in(comparison.years))
+  }
+
+  // Everyone's curve has no row of its own, so it fades in as the layers are overlaid.
+  fn paint_group(pen: Pen, group: Group, color: Str) {
+    if @layers.first_where(it => it.intake.label() == group.label) is some(layer) {
+      paint_compared(pen, layer.trace, color, 1.0)
+    } else {
+      whole_height = @chart.trace_of(group.curve, @chart.time.left, @chart.top, @chart.bottom)
+      paint_compared(pen, whole_height, color, @chart.overlay)
+    }
+  }
+
+  fn compare_layer_at(x: F64, y: F64) {
+    intake = @chart.layer_at(@layers, xy(x, y)) else return
+    comparison.pick(0, intake.label())
   }
 
   <figure>
@@ -49,6 +69,7 @@ pub view StrataChart() {
       role="img"
       aria-label="The layers' staying curves, whose figures are in the table below"
       on.mount={ResizeObserver(_ => @size = extent_of(element)).observe(element)}
+      on.click={compare_layer_at(event.x, event.y)}
     ></canvas>
     <figcaption>"{caption(comparison.arrangement)} A bud is someone who's still here."</figcaption>
   </figure>

@@ -1,0 +1,5 @@
+.comparing { display: grid; grid-template-columns: minmax(0, 1fr) 17rem; gap: 1.5rem 2rem; }
+
+@media (max-width: 900px) {
+  .comparing { grid-template-columns: minmax(0, 1fr); }
+}
