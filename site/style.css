@@ -1,6 +1,6 @@
 @import "stet/look";
 
-@palette { color: #e3c26b }
+@palette { color: #3f9aa8 }
 
 /* The page is the deep water under the island. picture/inks.stet has the first four colors too. */
 :root, .dark {
@@ -16,12 +16,15 @@
   --popover: #10303c;
   --popover-foreground: var(--ink);
   --muted: #153a47;
+  --secondary: #1c4757;
+  --secondary-foreground: var(--ink);
   --accent: #1a4352;
   --accent-foreground: var(--ink);
   --border: #22495a;
   --input: #678c96;
   --primary: #e3c26b;
   --primary-foreground: var(--deep);
+  --ring: #e3c26b;
   --primary-text: #e3c26b;
 
   --font-size: 15px;
@@ -68,6 +71,13 @@ h1, h2, h3 { font-family: var(--font-heading); font-weight: 500; letter-spacing:
 .moon-founding { background: var(--founders); }
 .moon-minority { background: linear-gradient(90deg, var(--founders) 50%, transparent 50%); }
 .moon-today { background: #9ed27e; border-color: #9ed27e; }
+
+@media (max-width: 860px) {
+  .masthead { column-gap: 0.5rem; }
+  .masthead h1 { font-size: 1.15rem; }
+  .masthead [role="tablist"] { order: 1; width: 100%; }
+  .club-menu .muted { display: none; }
+}
 
 .sheet {
   display: grid;

@@ -13,9 +13,9 @@ const everyone_label = "Everyone"
 pub data Group { label: Text, curve: Curve }
 
 pub table Arrangement | stop: F64 | label: Str {
-  as_laid  | 0.0 | "As they were laid"
-  aligned  | 1.0 | "Slide to a common beginning"
-  overlaid | 2.0 | "Overlay the curves"
+  as_laid             | 0.0       | "As they were laid"
+  aligned             | 1.0       | "Slide to a common beginning"
+  overlaid            | 2.0       | "Overlay the curves"
 }
 
 // How far the layers have moved, on the scale of the arrangements' stops.
@@ -48,7 +48,12 @@ pub action glide_to(target: Arrangement) {
   restart if running
 
   from = @progress
-  duration = if frames.prefers_stillness() { 0.0 } else { (target.stop - from).abs() * seconds_per_stop }
+  duration = if frames.prefers_stillness() {
+    0.0
+  } else {
+    (target.stop - from).abs() * seconds_per_stop
+  }
+
   var elapsed = 0.0, last_frame = await Window.next_frame()
   while elapsed < duration {
     part = elapsed / duration

@@ -9,9 +9,9 @@ pub data Hull { center: F64, top: F64, width: F64, height: F64 }
 
 pub fn waterline(stage: Extent) -> F64 { stage.height * 0.42 }
 
-// The island's area follows the number of members, and it fills the stage when there are `most`.
+// The island grows with its members, and fills the stage when there are `most`.
 pub fn Hull.new(stage: Extent, members: Size, most: Size) -> Hull {
-  scale = (F64(members) / F64(max(max(members, most), 1))).sqrt()
+  scale = (F64(members) / F64(max(max(members, most), 1))).pow(0.33)
   height = min(stage.height * 0.5 * scale, F64(members) * thickest_reed)
   Hull {
     center: stage.width * 0.53,

@@ -49,12 +49,15 @@ fn paint_reed(pen: Pen, reed: Reed, dye: Dye) {
   pen.stroke()
   pen.fill_style = dye.color(lighter: 2.5 * scatter(reed.who, 5))
   pen.fill()
-  if girth > 1.5 { paint_grain(pen, pose, girth, dye) }
+  if girth > 1.5 {
+    paint_grain(pen, pose, girth, dye, 0.12 * scatter(reed.who, 7))
+  }
+
   pen.restore()
 }
 
-// The fibers fray out at each end, and one tie round the middle makes the reeds easy to count.
-fn paint_grain(pen: Pen, pose: Pose, girth: F64, dye: Dye) {
+// The fibers fray out at each end, and one tie near the middle makes the reeds easy to count.
+fn paint_grain(pen: Pen, pose: Pose, girth: F64, dye: Dye, tie_at: F64) {
   pen.line_width = min(girth * 0.2, 1.3)
   for (offset, lighter) in [(-0.62, 14.0), (-0.2, -9.0), (0.15, 7.0), (0.58, -14.0)] {
     (reach, fray) = (pose.length / 2.0 + 5.0 + lighter * 0.25, -offset * girth * 0.45)
@@ -66,7 +69,8 @@ fn paint_grain(pen: Pen, pose: Pose, girth: F64, dye: Dye) {
     pen.stroke()
   }
 
-  tie = [xy(0.0, pose.bend - girth), xy(0.0, pose.bend + girth)]
+  x = pose.length * tie_at
+  tie = [xy(x, pose.bend - girth), xy(x, pose.bend + girth)]
   line(pen, tie, dye.color(lighter: -30.0), width: 3.0)
 }
 

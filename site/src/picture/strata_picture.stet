@@ -12,7 +12,7 @@ const label_gap = 14.0
 
 pub fn paint_strata(pen: Pen, chart: Chart, layers: [Stratum], today: Day) {
   pen.global_alpha = max(1.0 - 2.0 * chart.slide, 0.0)
-  paint_time(pen, chart, chart.time.calendar_ticks(), "Each layer starts in its own year")
+  paint_time(pen, chart, chart.time.calendar_ticks(), "The year that each layer was laid")
   pen.global_alpha = max(2.0 * chart.slide - 1.0, 0.0)
   paint_time(pen, chart, chart.time.anniversary_ticks(), "Years as a member")
   pen.global_alpha = chart.overlay

@@ -31,7 +31,7 @@ test "each member has one reed, with the founders' at the bottom" {
   tab = open_choir()
   tab.type("Date shown", "2014-01-15")
   expect names_from_top(tab) == ["Flo", "Di", "Bo", "Ann"]
-  expect tab.texts(css(".roll-call div")) == ["2011 Di · Flo", "Founders Ann · Bo"]
+  expect tab.texts(css(".roll-call div")) == ["2011 Di Flo", "Founders Ann Bo"]
 }
 
 test "a founder's reed is painted orange, until the last one leaves" {

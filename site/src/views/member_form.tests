@@ -42,7 +42,7 @@ test "a founder who rejoins is one reed again, and the last founder hasn't left 
   tab.click("Add their return")
   expect tab.count(css("tbody tr")) == 7
   tab.click("Island")
-  expect tab.texts(css(".roll-call div")) == ["2024 Gus", "2011 Di · Ed", "Founders Bo"]
+  expect tab.texts(css(".roll-call div")) == ["2024 Gus", "2011 Di Ed", "Founders Bo"]
   expect tab.has_text(css("#go-to-last_founder"), "Still here: Bo.")
 }
 

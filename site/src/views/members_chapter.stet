@@ -19,7 +19,13 @@ pub view MembersChapter() {
     <header class="row">
       <hgroup>
         <h2>{records.club.title()}</h2>
-        <p class="muted">"Enter everyone who ever belonged. The roll stays in this browser."</p>
+        <p class="muted">
+          if records.club.is_sample {
+            "These people are made up. Try changing them, or choose “Start your own”."
+          } else {
+            "Enter everyone who ever belonged. The roll stays in this browser."
+          }
+        </p>
       </hgroup>
       <div class="row end">
         <button class="ghost" disabled={not records.can_undo} on.click={records.step_back()}>

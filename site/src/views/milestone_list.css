@@ -11,7 +11,7 @@ li { display: grid; margin: 0; }
 
 button {
   display: grid;
-  align-content: start;
+  place-content: start;
   gap: 0.1rem;
   padding: 0.7rem 0.9rem;
   border: 1px solid var(--border);

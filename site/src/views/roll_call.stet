@@ -17,7 +17,7 @@ pub view RollCall() {
         dye = dye_of(intake, voyage.day)
         <div style.border-color="hsl({dye.hue.round()} {dye.saturation.round()}% 60%)">
           <dt>{intake.label()}</dt>
-          <dd>{reeds.map(who => records.history.people[who].name).join(" · ")}</dd>
+          for who in reeds { <dd>{records.history.people[who].name}</dd> }
         </div>
       }
     </dl>

@@ -45,7 +45,7 @@ pub view SheetImport(on.close) {
     on.close()
   }
 
-  <AlertDialog aria-labelledby="import-title" on.close={on.close()}>
+  <AlertDialog class="import" aria-labelledby="import-title" on.close={on.close()}>
     <form on.submit={add_rows()}>
       <h2 id="import-title">"Import a spreadsheet"</h2>
       <p class="muted">

@@ -10,8 +10,8 @@ import ../records
 import ../rules/days { days_in }
 
 table caption(arrangement: Arrangement) -> Str {
-  :as_laid => "Each layer begins at full thickness in its own year, and thins as its people leave."
-  :aligned => "Now everyone starts together. A short layer may only be young."
+  :as_laid  => "Each layer begins at full thickness in its own year, and thins as its people leave."
+  :aligned  => "Now everyone starts together. A short layer may only be young."
   :overlaid => "Each curve is the share who stay that long. It ends where its observations end."
 }
 
@@ -49,7 +49,10 @@ pub view StrataChart() {
   <figure>
     <div class="stops">
       for choice in Arrangement.all {
-        <button aria-pressed={choice == comparison.arrangement} on.click={comparison.glide_to(choice)}>
+        <button
+          aria-pressed={choice == comparison.arrangement}
+          on.click={comparison.glide_to(choice)}
+        >
           {choice.label}
         </button>
       }
