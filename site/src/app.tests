@@ -37,3 +37,12 @@ test "a saved club in which someone is doubled is refused" {
   expect tab.has_text(css(".alert"), "couldn't be read")
   expect tab.texts(css(".club-name")) == ["Heron Reach Rowing Club"]
 }
+
+test "every chapter fits a phone" {
+  tab = open_choir()
+  tab.resize(360, 740)
+  for chapter in Chapter.all {
+    tab.click(chapter.label)
+    expect not tab.overflows_horizontally(css("html"))
+  }
+}

@@ -4,8 +4,6 @@ pub data Extent { width: F64, height: F64 }
 
 pub fn xy(x: F64, y: F64) -> Point { Point { x, y } }
 
-pub fn Extent.is_narrow(self) -> Bool { @width < 640.0 }
-
 // Returns the number that's `part` of the way from `from` to `to`.
 pub fn mix(from: F64, to: F64, part: F64) -> F64 { from + (to - from) * part }
 

@@ -12,7 +12,7 @@ pub fn waterline(stage: Extent) -> F64 { stage.height * 0.42 }
 // The island grows with its members, and fills the stage when there are `most`.
 pub fn Hull.new(stage: Extent, members: Size, most: Size) -> Hull {
   scale = (F64(members) / F64(max(max(members, most), 1))).pow(0.33)
-  height = min(stage.height * 0.5 * scale, F64(members) * thickest_reed)
+  height = min(min(stage.height * 0.5, stage.width * 0.42) * scale, F64(members) * thickest_reed)
   Hull {
     center: stage.width * 0.53,
     top: waterline(stage) - max(height * share_above_water, min(height, thickest_reed) * 0.7),

@@ -90,10 +90,11 @@ fn paint_labels(pen: Pen, bands: [Band]) {
   pen.shadow_color = inks.deep
   pen.shadow_blur = 4
   for band in bands {
-    (x, y) = (band.edge.x, band.edge.y)
+    label = band.intake.label()
+    (x, y) = (max(band.edge.x, pen.measure_text(label).width + 28.0), band.edge.y)
     if last_y - y < label_gap { continue }
     line(pen, [xy(x - 22.0, y), xy(x - 13.0, y)], inks.muted)
-    write(pen, band.intake.label(), xy(x - 26.0, y), inks.ink, align: :right)
+    write(pen, label, xy(x - 26.0, y), inks.ink, align: :right)
     last_y = y
   }
 

@@ -5,8 +5,7 @@ import ./geometry { Extent, Point }
 
 pub type Pen = CanvasRenderingContext2D
 
-pub const small_font = "12px system-ui, sans-serif"
-pub const bold_font = "600 12px system-ui, sans-serif"
+const small_font = "12px system-ui, sans-serif"
 
 pub fn extent_of(canvas: HTMLCanvasElement) -> Extent {
   Extent { width: F64(canvas.client_width), height: F64(canvas.client_height) }

@@ -66,7 +66,7 @@ canvas.pointing { cursor: pointer; }
 /* On a narrow screen there's no spare water to write on, so these go under the picture. */
 @media (max-width: 760px) {
   .stage { display: grid; grid-template-columns: minmax(0, 1fr); }
-  canvas { height: 440px; }
+  canvas { height: 420px; }
   .finder, .aside { position: static; max-width: none; margin: 0 var(--margin) 0.9rem; }
   .finder { display: grid; order: 1; }
   .aside { min-height: 4.2rem; }

@@ -64,7 +64,10 @@ pub view IslandStage() {
       on.click={follow_reed_at(xy(event.x, event.y))}
     ></canvas>
     <hgroup class="caption">
-      <p class="club-name">{records.club.title()}</p>
+      <p class="club-name">
+        {records.club.title()}
+        if records.club.is_sample { <span class="narrow-only">" (made up)"</span> }
+      </p>
       <h2>{words.long_date(voyage.day)}</h2>
       <p class="headcount">{words.headcount(voyage.census)}</p>
       for milestone in voyage.marked
