@@ -13,8 +13,11 @@ pub fn extent_of(canvas: HTMLCanvasElement) -> Extent {
 
 // Wipes a canvas, and returns a pen that measures in CSS pixels and draws sharply on any screen.
 pub fn fresh_pen(canvas: HTMLCanvasElement) -> Pen? {
-  size = extent_of(canvas)
-  ratio = min(window.device_pixel_ratio, 2.0)
+  sized_pen(canvas, extent_of(canvas), min(window.device_pixel_ratio, 2.0))
+}
+
+// The canvas gets `ratio` pixels for each unit of `size`.
+pub fn sized_pen(canvas: HTMLCanvasElement, size: Extent, ratio: F64) -> Pen? {
   (width, height) =
     ((size.width * ratio).to_int_clamped(1), (size.height * ratio).to_int_clamped(1))
   if canvas.width != width { canvas.width = width }

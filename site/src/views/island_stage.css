@@ -39,7 +39,13 @@ canvas.pointing { cursor: pointer; }
   text-shadow: none;
 }
 
-.finder { position: absolute; inset: 1.1rem var(--margin) auto auto; }
+.tools {
+  position: absolute;
+  inset: 1.1rem var(--margin) auto auto;
+  display: grid;
+  grid-template-columns: minmax(0, 1fr) auto;
+  gap: 0.5rem;
+}
 
 .aside {
   position: absolute;
@@ -67,7 +73,7 @@ canvas.pointing { cursor: pointer; }
 @media (max-width: 760px) {
   .stage { display: grid; grid-template-columns: minmax(0, 1fr); }
   canvas { height: 420px; }
-  .finder, .aside { position: static; max-width: none; margin: 0 var(--margin) 0.9rem; }
-  .finder { display: grid; order: 1; }
+  .tools, .aside { position: static; max-width: none; margin: 0 var(--margin) 0.9rem; }
+  .tools { order: 1; }
   .aside { min-height: 4.2rem; }
 }

@@ -7,6 +7,7 @@ import ../picture/island_picture { paint_island, paint_spotlight }
 import ../picture/motion { ease }
 import ../picture/pen { extent_of, fresh_pen }
 import ../picture/weave { weave_on }
+import ../postcard
 import ../records
 import ../rules/person { Person }
 import ../spotlight
@@ -75,7 +76,10 @@ pub view IslandStage() {
         <p class="occasion">{milestone.occasion.title}</p>
       }
     </hgroup>
-    <div class="finder"><MemberFinder/></div>
+    <div class="tools">
+      <MemberFinder/>
+      <button on.click={postcard.save()}><Icon name={icons.image_down}/>"Save a picture"</button>
+    </div>
     <div class="aside" role="status">
       if @lit is some(who) {
         <NameTag person={records.history.people[who]} is_followed={spotlight.followed == who}/>
