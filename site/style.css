@@ -21,7 +21,9 @@
   --accent: #1a4352;
   --accent-foreground: var(--ink);
   --border: #22495a;
-  --input: #678c96;
+  --sidebar: var(--deep);
+  --destructive: #ffa39a;
+  --input: #7298a2;
   --primary: #e3c26b;
   --primary-foreground: var(--deep);
   --ring: #e3c26b;

@@ -26,6 +26,7 @@ pub fn Spell.days_by(self, day: Day) -> Int { max(0, min(@left else day, day) - 
 pub type Person { pub readonly name: Text, pub readonly spells: List<Spell> }
   claim @spells.size > 0
   // The spells are in order, and no day is in two of them.
+  // allow(slow-guard): one person has only a few spells.
   claim every later in 0..@spells.size {
     every earlier in 0..later { @spells[earlier].has_ended_by(@spells[later].joined) }
   }

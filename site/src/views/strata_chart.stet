@@ -72,6 +72,7 @@ pub view StrataChart() {
       role="img"
       aria-label="The layers' staying curves, whose figures are in the table below"
       on.mount={ResizeObserver(_ => @size = extent_of(element)).observe(element)}
+      // allow(a11y): the keyboard picks a layer in the panel beside the picture.
       on.click={compare_layer_at(event.x, event.y)}
     ></canvas>
     <figcaption>"{caption(comparison.arrangement)} A bud is someone who's still here."</figcaption>
