@@ -1,6 +1,8 @@
-import test_tabs { css, open_tab }
+import test_tabs { css, open_tab, role, wait }
+import ./rules/club { Club }
 import ./rules/days { day_of }
-import ./views/fixtures { open_choir }
+import ./rules/person { Spell }
+import ./views/fixtures { choir, open_choir, open_choir_roll, open_club, table_rows }
 
 with test_tabs
 
@@ -45,4 +47,55 @@ test "every chapter fits a phone" {
     tab.click(chapter.label)
     expect not tab.overflows_horizontally(css("html"))
   }
+}
+
+test "playing waits while another chapter is open" {
+  tab = open_choir()
+  tab.click("Play the years")
+  tab.click("Members")
+  wait(30s)
+  tab.click("Island")
+  expect tab.texts(css(".caption h2")) == ["March 1, 2010"]
+}
+
+test "someone who has given notice becomes a departure at midnight" {
+  var club = choir()
+  club.roll.add("Hal", Spell { joined: day_of(2026, 3, 2), left: day_of(2027, 3, 2) })
+  tab = open_club(club)
+  tab.click("How long they stayed")
+  expect table_rows(tab)[3] == "2026 1 1 Too soon Too soon Too soon Not yet 364 days"
+  wait(16h)
+  expect table_rows(tab)[3] == "2026 1 0 All left All left All left 1.0 years 1.0 years"
+}
+
+test "a change that can't be saved is said to be so, and can still be downloaded" {
+  tab = open_choir_roll()
+  tab.set_storage_full(true)
+  tab.click("Import")
+  tab.paste("Rows", "Hal,2025-02-01")
+  tab.click("Add 1 row")
+  expect tab.has_text(role(:alert), "save")
+  tab.click("Download")
+  expect tab.downloads()[0].text().contains("Hal,2025-02-01,")
+}
+
+test "a club of five thousand over a century" {
+  set_time_limit(3m)
+  var club = Club {}
+  for i in 0..5000 {
+    joined = day_of(1927) + i * 7
+    left: Int? = if i % 5 == 0 { none } else { joined + 1 + i * 37 % 1500 }
+    club.roll.add("Member {i}", Spell { joined, left })
+  }
+
+  tab = open_club(club)
+  wait(1s)
+  expect tab.name_of(css("#island")).starts_with("An island of 1,000 reeds in 97 layers")
+  tab.click("How long they stayed")
+  expect tab.is_visible("5000 joined, 4000 left, 1000 still here.")
+}
+
+test "random use breaks nothing" {
+  set_time_limit(3m)
+  open_choir().run_random_steps(60)
 }

@@ -1,3 +1,6 @@
+// Which of the page's chapters is open.
+import ./voyage
+
 pub table Chapter | label: Str {
   island          | "Island"
   staying         | "How long they stayed"
@@ -6,4 +9,7 @@ pub table Chapter | label: Str {
 
 pub var chapter = Chapter.island
 
-pub fn open(next: Chapter) { @chapter = next }
+pub fn open(next: Chapter) {
+  voyage.pause()
+  @chapter = next
+}
