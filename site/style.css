@@ -3,7 +3,7 @@
 @palette { color: #3f9aa8 }
 
 /* The page is the deep water under the island. picture/inks.stet has the first four colors too. */
-:root, .dark {
+:root:has(.dark), .dark {
   --deep: #0a222c;
   --ink: #f4efe2;
   --muted-foreground: #a9c3c6;
@@ -21,7 +21,6 @@
   --accent: #1a4352;
   --accent-foreground: var(--ink);
   --border: #22495a;
-  --sidebar: var(--deep);
   --destructive: #ffa39a;
   --input: #7298a2;
   --primary: #e3c26b;

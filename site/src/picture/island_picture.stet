@@ -9,12 +9,18 @@ import ./weave { Band, Pose, Reed, Weave }
 
 const label_gap = 16.0
 
+// Any more reeds than this are too thin to show an outline or a grain, and too slow to paint so.
+const most_detailed_reeds = 300
+
 pub fn paint_island(pen: Pen, stage: Extent, day: Day, woven: Weave, seconds: F64) {
   scenery.paint_lake(pen, stage, seconds)
   pen.save()
   pen.translate(0, bob(seconds))
   if not woven.bands.is_empty() { scenery.paint_clubhouse(pen, woven.hull) }
-  for reed in woven.reeds { paint_reed(pen, reed, dye_of(reed.intake, day)) }
+  is_detailed = woven.reeds.size <= most_detailed_reeds
+  for reed in woven.reeds {
+    paint_reed(pen, reed, dye_of(reed.intake, day), is_detailed: is_detailed)
+  }
 
   pen.restore()
   scenery.paint_surface(pen, stage, seconds)
@@ -36,7 +42,7 @@ pub fn paint_spotlight(pen: Pen, day: Day, woven: Weave, who: Size, seconds: F64
 fn bob(seconds: F64) -> F64 { 1.5 * (seconds * 0.9).sin() }
 
 // A reed is drawn as a sheaf with pointed ends.
-fn paint_reed(pen: Pen, reed: Reed, dye: Dye) {
+fn paint_reed(pen: Pen, reed: Reed, dye: Dye, is_detailed: Bool = true) {
   pose = reed.pose
   girth = pose.thickness * 0.66
   pen.save()
@@ -44,12 +50,15 @@ fn paint_reed(pen: Pen, reed: Reed, dye: Dye) {
   pen.rotate(pose.tilt)
   pen.global_alpha = pose.opacity
   trace_sheaf(pen, pose.length / 2.0, pose.bend - girth, pose.bend + girth)
-  pen.stroke_style = dye.color(lighter: -32.0)
-  pen.line_width = min(girth, 2.5)
-  pen.stroke()
-  pen.fill_style = dye.color(lighter: 2.5 * scatter(reed.who, 5))
+  if is_detailed {
+    pen.stroke_style = dye.color(lighter: -32.0)
+    pen.line_width = min(girth, 2.5)
+    pen.stroke()
+  }
+
+  pen.fill_style = dye.color(lighter: scatter(reed.who, 5) * (if is_detailed { 2.5 } else { 6.0 }))
   pen.fill()
-  if girth > 1.5 {
+  if is_detailed {
     paint_grain(pen, pose, girth, dye, 0.12 * scatter(reed.who, 7))
   }
 

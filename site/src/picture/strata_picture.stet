@@ -26,6 +26,7 @@ pub fn paint_strata(pen: Pen, chart: Chart, layers: [Stratum], today: Day) {
   for layer in layers {
     dye = dye_of(layer.intake, today)
     fill_under(pen, layer.trace, dye.color(opacity: solidity))
+    paint_grain(pen, layer.trace, dye.color(lighter: -10.0, opacity: solidity))
     line(pen, layer.trace.steps, dye.color(opacity: chart.overlay * outline_opacity(layers.size)))
   }
 
@@ -63,6 +64,16 @@ fn outline_opacity(count: Size) -> F64 { (1.6 / F64(count).sqrt()).clamp(0.12, 0
 fn fill_under(pen: Pen, curve: Trace, color: Str) {
   (first, last) = (curve.steps[0], curve.steps[curve.steps.size - 1])
   shape(pen, curve.steps + [xy(last.x, curve.floor), xy(first.x, curve.floor)], color)
+}
+
+// Rules lines along a thick layer, each as far as the curve stays above it.
+fn paint_grain(pen: Pen, curve: Trace, color: Str) {
+  count = ((curve.floor - curve.top) / 7.0).to_int_clamped(1, 20)
+  for i in 1..count {
+    y = mix(curve.floor, curve.top, F64(i) / F64(count))
+    end = curve.steps.last_where(point => point.y <= y) else continue
+    line(pen, [xy(curve.steps[0].x, y), xy(end.x, y)], color)
+  }
 }
 
 fn paint_shoots(pen: Pen, curve: Trace, color: Str) {

@@ -42,10 +42,11 @@ canvas.pointing { cursor: pointer; }
 .tools {
   position: absolute;
   inset: 1.1rem var(--margin) auto auto;
-  display: grid;
-  grid-template-columns: minmax(0, 1fr) auto;
+  display: flex;
   gap: 0.5rem;
 }
+
+.tools :global(input) { flex: 1; width: 11rem; min-width: 0; }
 
 .aside {
   position: absolute;

@@ -54,6 +54,7 @@ pub view IslandStage() {
   live adrift = @woven.reeds.count(reed => reed.is_adrift)
 
   <div class="stage">
+    // allow(a11y): the keyboard follows a reed through the finder.
     <canvas
       id="island"
       role="img"
@@ -62,7 +63,6 @@ pub view IslandStage() {
       on.mount={await animate(element)}
       on.pointermove={if not event.touch { @pointer = xy(event.x, event.y) }}
       on.pointerleave={@pointer = none}
-      // allow(a11y): the keyboard follows a reed through the finder.
       on.click={follow_reed_at(xy(event.x, event.y))}
     ></canvas>
     <hgroup class="caption">

@@ -30,7 +30,7 @@ pub view MemberTable() {
   var editing: Person? = none
   live rows = records.history.people.map(person => row_of(records.history, person))
   live columns = [
-    column("name", "Name", cell_class: "wrap"),
+    column("name", "Name"),
     column("layer", "Layer", sortable: false),
     column("joined", "First joined"),
     column("left", "Last left"),

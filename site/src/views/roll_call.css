@@ -1,3 +1,6 @@
+/* While it's below the window, it needn't be laid out for every frame that's played. */
+section { content-visibility: auto; contain-intrinsic-height: auto 30rem; }
+
 .roll-call { display: block; columns: 17rem; column-gap: 2rem; }
 
 .roll-call div {

@@ -10,7 +10,7 @@ import ../records
 import ../rules/days { days_in }
 
 table caption(arrangement: Arrangement) -> Str {
-  :as_laid  => "Each layer begins at full thickness in its own year, and thins as its people leave."
+  :as_laid  => "Each layer starts in its own year. From there it shows lengths of stay, not dates."
   :aligned  => "Now everyone starts together. A short layer may only be young."
   :overlaid => "Each curve is the share who stay that long. It ends where its observations end."
 }
@@ -67,12 +67,12 @@ pub view StrataChart() {
         on.input={comparison.slide_by_hand(value)}
       />
     </div>
+    // allow(a11y): the keyboard picks a layer in the panel beside the picture.
     <canvas
       id="strata"
       role="img"
       aria-label="The layers' staying curves, whose figures are in the table below"
       on.mount={ResizeObserver(_ => @size = extent_of(element)).observe(element)}
-      // allow(a11y): the keyboard picks a layer in the panel beside the picture.
       on.click={compare_layer_at(event.x, event.y)}
     ></canvas>
     <figcaption>"{caption(comparison.arrangement)} A bud is someone who's still here."</figcaption>

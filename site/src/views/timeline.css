@@ -34,7 +34,7 @@ input[type="range"] {
   cursor: ew-resize;
 }
 
-input[type="range"]:focus-visible { outline: 2px solid var(--primary); border-radius: 6px; }
+input[type="range"]:focus-visible { outline: 2px solid var(--primary); outline-offset: -2px; }
 input::-webkit-slider-runnable-track { height: 56px; background: none; }
 input::-moz-range-track, input::-moz-range-progress { background: none; }
 
