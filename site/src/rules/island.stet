@@ -54,6 +54,13 @@ pub fn adrift_on(history: History, day: Day) -> List<Drifter> {
     drifter.who < history.people.size and not history.people[drifter.who].is_member_on(day)
   }
 
+  // Everyone who has lately left is.
+  claim every who in 0..history.people.size {
+    if history.people[who].away_since(day) is some(left) and day - left < drift_days {
+      result.any(drifter => drifter.who == who)
+    }
+  }
+
   // Nobody drifts twice, even one who has left twice.
   claim every i in 1..result.size { result[i - 1].who < result[i].who }
 

@@ -89,3 +89,11 @@ test "everyone stands in for a compared layer that has been erased" {
   tab.click("How long they stayed")
   expect tab.value("Compare") == "Everyone"
 }
+
+test "for someone who prefers less motion, the layers don't glide" {
+  tab = open_staying()
+  tab.set_reduced_motion(true)
+  tab.click("Overlay the curves")
+  wait(500ms)
+  expect tab.value("Slide the layers") == "2"
+}

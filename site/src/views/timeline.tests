@@ -1,5 +1,6 @@
 import test_tabs { BrowserTab, css, open_tab, wait }
 import ../rules/days { day_of }
+import ./fixtures { open_choir }
 
 with test_tabs
 
@@ -45,4 +46,17 @@ test "a date outside the club's history goes to the nearest day in it" {
   expect date_shown(tab) == "January 1, 2027"
   tab.press("enter")
   expect date_shown(tab) == "April 16, 1977" and tab.value("Date shown") == "1977-04-16"
+}
+
+// The choir had six members at most, so each is six pixels high. Founders are orange, others green.
+test "the picture behind the slider counts the founders and the others" {
+  tab = open_choir()
+  wait(500ms)
+  width = tab.bounding_box(css("#tide")).width
+  for (years, founders, others) in [(0.5, 2, 0), (3.0, 1, 3), (4.5, 2, 2), (16.0, 0, 3)] {
+    column =
+      List.filled_by(6, i => tab.color_at(css("#tide"), width * years / 17.0, 45.0 - 6.0 * F64(i)))
+    expect column.count(color => color.r > color.g) == founders
+    expect column.count(color => color.g > color.r) == others
+  }
 }
