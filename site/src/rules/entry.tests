@@ -28,3 +28,12 @@ test "correcting a misspelled name joins two records into one person" {
   correct(edit members, "Anne Lee", "Ann Lee", [between("2010-01-01")], now)
   expect members.by_seniority().map(it => (it.name, it.spells.size)) == [("Ann Lee", 2)]
 }
+
+// The claims name a person by their tidied name, but the page looks them up by what was typed.
+test "someone is found by the name that they were entered under" (name: Text) {
+  typed = each(name, " {name}\u{a0}\u{2003}{name}\t")
+  if tidy(typed).is_empty() { return }
+  var members = Roll()
+  enter(edit members, typed, between("2000-01-01", "2005-02-03"), now)
+  expect members.find(typed)?.spells == [Spell { joined: day_of(2000), left: day_of(2005, 2, 3) }]
+}

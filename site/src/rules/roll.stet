@@ -20,6 +20,11 @@ pub fn Roll.new() -> Roll { Roll { people: Map() } }
 
 pub fn Roll.find(self, name: Str) -> read Person? { @people.get(key_of(name)) }
 
+// Someone who isn't on the roll has no spells.
+pub spec fn Roll.spells_under(self, key: Str) -> [Spell] {
+  if @people.get(key) is some(person) { person.spells } else { [] }
+}
+
 // Records a spell. If the name is already on the roll, it's that person who has rejoined.
 pub fn Roll.add(edit self, name: Str, spell: Spell) {
   spec known = (old @people).get(key_of(name))
@@ -29,8 +34,17 @@ pub fn Roll.add(edit self, name: Str, spell: Spell) {
     @people.get(key_of(name)) is some(person) and person.spells.has(spell)
   }
 
+  // Someone who rejoins keeps their earlier spells and the spelling of their name.
+  claim if succeeds {
+    is_permutation(@spells_under(key_of(name)), (old self).spells_under(key_of(name)) + [spell])
+  }
+
+  claim if known is some(person) { @people.get(key_of(name))?.name == person.name }
   claim if known is not none { @people.size == old @people.size }
+
+  // Nobody else is changed, lost or added.
   claim every key, person in old @people { key == key_of(name) or @people.get(key) == person }
+  claim every key, _ in @people { key == key_of(name) or (old @people).has(key) }
 
   key = key_of(name)
   if edit @people.get(key) is some(person) {
@@ -43,6 +57,7 @@ pub fn Roll.add(edit self, name: Str, spell: Spell) {
 pub fn Roll.remove(edit self, name: Str) {
   claim not @people.has(key_of(name))
   claim every key, person in old @people { key == key_of(name) or @people.get(key) == person }
+  claim every key, _ in @people { (old @people).has(key) }
 
   _ = @people.swap_remove(key_of(name))
 }
