@@ -25,7 +25,7 @@ These are our answers, for the owner to confirm.
 - **A name is a person,** whatever its capitals and spacing. Two people who share one need an initial or a nickname.
 - **Someone who rejoins** goes back to their first layer. Their stay is their spells added up, and is a departure only if they aren't a member today.
 - **Staying curves** are Kaplan–Meier estimates as of today, whatever date the island shows. As with any such curve, one falls to 0% if its longest stay has ended, even while someone with a shorter stay is still there.
-- **An import** adds nothing until every row can be read, and skips rows that are already on the roll.
+- **An import** adds nothing until every row can be read, and skips rows that are already on the roll. It passes over wholly blank rows and headings. A heading has no digit in its date columns, and its second cell tells of joining. It also needs a usual title, such as "Name", over the names, or usual titles, such as "From" and "To", over both dates. A doubtful row is reported.
 
 ## The rules, and how they're checked
 

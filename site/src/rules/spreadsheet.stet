@@ -7,6 +7,12 @@ import ./person { Spell }
 import ./roll { Roll }
 import ./written_date { DateOrder, read_date }
 
+// The words that the columns' titles are made of.
+const name_words = "name names full first last surname member members member's person who"
+const date_words = """
+  date of on join joined joining start started from since leave left leaving end ended to until
+  """
+
 pub fn sheet_of(members: Roll) -> Text {
   var out = csv.Writer.for_people(',', columns: [:words])
   out.write_row(["Name", "Joined", "Left"])
@@ -41,7 +47,7 @@ pub fn read_sheet(text: Str, order: DateOrder, onto: Roll, today: Day) -> Readin
 
     if not has_row { return reading }
     cells = List.filled_by(3, i => csv.unescape_formula((rows.row.get(i) else "").trim()))
-    if cells.all(cell => cell.is_empty()) or is_heading(cells) { continue }
+    if rows.row.all(cell => cell.is_blank()) or is_heading(cells) { continue }
     reading.add_row(cells, order, today) catch fault {
       reading.problems.push(Problem { line: rows.line, name: cells[0], fault })
     }
@@ -50,9 +56,23 @@ pub fn read_sheet(text: Str, order: DateOrder, onto: Roll, today: Day) -> Readin
 
 // Any other heading is reported as a bad date, so a column of birthdays is never read as joinings.
 fn is_heading(cells: [Text]) -> Bool {
-  second = cells[1].lower_ascii()
-  if second.bytes.any(byte => byte.is_digit()) { return false }
-  second.contains("join") or second.contains("start") or second is "from" | "since"
+  if has_digit(cells[1]) or has_digit(cells[2]) or not tells_of_joining(cells[1]) { return false }
+
+  // "From the start" tells of joining too, so another column has to bear the heading out.
+  is_title(cells[0], name_words)
+    or (is_title(cells[1], date_words) and is_title(cells[2], date_words))
+}
+
+fn has_digit(cell: Str) -> Bool { cell.bytes.any(byte => byte.is_digit()) }
+
+fn tells_of_joining(cell: Str) -> Bool {
+  lower = cell.lower_ascii()
+  lower.contains("join") or lower.contains("start") or lower is "from" | "since"
+}
+
+fn is_title(cell: Str, vocabulary: Str) -> Bool {
+  (spaced, known) = (cell.lower_ascii().replace("_", " "), vocabulary.words().list())
+  not spaced.is_blank() and spaced.words().list().all(word => known.has(word))
 }
 
 fn Reading.add_row(edit self, cells: [Text], order: DateOrder, today: Day) {

@@ -45,3 +45,35 @@ test "each bad row is reported, and an unreadable leaving date isn't taken as st
 }
 
 expect read_afresh("Name,Born,Joined").problems.map(it => it.fault) == [Fault.not_a_date("Born")]
+
+test "a member whose joining is told in words is reported, and not taken for a heading" {
+  (above, line) = each(("", 1), ("Name,Joined,Left\n", 2), ("Bo,1990-01-01,\n", 2))
+  (joined, left) = each(
+    ("from the start", "1999-05-01"),
+    ("from the start", ""),
+    ("from the start", "left"),
+    ("joined at school", "still here"),
+    ("Start", ""),
+    ("since", "1999-05-01"),
+  )
+  expect read_afresh("{above}Ann,{joined},{left}").problems
+    == [Problem { line, name: "Ann", fault: :not_a_date(joined) }]
+}
+
+test "the usual headings are passed over, even where two sheets have been put together" {
+  heading = each(
+    "Name,Joined",
+    "FULL NAME,Date joined (dd/mm/yyyy),Notes",
+    "member_name,start_date,end_date",
+    "Who,Since,",
+    "Singer,From,To",
+    ",Date of joining,Date of leaving",
+  )
+  reading = read_afresh("{heading}\nAnn,1990-01-01\n{heading}\nBo,1991-01-01")
+  expect reading.added == 2 and reading.problems.is_empty()
+}
+
+test "a row that has slipped to the right isn't taken for a blank" {
+  expect read_afresh("Bo,1990-01-01\n,,,Ann,1990-01-01\n, ,,, ").problems
+    == [Problem { line: 2, name: "", fault: :refused(:no_name) }]
+}
