@@ -4,7 +4,7 @@ import time { Date }
 import ./days { Day, date_of }
 import ./entry { Dates, Mistake, enter }
 import ./person { Spell }
-import ./roll { Roll }
+import ./roll { Roll, key_of, tidy }
 import ./written_date { DateOrder, read_date }
 
 // The words that the columns' titles are made of.
@@ -33,34 +33,94 @@ pub data Problem { line: Size, name: Text, fault: Fault }
 // `roll` has the sheet's rows added. A row that was on it already is one of the `repeated`.
 pub data Reading { roll: Roll, added: Size = 0, repeated: Size = 0, problems: List<Problem> = [] }
 
+// A row is blank only if any cells after these three are too.
+data Row { line: Size, name: Text, joined: Text, left: Text, is_blank: Bool }
+
+// No rows can be told apart after broken quotes, so `broken_at` is the line where they stop.
+data Sheet { rows: List<Row> = [], broken_at: Size? = none }
+
 pub fn read_sheet(text: Str, order: DateOrder, onto: Roll, today: Day) -> Reading {
+  read_rows(split_sheet(text), order, onto, today)
+}
+
+fn split_sheet(text: Str) -> Sheet {
   // Cells that are copied from a spreadsheet have tabs between them, whatever commas are in them.
   separator: csv.Separator = if text.has('\t') { '\t' } else { csv.guess_separator(text) }
   repaired =
     csv.repair(text, separator, csv.Leniency { quotes: :allow_stray, trim_around_quotes: true })
-  var rows = csv.reader(repaired, separator), reading = Reading { roll: onto }
+  var reader = csv.reader(repaired, separator), sheet = Sheet {}
   loop {
-    has_row = rows.next() catch error {
-      reading.problems.push(Problem { line: error.line, name: "", fault: :broken_quotes })
+    has_row = reader.next() catch error {
+      sheet.broken_at = error.line
       false
     }
 
-    if not has_row { return reading }
-    cells = List.filled_by(3, i => csv.unescape_formula((rows.row.get(i) else "").trim()))
-    if rows.row.all(cell => cell.is_blank()) or is_heading(cells) { continue }
-    reading.add_row(cells, order, today) catch fault {
-      reading.problems.push(Problem { line: rows.line, name: cells[0], fault })
+    if not has_row { return sheet }
+    cells = List.filled_by(3, i => csv.unescape_formula((reader.row.get(i) else "").trim()))
+    is_blank = reader.row.all(cell => cell.is_blank())
+    sheet.rows.push(Row {
+      line: reader.line,
+      name: cells[0],
+      joined: cells[1],
+      left: cells[2],
+      is_blank,
+    })
+  }
+}
+
+fn read_rows(sheet: Sheet, order: DateOrder, onto: Roll, today: Day) -> Reading {
+  // Each row but a heading or a blank is counted once, as added, repeated or a problem.
+  claim result.added + result.repeated + result.problems.size
+    == sheet.rows.count(row => not row.is_blank and not row.is_heading())
+      + Int(sheet.broken_at is not none)
+
+  // Nobody is left out unawares: a row that isn't reported is on the roll, with its own dates.
+  claim every row in sheet.rows {
+    row.is_blank
+      or row.is_heading()
+      or result.problems.any(problem => problem.line == row.line)
+      or row.is_on(result.roll, order)
+  }
+
+  // Every spell that was on the roll still is.
+  claim keeps_spells(onto, result.roll)
+
+  var reading = Reading { roll: onto }
+  for row in sheet.rows {
+    if row.is_blank or row.is_heading() { continue }
+    reading.add_row(row, order, today) catch fault {
+      reading.problems.push(Problem { line: row.line, name: row.name, fault })
     }
+  }
+
+  if sheet.broken_at is some(line) {
+    reading.problems.push(Problem { line, name: "", fault: :broken_quotes })
+  }
+
+  reading
+}
+
+spec fn Row.is_on(self, members: Roll, order: DateOrder) -> Bool {
+  @dates(order) returns dates
+    and dates.spell() is some(spell)
+    and members.spells_under(key_of(tidy(@name))).has(spell)
+}
+
+spec fn keeps_spells(earlier: Roll, later: Roll) -> Bool {
+  every key, person in earlier.people {
+    every spell in person.spells { later.spells_under(key).has(spell) }
   }
 }
 
 // Any other heading is reported as a bad date, so a column of birthdays is never read as joinings.
-fn is_heading(cells: [Text]) -> Bool {
-  if has_digit(cells[1]) or has_digit(cells[2]) or not tells_of_joining(cells[1]) { return false }
+fn Row.is_heading(self) -> Bool {
+  // A row with anything like a date in it is never passed over.
+  claim if result { not (@joined + @left).any(byte => '0' <= byte <= '9') }
+
+  if has_digit(@joined) or has_digit(@left) or not tells_of_joining(@joined) { return false }
 
   // "From the start" tells of joining too, so another column has to bear the heading out.
-  is_title(cells[0], name_words)
-    or (is_title(cells[1], date_words) and is_title(cells[2], date_words))
+  is_title(@name, name_words) or (is_title(@joined, date_words) and is_title(@left, date_words))
 }
 
 fn has_digit(cell: Str) -> Bool { cell.bytes.any(byte => byte.is_digit()) }
@@ -75,9 +135,17 @@ fn is_title(cell: Str, vocabulary: Str) -> Bool {
   not spaced.is_blank() and spaced.words().list().all(word => known.has(word))
 }
 
-fn Reading.add_row(edit self, cells: [Text], order: DateOrder, today: Day) {
-  dates = Dates { joined: date_in(cells[1], order), left: date_in(cells[2], order) }
-  enter(edit @roll, cells[0], dates, today) catch mistake {
+fn Reading.add_row(edit self, row: Row, order: DateOrder, today: Day) {
+  claim @added + @repeated == old @added + old @repeated + Int(succeeds)
+  claim @problems == old @problems
+  claim if succeeds { row.is_on(@roll, order) }
+  claim keeps_spells(old @roll, @roll)
+
+  // Only a row that's counted as added changes the roll.
+  claim @added > old @added or @roll == old @roll
+
+  dates = row.dates(order)
+  enter(edit @roll, row.name, dates, today) catch mistake {
     if not (mistake is :overlap(clash) and is_same(clash.existing, dates)) {
       fail Fault.refused(mistake)
     }
@@ -87,6 +155,10 @@ fn Reading.add_row(edit self, cells: [Text], order: DateOrder, today: Day) {
   }
 
   @added += 1
+}
+
+fn Row.dates(self, order: DateOrder) -> Dates {
+  Dates { joined: date_in(@joined, order), left: date_in(@left, order) }
 }
 
 fn date_in(cell: Str, order: DateOrder) -> Date? {

@@ -77,3 +77,59 @@ test "a row that has slipped to the right isn't taken for a blank" {
   expect read_afresh("Bo,1990-01-01\n,,,Ann,1990-01-01\n, ,,, ").problems
     == [Problem { line: 2, name: "", fault: :refused(:no_name) }]
 }
+
+type Line = heading | empty | empty_cells | member(Entry) | vague(Entry) | nameless(Entry)
+
+fn cells_of(line: Line) -> List<Text> {
+  match line {
+    :heading => ["Name", "Joined", "Left"]
+    :empty => []
+    :empty_cells => ["", " ", ""]
+    :member(entry) => [entry.name(), "{date_of(entry.spell().joined)}", leaving_cell(entry)]
+    :vague(entry) => [entry.name(), "from the start", leaving_cell(entry)]
+    :nameless(entry) => ["", "{date_of(entry.spell().joined)}", leaving_cell(entry)]
+  }
+}
+
+fn leaving_cell(entry: Entry) -> Text { entry.spell().left.map(day => "{date_of(day)}") else "" }
+
+fn spells_on(members: Roll) -> List<(Text, Spell)> {
+  members.by_seniority().flat_map(member => member.spells.map(spell => (copy member.name, spell)))
+}
+
+fn share_a_day(a: Spell, b: Spell) -> Bool {
+  max(a.joined, b.joined) < min(a.left else now, b.left else now)
+}
+
+// The lines come twice, so that many are repeats.
+test "each row is added, repeated or reported, as in a plain list" (
+  earlier: List<Entry>,
+  lines: List<Line>,
+) {
+  separator = each(",", ";", "\t")
+  var text = "", kept = spells_on(roll_of(earlier)), added = 0, repeated = 0, reported = List<Int>()
+  for at, line in lines + lines {
+    text += "{cells_of(line).join(separator)}\r\n"
+    if line is :heading | :empty | :empty_cells { continue }
+    :member(entry) = line else {
+      reported.push(at + 1)
+      continue
+    }
+
+    if kept.has((entry.name(), entry.spell())) {
+      repeated += 1
+    } else if kept.any(
+      ((name, spell)) => name == entry.name() and share_a_day(spell, entry.spell())
+    ) {
+      reported.push(at + 1)
+    } else {
+      kept.push((entry.name(), entry.spell()))
+      added += 1
+    }
+  }
+
+  reading = read_sheet(text, :day_first, roll_of(earlier), now)
+  expect reading.added == added and reading.repeated == repeated
+  expect reading.problems.map(problem => Int(problem.line)) == reported
+  expect Set.of(spells_on(reading.roll)) == Set.of(kept)
+}

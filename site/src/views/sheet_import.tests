@@ -47,3 +47,14 @@ test "a file that isn't text is refused, and what was pasted outlasts an Escape"
   tab.click("Import")
   expect tab.value("Rows") == "Hal,2025-02-01"
 }
+
+test "members who joined from the start hold up the import, and each is shown or counted" {
+  tab = open_choir_roll()
+  tab.click("Import")
+  vague = ["Ida", "Jo", "Kit", "Lou", "Mo", "Ned"].map(name => "{name},from the start,1999-05-01")
+  tab.paste("Rows", "Name,Joined,Left\nHal,2025-02-01,\n" + vague.join("\n"))
+  shown = tab.texts(css(".problems li"))
+  expect shown[0] == "Line 3, Ida: “from the start” isn't a full date, such as 1987-04-03."
+  expect shown[4..] == ["And 2 more."]
+  expect tab.is_disabled("Add rows")
+}
