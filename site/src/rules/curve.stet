@@ -28,6 +28,17 @@ pub type Curve {
   claim every i in 1..@drops.size {
     @drops[i - 1].days < @drops[i].days and @drops[i - 1].share >= @drops[i].share
   }
+  claim every later in 0..@drops.size {
+    every earlier in 0..later { @drops[earlier].days < @drops[later].days }
+  }
+  // Each drop keeps as much of the share before it as stayed on of those who were watched.
+  claim every i, drop in @drops {
+    follows_from(drop, if i == 0 { whole } else { @drops[i - 1].share })
+  }
+
+spec fn follows_from(drop: Drop, share: Int) -> Bool {
+  drop.watched > 0 and drop.share == share * (drop.watched - drop.left) / drop.watched
+}
 
 spec fn is_true_to(drop: Drop, stays: [Stay]) -> Bool {
   drop.left > 0
@@ -86,6 +97,20 @@ fn next_departure(stays: [Stay], reached: Int) -> Size? {
 pub fn Curve.share_after(self, days: Int) -> Share? {
   claim (result is none) == @stays.all(stay => stay.days < days)
 
+  // It's the share that the latest drop left, counting one on that very day.
+  claim if result is some(share) {
+    every i, drop in @drops {
+      if drop.days <= days and (i + 1 == @drops.size or days < @drops[i + 1].days) {
+        share == drop.share
+      }
+    }
+  }
+
+  // It's 100% just until someone leaves, however many stays are unfinished.
+  claim if result is some(share) {
+    (share == whole) == not @stays.any(stay => stay.has_left and stay.days <= days)
+  }
+
   if days > @length { return none }
   @drops.last_where(drop => drop.days <= days)?.share else whole
 }
@@ -93,6 +118,12 @@ pub fn Curve.share_after(self, days: Int) -> Share? {
 // Returns how many days it took for half to go, or none if the curve ends before that.
 pub fn Curve.half_gone_after(self) -> Size? {
   claim if result is some(days) { days <= @length }
+
+  // It's the first length at which the curve gives a half or less.
+  claim if result is some(days) { @share_after(days) is some(share) and 2 * share <= whole }
+  claim every earlier in 0..(result else @length + 1) {
+    @share_after(earlier) is some(share) and 2 * share > whole
+  }
 
   @drops.first_where(drop => drop.share <= whole / 2)?.days
 }
