@@ -2,7 +2,7 @@
 import ./curve { Curve, curve_of }
 import ./days { Day }
 import ./history { History, Intake }
-import ./stays { people_of, stays_of }
+import ./stays { people_of, stay_of, stays_of }
 
 // `began` is the day that the first of them joined.
 pub data Cohort { intake: Intake, began: Day, curve: Curve }
@@ -16,6 +16,7 @@ pub fn staying_curve(history: History, intake: Intake?) -> Curve? {
   claim if result is some(found) {
     found.stays.size == people.size and every i in 0..people.size {
       found.stays[i].has_left == not people[i].is_member_on(history.today)
+        and found.stays[i].days == stay_of(people[i], history.today).days
     }
   }
 
@@ -24,8 +25,39 @@ pub fn staying_curve(history: History, intake: Intake?) -> Curve? {
 
 // Returns the layers from the oldest up.
 pub fn cohorts_of(history: History) -> List<Cohort> {
+  // Everyone who has joined has a layer, and no layer comes twice.
+  claim every person in history.people {
+    person.first_joined() > history.today
+      or result.any(cohort => cohort.intake == history.intake_of(person))
+  }
+
+  claim every later in 0..result.size {
+    every earlier in 0..later {
+      result[earlier].intake != result[later].intake and result[earlier].began < result[later].began
+    }
+  }
+
+  // Each has its own intake's curve, and begins when the first of them joined.
+  claim every cohort in result { staying_curve(history, cohort.intake) == cohort.curve }
+  claim every cohort in result { begins_on(history, cohort.intake, cohort.began) }
+
   var cohorts = List<Cohort>(), seen = Set<Intake>()
-  for person in history.people {
+  for at, person in history.people {
+    invariant every known in seen {
+      history.people[..at].any(it => history.intake_of(it) == known)
+    }
+
+    invariant every done in history.people[..at] {
+      done.first_joined() > history.today or cohorts.any(it => it.intake == history.intake_of(done))
+    }
+
+    invariant every cohort in cohorts {
+      seen.has(cohort.intake)
+        and history.people[..at].any(
+          it => history.intake_of(it) == cohort.intake and it.first_joined() == cohort.began
+        )
+    }
+
     intake = history.intake_of(person)
     if seen.add(intake) and staying_curve(history, intake) is some(found) {
       cohorts.push(Cohort { intake, began: person.first_joined(), curve: found })
@@ -33,4 +65,11 @@ pub fn cohorts_of(history: History) -> List<Cohort> {
   }
 
   cohorts
+}
+
+spec fn begins_on(history: History, intake: Intake, day: Day) -> Bool {
+  history.people.any(person => history.intake_of(person) == intake and person.first_joined() == day)
+    and history.people.all(
+      person => history.intake_of(person) != intake or day <= person.first_joined()
+    )
 }

@@ -14,18 +14,39 @@ pub fn Intake.label(self) -> Text {
 }
 
 // The other rules know a person by their place in `people`.
-pub data History { people: List<Person>, founders_by: Day, today: Day }
+pub type History {
+  pub readonly people: List<Person>,
+  pub readonly founders_by: Day,
+  pub readonly today: Day,
+}
+  // They're in order of first joining, which is what stacks the layers from the oldest up.
+  claim every later in 0..@people.size {
+    every earlier in 0..later {
+      @people[earlier].first_joined() <= @people[later].first_joined()
+    }
+  }
 
 // The founders are those who joined on the first day, or by `founders_by` if that's later.
 pub fn History.new(roll: Roll, founders_by: Day?, today: Day) -> History {
   claim is_permutation(result.people, roll.people.values())
+  claim result.today == today
+  claim every person in result.people {
+    result.is_founder(person)
+      == (result.people.all(other => person.first_joined() <= other.first_joined())
+        or (founders_by is some(chosen) and person.first_joined() <= chosen))
+  }
 
   people = roll.by_seniority()
   first_day = people.first()?.first_joined() else today
   History { people, founders_by: max(first_day, founders_by else first_day), today }
 }
 
-pub fn History.first_day(self) -> Day { min(@people.first()?.first_joined() else @today, @today) }
+pub fn History.first_day(self) -> Day {
+  claim result <= @today and every person in @people { result <= person.first_joined() }
+  claim result == @today or @people.any(person => person.first_joined() == result)
+
+  min(@people.first()?.first_joined() else @today, @today)
+}
 
 pub fn History.is_founder(self, person: Person) -> Bool { person.first_joined() <= @founders_by }
 

@@ -18,6 +18,16 @@ pub fn stay_of(person: Person, today: Day) -> Stay {
 
 // Returns those of an intake who have joined by today, or with no intake, all who have.
 pub fn people_of(history: History, intake: Intake?) -> List<Person> {
+  claim every person: Person {
+    spec belongs = if intake is some(wanted) { history.intake_of(person) == wanted } else { true }
+    result.count_of(person)
+      == if belongs and person.first_joined() <= history.today {
+        history.people.count_of(person)
+      } else {
+        0
+      }
+  }
+
   history.people.filter(person => {
     person.first_joined() <= history.today
       and (intake is none or intake == history.intake_of(person))
