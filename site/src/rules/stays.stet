@@ -9,11 +9,42 @@ pub data Stay { days: Size, has_left: Bool }
 // Someone who rejoined has one stay, which adds up their spells and leaves out the gaps.
 pub fn stay_of(person: Person, today: Day) -> Stay {
   claim result.has_left == (person.first_joined() <= today and not person.is_member_on(today))
+  claim result.days == days_as_member(person, today)
 
+  proof spells_add_up(person, today)
   Stay {
     days: person.spells.sum(spell => spell.days_by(today)),
     has_left: person.away_since(today) is not none,
   }
+}
+
+// Counts the days before `day` on which they were a member, one by one.
+spec fn days_as_member(person: Person, day: Day) -> Int {
+  decreases max(day - person.spells[0].joined, 0)
+
+  if day <= person.spells[0].joined { return 0 }
+  days_as_member(person, day - 1) + Int(person.is_member_on(day - 1))
+}
+
+proof fn spells_add_up(person: Person, day: Day) {
+  claim person.spells.sum(spell => spell.days_by(day)) == days_as_member(person, day)
+  decreases max(day - person.spells[0].joined, 0)
+
+  if day > person.spells[0].joined {
+    spells_add_up(person, day - 1)
+    day_counts_once(person, person.spells.size, day - 1, day)
+  }
+}
+
+// The spells don't overlap, so a day lengthens at most one of the first `count`.
+proof fn day_counts_once(person: Person, count: Size, day: Day, next: Day) {
+  require count <= person.spells.size and next == day + 1
+
+  spec first = person.spells[..count]
+  claim first.sum(spell => spell.days_by(next))
+    == first.sum(spell => spell.days_by(day)) + Int(first.any(spell => spell.covers(day)))
+
+  if count > 0 { day_counts_once(person, count - 1, day, next) }
 }
 
 // Returns those of an intake who have joined by today, or with no intake, all who have.
