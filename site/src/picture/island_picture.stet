@@ -13,6 +13,12 @@ const label_gap = 16.0
 const most_detailed_reeds = 300
 
 pub fn paint_island(pen: Pen, stage: Extent, day: Day, woven: Weave, seconds: F64) {
+  // Each reed of the weave is painted once, however many there are.
+  claim paint_reed.calls.size == woven.reeds.size
+  claim before paint_reed(_, painted, _, _) {
+    woven.reeds.get(paint_reed.calls.size) is some(next) and identical(painted, next)
+  }
+
   scenery.paint_lake(pen, stage, seconds)
   pen.save()
   pen.translate(0, bob(seconds))

@@ -7,7 +7,11 @@ import ./weave { Pose, Reed, Weave }
 // reeds, so even in mid-movement nobody is doubled or missing.
 pub fn ease(shown: Weave, target: Weave, part: F64) -> Weave {
   claim result.reeds.size == target.reeds.size
-  claim every i in 0..target.reeds.size { result.reeds[i].who == target.reeds[i].who }
+  claim every i in 0..target.reeds.size {
+    result.reeds[i].who == target.reeds[i].who
+      and result.reeds[i].intake == target.reeds[i].intake
+      and result.reeds[i].is_adrift == target.reeds[i].is_adrift
+  }
 
   poses = Map.of(shown.reeds, reed => (reed.who, reed.pose))
   Weave {

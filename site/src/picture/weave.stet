@@ -20,33 +20,96 @@ pub data Weave { hull: Hull, reeds: List<Reed>, bands: List<Band> }
 
 // Each layer's share of the island's height is its share of the members.
 pub fn weave_on(history: History, day: Day, stage: Extent, most_members: Size) -> Weave {
+  // Every member has a reed, and so has everyone who has lately left.
+  claim every who, person in history.people {
+    if person.is_member_on(day)
+        or (person.away_since(day) is some(left) and day - left < drift_days) {
+      result.reeds.any(reed => reed.who == who)
+    }
+  }
+
+  // Each reed has its person's own layer, and is adrift just if they aren't a member.
+  claim every reed in result.reeds { reed.is_true_to(history, day) }
+
+  // Nobody has two.
+  claim has_no_double(result.reeds)
+
   layers = layers_on(history, day)
   members = layers.values().sum(layer => layer.size)
   outline = Hull(stage, members, most_members)
-  var reeds = adrift_on(history, day).map(drifter => Reed {
+  drifters = adrift_on(history, day)
+  var reeds = drifters.map(drifter => Reed {
     who: drifter.who,
     intake: history.intake_of(history.people[drifter.who]),
     is_adrift: true,
     pose: drifting_pose(drifter, outline, stage),
   })
 
-  reed_depth = 1.0 / F64(max(members, 1))
   var bands = List<Band>(), floor = 1.0
   for intake, layer in layers {
-    bands.push(Band { intake, edge: outline.at(-1.0, floor - F64(layer.size) * reed_depth / 2.0) })
-    for row in rows_of(layer, members) {
-      row_depth = F64(row.size) * reed_depth
-      for place, who in row {
-        pose = woven_pose(outline, joint(row, place), joint(row, place + 1), floor, row_depth)
-        reeds.push(Reed { who, intake, is_adrift: false, pose })
-      }
-
-      floor -= row_depth
+    invariant every reed in reeds { reed.is_true_to(history, day) }
+    invariant every reed in reeds { reed.is_adrift or not _rest.has(reed.intake) }
+    invariant has_no_double(reeds)
+    invariant every drifter in drifters { reeds.any(reed => reed.who == drifter.who) }
+    invariant every laid, whose in layers {
+      _rest.has(laid) or every who in whose { reeds.any(reed => reed.who == who) }
     }
+
+    depth = depth_of(layer.size, members)
+    bands.push(Band { intake, edge: outline.at(-1.0, floor - depth / 2.0) })
+    reeds.append(weave_layer(intake, layer, outline, floor, members))
+    floor -= depth
   }
 
   Weave { hull: outline, reeds, bands }
 }
+
+spec fn Reed.is_true_to(self, history: History, day: Day) -> Bool {
+  history.people.get(@who) is some(person)
+    and person.first_joined() <= day
+    and @intake == history.intake_of(person)
+    and @is_adrift == not person.is_member_on(day)
+}
+
+spec fn has_no_double(reeds: [Reed]) -> Bool {
+  every later in 0..reeds.size {
+    every earlier in 0..later { reeds[earlier].who != reeds[later].who }
+  }
+}
+
+// Lays one layer's reeds in rows, from `floor` up.
+fn weave_layer(
+  intake: Intake,
+  layer: [Size],
+  outline: Hull,
+  floor: F64,
+  members: Size,
+) -> List<Reed> {
+  claim result.map(reed => reed.who) == layer
+  claim every reed in result { reed.intake == intake and not reed.is_adrift }
+
+  var reeds = List<Reed>(), row_floor = floor
+  rows = rows_of(layer, members)
+  for at, row in rows {
+    spec below = rows[..at].flat_map(it => it)
+
+    invariant reeds.map(reed => reed.who) == below
+
+    row_depth = depth_of(row.size, members)
+    for place, who in row {
+      invariant reeds.map(reed => reed.who) == below + row[..place]
+
+      pose = woven_pose(outline, joint(row, place), joint(row, place + 1), row_floor, row_depth)
+      reeds.push(Reed { who, intake, is_adrift: false, pose })
+    }
+
+    row_floor -= row_depth
+  }
+
+  reeds
+}
+
+fn depth_of(reeds: Size, members: Size) -> F64 { F64(reeds) / F64(max(members, 1)) }
 
 // Returns whose reed is nearest to a point, if any is within reach of it.
 pub fn Weave.who_is_at(self, point: Point) -> Size? {
@@ -65,6 +128,8 @@ fn Pose.distance_to(self, point: Point) -> F64 {
 
 // A larger island has more reeds end to end, which keeps each about twenty times as long as thick.
 fn rows_of(layer: [Size], members: Size) -> List<List<Size>> {
+  claim result.flat_map(row => row) == layer
+
   longest_row = (F64(members) / 7.0).sqrt().round().to_int_clamped(1, 1000)
   count = layer.size.ceil_div(longest_row)
   List.filled_by(count, i => layer[layer.size * i / count..layer.size * (i + 1) / count].list())

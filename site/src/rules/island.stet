@@ -61,6 +61,13 @@ pub fn adrift_on(history: History, day: Day) -> List<Drifter> {
     }
   }
 
+  // Nobody else is, and each has drifted since the day that they last left.
+  claim every drifter in result {
+    history.people.get(drifter.who)?.away_since(day) is some(left)
+      and drifter.days_away == day - left
+      and drifter.days_away < drift_days
+  }
+
   // Nobody drifts twice, even one who has left twice.
   claim every i in 1..result.size { result[i - 1].who < result[i].who }
 
