@@ -10,7 +10,7 @@ import ./weave { Band, Pose, Reed, Weave }
 const label_gap = 16.0
 
 // Any more reeds than this are too thin to show an outline or a grain, and too slow to paint so.
-const most_detailed_reeds = 300
+pub const most_detailed_reeds = 300
 
 pub fn paint_island(pen: Pen, stage: Extent, day: Day, woven: Weave, seconds: F64) {
   // Each reed of the weave is painted once, however many there are.

@@ -1,5 +1,12 @@
 import test_tabs { BrowserTab, TestColor, css, wait }
-import ./fixtures { open_choir }
+import ../picture/island_picture { most_detailed_reeds }
+import ../picture/weave { Reed }
+import ../rules/club { Club }
+import ../rules/days { Day, day_of }
+import ../rules/history { History }
+import ../rules/person { Spell }
+import ./fixtures { choir, open_choir, open_club }
+import ./paints { Paint, paint_of, stacked_reeds }
 
 with test_tabs
 
@@ -67,4 +74,73 @@ test "a tap on a reed follows it, and a tap on the water lets go" {
   tab.finger_down(css("#island"), top.x, top.y + 200.0)
   tab.finger_up()
   expect tab.count(css(".name-tag")) == 0
+}
+
+fn size_of_stage(tab: BrowserTab) -> Extent {
+  box = tab.bounding_box(css("#island"))
+  Extent { width: box.width, height: box.height }
+}
+
+test "as many reeds are painted as there are founders and others" {
+  set_time_limit(3m)
+  tab = open_choir()
+  for (date, founders, others) in [
+    ("2010-03-01", 2, 0),
+    ("2011-12-31", 2, 4),
+    ("2012-01-01", 2, 3),
+    ("2014-01-14", 1, 2),
+    ("2014-01-15", 2, 2),
+    ("2020-09-30", 0, 1),
+    ("2027-03-01", 0, 3),
+  ] {
+    tab.type("Date shown", date)
+    wait(1500ms)
+    painted = stacked_reeds(size_of_stage(tab), at => tab.color_at(css("#island"), at.x, at.y))
+    expect painted == (founders, others)
+  }
+}
+
+// This only says where to look. `most` is the largest that the club has been.
+fn reeds_of(tab: BrowserTab, club: Club, day: Day, most: Size) -> List<Reed> {
+  weave_on(History(club.roll, none, day_of(2027, 3, 1)), day, size_of_stage(tab), most).reeds
+}
+
+fn paint_at(tab: BrowserTab, reed: Reed) -> Paint {
+  paint_of(tab.color_at(css("#island"), reed.pose.x, reed.pose.y + reed.pose.bend))
+}
+
+fn names_at(tab: BrowserTab, reed: Reed) -> List<Text> {
+  tab.point_at(css("#island"), reed.pose.x, reed.pose.y + reed.pose.bend)
+  tab.texts(css(".name-tag strong"))
+}
+
+test "those who have lately left are painted adrift, until they're long gone" {
+  tab = open_choir()
+  tab.set_reduced_motion(true)
+  tab.type("Date shown", "2014-01-14")
+  wait(500ms)
+  adrift = reeds_of(tab, choir(), day_of(2014, 1, 14), 6).filter(reed => reed.is_adrift)
+  expect adrift.map(reed => paint_at(tab, reed)) == [Paint.founder, :other, :other]
+  expect adrift.flat_map(reed => names_at(tab, reed)) == ["Ann", "Cy", "Ed"]
+  tab.click(css("#go-to-today"))
+  wait(500ms)
+  expect adrift.all(reed => paint_at(tab, reed) == :scenery)
+}
+
+test "every reed of a large island is painted, in detail or not" {
+  set_time_limit(3m)
+  members = each(most_detailed_reeds, most_detailed_reeds + 1)
+  var crowd = Club {}
+  for i in 0..members {
+    crowd.roll.add("Member {i}", Spell {
+      joined: day_of(if i < 100 { 2024 } else { 2025 + i % 2 }),
+    })
+  }
+
+  tab = open_club(crowd)
+  tab.set_reduced_motion(true)
+  wait(500ms)
+  painted = reeds_of(tab, crowd, day_of(2027, 3, 1), members).map(reed => paint_at(tab, reed))
+  expect painted.count(it => it == :founder) == 100
+    and painted.count(it => it == :other) == members - 100
 }

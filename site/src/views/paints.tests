@@ -1,0 +1,26 @@
+// Reads a picture of the island back from its pixels, whether it's on the page or in a file.
+import test_tabs { TestColor }
+import ../picture/geometry { Extent, Point, xy }
+
+// The founders are orange, and the others are anything from straw to green.
+pub type Paint = founder | other | scenery
+
+pub fn paint_of(color: TestColor) -> Paint {
+  if color.b >= color.g or color.g - color.b < color.b - color.r { return :scenery }
+  if max(color.r, color.g) - color.b < 30 { return :scenery }
+  if 2 * (color.g - color.b) < color.r - color.b { :founder } else { :other }
+}
+
+// A reed is 13 pixels thick, and the sag in the middle of the hull spreads the rows by 12%.
+const row_height = 14.5
+
+// A small club has one reed to a row, so the height of each color counts its founders and others.
+pub fn stacked_reeds(size: Extent, color_at: fn(Point) -> TestColor) -> (Int, Int) {
+  top = xy(size.width * 0.47, size.height * 0.42 - 20.0)
+  column = List.filled_by(110, i => paint_of(color_at(xy(top.x, top.y + F64(i)))))
+  (reeds_in(column, :founder), reeds_in(column, :other))
+}
+
+fn reeds_in(column: [Paint], paint: Paint) -> Int {
+  (F64(column.count(it => it == paint)) / row_height).round().to_int_clamped()
+}
