@@ -1,12 +1,53 @@
-import test_tabs { becomes_true }
-import ./views/fixtures { open_choir }
+import test_tabs { BrowserTab, TestFile, becomes_true, wait }
+import ./picture/png_reader { read_png }
+import ./rules/days { day_of }
+import ./rules/person { Spell }
+import ./views/fixtures { choir, open_choir, open_club }
+import ./views/paints { stacked_reeds }
 
-test "the picture is a large PNG that's named for the day shown" with test_tabs {
-  tab = open_choir()
-  tab.type("Date shown", "2011-10-01")
+with test_tabs
+
+fn picture_of(tab: BrowserTab, date: Str) -> TestFile {
+  count = tab.downloads().size
+  tab.type("Date shown", date)
   tab.click("Save a picture")
-  expect becomes_true(10s, () => not tab.downloads().is_empty())
-  picture = tab.downloads()[0]
+  expect becomes_true(10s, () => tab.downloads().size > count)
+  tab.downloads()[count]
+}
+
+test "the picture is a large PNG that's named for the day shown" {
+  picture = picture_of(open_choir(), "2011-10-01")
   expect picture.name == "The Choir 2011-10-01.png"
   expect picture.body.be32(16) == 2400 and picture.body.be32(20) == 1350
+}
+
+test "the picture has the reeds of the day shown" {
+  set_time_limit(3m)
+  (date, founders, others) = each(("2011-10-01", 2, 3), ("2020-09-30", 0, 1))
+  picture = read_png(picture_of(open_choir(), date).body)
+  painted = stacked_reeds(
+    card,
+    at => picture.color_at((at.x * 2.0).to_int_clamped(), (at.y * 2.0).to_int_clamped()),
+  )
+  expect painted == (founders, others)
+}
+
+// Hal leaves at midnight, so today's date, headcount and island are all different the second time.
+test "a day's picture and caption are the same when they're saved a day later" {
+  var club = choir()
+  club.roll.add("Hal", Spell { joined: day_of(2026, 3, 2), left: day_of(2027, 3, 2) })
+  tab = open_club(club)
+  on_the_day = picture_of(tab, "2027-03-01")
+  tab.click("Members")
+  wait(16h)
+  tab.click("Island")
+  are_same = ["2027-03-01", "2027-03-02"].map(date => picture_of(tab, date).body == on_the_day.body)
+  expect are_same == [true, false]
+}
+
+// The founders' color never changes, so only the caption can differ.
+test "the caption tells apart two days that have the same island" {
+  tab = open_choir()
+  is_same = picture_of(tab, "2010-03-02").body == picture_of(tab, "2010-03-03").body
+  expect not is_same
 }

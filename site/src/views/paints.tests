@@ -13,12 +13,24 @@ pub fn paint_of(color: TestColor) -> Paint {
 
 // A reed is 13 pixels thick, and the sag in the middle of the hull spreads the rows by 12%.
 const row_height = 14.5
+const narrowest_gap = 5
 
 // A small club has one reed to a row, so the height of each color counts its founders and others.
 pub fn stacked_reeds(size: Extent, color_at: fn(Point) -> TestColor) -> (Int, Int) {
   top = xy(size.width * 0.47, size.height * 0.42 - 20.0)
   column = List.filled_by(110, i => paint_of(color_at(xy(top.x, top.y + F64(i)))))
-  (reeds_in(column, :founder), reeds_in(column, :other))
+  island = column[..keel_in(column)]
+  (reeds_in(island, :founder), reeds_in(island, :other))
+}
+
+// The island ends at the first gap that's wider than the waterline. Any reed below that is adrift.
+fn keel_in(column: [Paint]) -> Size {
+  first = column.find_where(it => it != :scenery) else return 0
+  for at in first..column.size - narrowest_gap {
+    if column[at..at + narrowest_gap].all(it => it == :scenery) { return at }
+  }
+
+  column.size
 }
 
 fn reeds_in(column: [Paint], paint: Paint) -> Int {
