@@ -32,6 +32,12 @@ pub data Trace { top: F64, floor: F64, steps: List<Point>, shoots: List<Point> }
 pub data Stratum { intake: Intake, trace: Trace }
 
 pub fn Chart.strata(self, cohorts: [Cohort]) -> List<Stratum> {
+  claim result.size == cohorts.size
+  claim every i, cohort in cohorts {
+    result[i].intake == cohort.intake
+      and result[i].trace.shoots.size == cohort.curve.stays.count(stay => not stay.has_left)
+  }
+
   row_height = (@bottom - @top) / F64(max(cohorts.size, 1))
   List.filled_by(cohorts.size, i => {
     row_floor = @bottom - row_height * F64(i)
@@ -43,6 +49,10 @@ pub fn Chart.strata(self, cohorts: [Cohort]) -> List<Stratum> {
 }
 
 pub fn Chart.trace_of(self, curve: Curve, start: F64, top: F64, floor: F64) -> Trace {
+  // The line ends where the curve does, and has a shoot for each unfinished stay.
+  claim result.steps.last() is some(end) and identical(end.x, start + @width_of(curve.length))
+  claim result.shoots.size == curve.stays.count(stay => not stay.has_left)
+
   var steps: List<Point> = [xy(start, top)], level = top
   for drop in curve.drops {
     x = start + @width_of(drop.days)

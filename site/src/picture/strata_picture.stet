@@ -11,6 +11,9 @@ const grid = "rgb(169 195 198 / 0.14)"
 const label_gap = 14.0
 
 pub fn paint_strata(pen: Pen, chart: Chart, layers: [Stratum], today: Day) {
+  // Each shoot of every layer gets a bud, and there are no others.
+  claim disc.calls.size == layers.sum(layer => layer.trace.shoots.size)
+
   pen.global_alpha = max(1.0 - 2.0 * chart.slide, 0.0)
   paint_time(pen, chart, chart.time.calendar_ticks(), "The year that each layer was laid")
   pen.global_alpha = max(2.0 * chart.slide - 1.0, 0.0)

@@ -97,3 +97,54 @@ test "for someone who prefers less motion, the layers don't glide" {
   wait(500ms)
   expect tab.value("Slide the layers") == "2"
 }
+
+// A bud stands eight pixels above its curve.
+fn has_bud(tab: BrowserTab, years: F64, height: F64) -> Bool {
+  (x, y) = spot(tab, years, height)
+  tab.color_at(css("#strata"), x, y - 8.0).a > 220
+}
+
+// Counts the buds over a level stretch of a curve, in steps that are narrower than a bud.
+fn buds_along(tab: BrowserTab, from: F64, to: F64, height: F64) -> Int {
+  var buds = 0, was_on_bud = false, years = from
+  while years < to {
+    is_on_bud = has_bud(tab, years, height)
+    if is_on_bud and not was_on_bud { buds += 1 }
+    was_on_bud = is_on_bud
+    years += 0.06
+  }
+
+  buds
+}
+
+// Until the three layers are overlaid, each fills 88% of its row.
+fn height_in(row: Int, share: F64) -> F64 { (F64(row) + share * 0.88) / 3.0 }
+
+// 2011's layer starts 0.92 years in. Ed has stayed for 4.41 years, and Di for 15.67.
+test "each layer has a bud for everyone who's still here, and none for those who left" {
+  set_time_limit(3m)
+  tab = open_staying()
+  wait(500ms)
+  expect has_bud(tab, 5.33, height_in(1, 0.75)) and has_bud(tab, 16.59, height_in(1, 0.375))
+  expect has_bud(tab, 17.0, height_in(2, 1.0))
+  for (row, share, from, to, buds) in [
+    (0, 1.0, 0.0, 5.3, 0),
+    (0, 0.5, 5.3, 9.3, 0),
+    (1, 1.0, 0.9, 3.6, 0),
+    (1, 0.75, 3.6, 8.6, 1),
+    (1, 0.375, 8.6, 17.2, 1),
+    (2, 1.0, 14.0, 17.2, 1),
+  ] {
+    expect buds_along(tab, from, to, height_in(row, share)) == buds
+  }
+}
+
+test "a compared curve keeps its buds when the layers are overlaid" {
+  set_time_limit(3m)
+  tab = open_staying()
+  tab.type("Slide the layers", "2")
+  wait(500ms)
+  (early, late) = (6.0 / 7.0, 3.0 / 14.0)
+  expect has_bud(tab, 2.83, early) and has_bud(tab, 4.41, early) and has_bud(tab, 15.67, late)
+  expect buds_along(tab, 2.6, 4.9, early) == 2 and buds_along(tab, 9.2, 17.2, late) == 1
+}
