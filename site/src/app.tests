@@ -68,6 +68,25 @@ test "someone who has given notice becomes a departure at midnight" {
   expect table_rows(tab)[3] == "2026 1 0 All left All left All left 1.0 years 1.0 years"
 }
 
+// The test starts at 09:00 UTC, which is 23:00 in both places, so UTC's date never changes.
+test "today is the secretary's own date, and turns at their own midnight" {
+  (zone, leaving, evening, morning) = each(
+    ("Pacific/Honolulu", day_of(2027, 3, 1), "February 28, 2027", "March 1, 2027"),
+    ("Pacific/Kiritimati", day_of(2027, 3, 2), "March 1, 2027", "March 2, 2027"),
+  )
+  var club = choir()
+  club.roll.add("Hal", Spell { joined: day_of(2026), left: leaving })
+  tab = open_club(club, zone: zone)
+  expect tab.texts(css(".caption h2, .headcount")) == [evening, "4 members, none of them founders"]
+  tab.click("How long they stayed")
+  wait(58m)
+  expect tab.is_visible("8 joined, 4 left, 4 still here.")
+  wait(3m)
+  expect tab.is_visible("8 joined, 5 left, 3 still here.")
+  tab.click("Island")
+  expect tab.texts(css(".caption h2, .headcount")) == [morning, "3 members, none of them founders"]
+}
+
 test "a change that can't be saved is said to be so, and can still be downloaded" {
   tab = open_choir_roll()
   tab.set_storage_full(true)

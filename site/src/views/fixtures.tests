@@ -23,8 +23,9 @@ pub fn choir() -> Club {
 }
 
 // The frames are few, since each one is painted in software.
-pub fn open_club(saved: Club) -> BrowserTab {
+pub fn open_club(saved: Club, zone: Str = "UTC") -> BrowserTab {
   tab = open_blank_tab()
+  tab.set_time_zone(zone)
   tab.set_frame_rate(4)
   tab.store(:local, "club", json.encode(saved))
   tab.visit("/")

@@ -1,6 +1,6 @@
-import test_tabs { BrowserTab, css, open_tab, role }
+import test_tabs { BrowserTab, css, open_tab, role, wait }
 import ../rules/club { Club }
-import ./fixtures { open_choir, open_club }
+import ./fixtures { choir, open_choir, open_club }
 
 with test_tabs
 
@@ -66,4 +66,14 @@ test "two tabs that enter the same person don't double them" {
   second.click(css("form button"))
   expect second.has_text(css("form .alert"), "Hal is already down as a member")
   expect first.count(css("tbody tr")) == 8 and second.count(css("tbody tr")) == 8
+}
+
+test "a joining date is in the future until it has come where the secretary is" {
+  tab = open_club(choir(), zone: "Pacific/Honolulu")
+  fill_in(tab, "Hal", "2027-03-01")
+  tab.click("Add member")
+  expect tab.texts(css("form .alert")) == ["The joining date is in the future."]
+  wait(61m)
+  tab.click("Add member")
+  expect tab.texts(css("tbody tr")).last() == "Hal 2027 Mar 1, 2027 Still here 0.0"
 }
