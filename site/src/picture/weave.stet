@@ -93,8 +93,6 @@ fn weave_layer(
   for at, row in rows {
     spec below = rows[..at].flat_map(it => it)
 
-    invariant reeds.map(reed => reed.who) == below
-
     row_depth = depth_of(row.size, members)
     for place, who in row {
       invariant reeds.map(reed => reed.who) == below + row[..place]

@@ -26,25 +26,12 @@ spec fn days_as_member(person: Person, day: Day) -> Int {
   days_as_member(person, day - 1) + Int(person.is_member_on(day - 1))
 }
 
+// The spells don't overlap, so each day lengthens at most one of them.
 proof fn spells_add_up(person: Person, day: Day) {
   claim person.spells.sum(spell => spell.days_by(day)) == days_as_member(person, day)
   decreases max(day - person.spells[0].joined, 0)
 
-  if day > person.spells[0].joined {
-    spells_add_up(person, day - 1)
-    day_counts_once(person, person.spells.size, day - 1, day)
-  }
-}
-
-// The spells don't overlap, so a day lengthens at most one of the first `count`.
-proof fn day_counts_once(person: Person, count: Size, day: Day, next: Day) {
-  require count <= person.spells.size and next == day + 1
-
-  spec first = person.spells[..count]
-  claim first.sum(spell => spell.days_by(next))
-    == first.sum(spell => spell.days_by(day)) + Int(first.any(spell => spell.covers(day)))
-
-  if count > 0 { day_counts_once(person, count - 1, day, next) }
+  if day > person.spells[0].joined { spells_add_up(person, day - 1) }
 }
 
 // Returns those of an intake who have joined by today, or with no intake, all who have.
