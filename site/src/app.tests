@@ -34,7 +34,13 @@ test "the reeds on a date are the members on that date" {
 test "a saved club in which someone is doubled is refused" {
   tab = open_choir()
   saved = tab.stored(:local, "club") else panic("the choir is saved")
-  tab.store(:local, "club", saved.replace(`"Bo"`, `"Ann"`))
+
+  // Either Ann has two records, or her first spell runs into her second.
+  doubled = each(
+    saved.replace(`"Bo"`, `"Ann"`),
+    saved.replace("{day_of(2012, 6, 1)}", "{day_of(2014, 1, 16)}"),
+  )
+  tab.store(:local, "club", doubled)
   tab.reload()
   expect tab.has_text(css(".alert"), "couldn't be read")
   expect tab.texts(css(".club-name")) == ["Heron Reach Rowing Club"]
