@@ -25,21 +25,27 @@ These are our answers, for the owner to confirm.
 - **A name is a person,** whatever its capitals and spacing. Two people who share one need an initial or a nickname.
 - **Someone who rejoins** goes back to their first layer. Their stay is their spells added up, and is a departure only if they aren't a member today.
 - **Staying curves** are Kaplan–Meier estimates as of today, whatever date the island shows. As with any such curve, one falls to 0% if its longest stay has ended, even while someone with a shorter stay is still there.
-- **An import** adds nothing until every row can be read, and skips rows that are already on the roll. It passes over wholly blank rows and headings. A heading has no digit in its date columns, and its second cell tells of joining. It also needs a usual title, such as "Name", over the names, or usual titles, such as "From" and "To", over both dates. A doubtful row is reported.
+- **An import** adds nothing until every row can be read, and skips rows that are already on the roll. It passes over wholly blank rows and headings. A heading has no digit in its date columns, and its second cell tells of joining. It also needs a usual title, such as "Name", over the names, or usual titles, such as "From" and "To", over both dates. A doubtful row is reported. So are broken quotes, and the rows after those aren't read until they're mended.
 
 ## The rules, and how they're checked
 
-The proofs are about the calculations, nearly all in site/src/rules. No proof covers what is painted or written on the page.
+The proofs go from the dates that are entered to the calls that paint each reed and bud. They stop there: no proof covers the pixels, the words, or which values a view passes to the rules. The claims about painting rely on Stet's experimental model of a page, and no claim says that a call can't panic.
 
 | Rule | Proved | Only tested |
 |-|-|-|
-| The reeds on any date equal the members on that date | The layers hold exactly one reed for each member, in that member's own layer, and none for anyone else | Which year a date is in, the layers' order, and placing and painting the reeds |
-| Someone who rejoins is never doubled | The roll has one record for each name, a person's spells never overlap, and nobody is both on the island and adrift, or adrift twice | Which spellings count as one name |
-| Current members never count as departures | No member drifts away. A curve counts each of its people once, as a departure just if they aren't a member today, and drops just where someone left | The length of each stay, and the size of each drop, which is compared with a published example and with a second method |
-| A staying curve ends where its observations end | A curve is as long as its longest stay, and gives a share up to there and none beyond | That the drawn line stops there |
-| The founders' days are right | The minority day is the first day, up to today, on which they were outnumbered. A founder was a member the day before the last one left, and none has been since. Each is found whenever there is one | Finding the club's first day, and showing the days |
+| The reeds on any date equal the members on that date | The island has exactly one reed for each member, in that member's own layer, and none for anyone else, even in mid-movement. Each reed is sent to be painted exactly once, however many there are | That a spell has its first day and not its last, which layer a joining date means, the order of the island's layers, and each reed's place and pixels |
+| Someone who rejoins is never doubled | The roll has one record for each name, a person's spells never overlap, and nobody has two reeds, whether on the island or adrift. Someone who rejoins keeps their earlier spells | Which spellings count as one name |
+| Current members never count as departures | No member drifts away, and everyone who has lately left does. A curve counts each of its people once, as a departure just if they aren't a member today, and drops just where someone left. As many buds are sent to be painted on the layers as there are unfinished stays | That today is the date in the secretary's time zone, each bud's place and pixels, and the buds of a compared curve |
+| A staying curve ends where its observations end | A curve is as long as its longest stay, and gives a share up to there and none beyond. Its line's last point is at that length | The chart's scale, and the line's pixels |
+| Each layer's figures are its own | Each intake has one curve, made of its own people, and they're listed from the oldest. A stay is the number of days spent as a member. Each drop is the Kaplan–Meier step, rounded down to a billionth. The share at a length is what the latest drop left, and is 100% just until someone leaves. "Half gone" is the first length with a half or less, and is given whenever there is one | That those steps agree with a published example and with a second method, turning years into days, and the wording |
+| What's typed is what's recorded | An entry or a correction is refused just for a blank name, or for dates that are missing, invalid or overlapping, and then changes nothing. An entry adds exactly the dates given. A correction replaces a person's dates with them, and keeps those of anyone they're merged with. Nobody else is changed, lost or added | The forms, which mistake is named, saving, and Undo |
+| An import loses no row | Each row but a heading or a blank is counted once, as added, repeated or reported. One that isn't reported is on the roll with its dates, and no earlier spell is lost. A row with a digit in a date column is never a heading | Splitting the text into rows, reading a date, what's blank, which other rows are headings, telling a repeat from a new row, and that nothing else is added |
+| The founders' days are right | The founders are those who joined first, or by the chosen date. The minority day is the first day, up to today, on which they were outnumbered. A founder was a member the day before the last one left, and none has been since. Each is found whenever there is one | Showing the days |
+| The saved picture is of the day shown | Nothing but the painting that it shares with the page | The reeds in the PNG are counted, and it's the same when saved a day later. Its caption changes with the date, but no test reads its words |
 
-Page tests read back the figures, the tables and some pixels of each canvas for a small club that was worked out by hand. They also cover the forms, importing, Undo, two tabs at once, full storage, a phone's width and a club of 5,000. With 1,000 members on the island at once, it played at about 13 frames a second without a GPU.
+A saved club is checked at run time, as it's read. It's refused if someone is on it twice, or has spells that overlap.
+
+Page tests read back the figures, the tables and the pixels of each canvas for a small club that was worked out by hand. They count its painted reeds and buds, and look at every reed of a club on each side of the size where painting gets simpler. They also cover the forms, importing, Undo, two tabs at once, full storage, a phone's width and a club of 5,000. With 1,000 members on the island at once, it played at about 13 frames a second without a GPU.
 
 ## The code
 
