@@ -59,3 +59,19 @@ test "Undo can't erase what another tab has done since" {
   second.click("Erase")
   expect table_rows(first).size == 5 and first.is_disabled("Undo")
 }
+
+test "a correction doesn't erase a return that another tab has entered meanwhile" {
+  (first, second) = (open_choir_roll(), open_tab("/"))
+  first.click("Edit Bo")
+  second.click("Members")
+  second.click("Edit Bo")
+  second.click("They came back")
+  second.type("Rejoined on", "2026-01-01")
+  second.click("Save")
+  first.type("Their name", "Bo Marsh")
+  first.click("Save")
+  expect table_rows(second)[1]
+    == "Bo Founders Mar 1, 2010 Still here 6.3 Left May 1, 2015, rejoined Jan 1, 2026."
+  expect first.has_text(css("dialog .alert"), "changed in another tab")
+  expect first.value("Their name") == "Bo Marsh"
+}
