@@ -1,0 +1,77 @@
+import json
+import test_tabs { BrowserTab, css }
+import ./rules/days { day_of }
+import ./rules/person { Spell }
+import ./views/fixtures { choir, open_choir_roll }
+
+with test_tabs
+
+// What a tab can do from a dialog, which may have been open for a while.
+table Deed | opener: Str         | button: Str {
+  correct  | "Edit Bo"           | "Save"
+  erase    | "Edit Bo"           | "Erase"
+  retitle  | "Name and founders" | "Save"
+  add_rows | "Import"            | "Add 1 row"
+}
+
+type Change = bo_returns | bo_is_renamed | cy_is_erased | founders_chosen | club_replaced
+
+fn rename_bo(edit edited: Club, name: Str) {
+  spells = copy (edited.roll.find("Bo") else panic("Bo is on the roll")).spells
+  edited.roll.remove("Bo")
+  for spell in spells { edited.roll.add(name, spell) }
+}
+
+fn choir_after(change: Change) -> Club {
+  var edited = choir()
+  match change {
+    :bo_returns => edited.roll.add("Bo", Spell { joined: day_of(2026) })
+    :bo_is_renamed => rename_bo(edit edited, "Robert")
+    :cy_is_erased => edited.roll.remove("Cy")
+    :founders_chosen => edited.founders_by = day_of(2011, 7, 1)
+    :club_replaced => edited = Club {}
+  }
+
+  edited
+}
+
+table conflicts(deed: Deed, change: Change) -> Bool {
+  :correct or :erase | :bo_returns or :bo_is_renamed or :club_replaced => true
+  :retitle           | :founders_chosen or :club_replaced => true
+  _                  | _                                  => false
+}
+
+fn prepare(tab: BrowserTab, deed: Deed) {
+  tab.click(deed.opener)
+  match deed {
+    :correct => tab.type("Their name", "Bob")
+    :erase => {}
+    :retitle => tab.type("The club's name", "Larks")
+    :add_rows => tab.paste("Rows", "Hal,2025-01-01")
+  }
+}
+
+fn carry_out(edit edited: Club, deed: Deed) {
+  match deed {
+    :correct => rename_bo(edit edited, "Bob")
+    :erase => edited.roll.remove("Bo")
+    :retitle => edited.name = "Larks"
+    :add_rows => edited.roll.add("Hal", Spell { joined: day_of(2025) })
+  }
+}
+
+test "a dialog adds to what another tab has done, or else is refused and changes nothing" {
+  set_time_limit(3m)
+  (deed, tab) = (Deed.all[each(0..Deed.all.size)], open_choir_roll())
+  for change in Change.all {
+    tab.store(:local, "club", json.encode(choir()))
+    prepare(tab, deed)
+    var expected = choir_after(change)
+    tab.store(:local, "club", json.encode(expected))
+    tab.click(deed.button)
+    if not conflicts(deed, change) { carry_out(edit expected, deed) }
+    expect json.try_decode<Club>(tab.stored(:local, "club") else "") == expected
+    expect tab.has_text(css("body"), "changed in another tab") == conflicts(deed, change)
+    if conflicts(deed, change) { tab.click("Cancel") }
+  }
+}
