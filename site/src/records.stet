@@ -3,11 +3,11 @@ import locale
 import storage
 import time
 import extra/undo
-import ./rules/club { Club }
+import ./rules/club { Club, Details }
 import ./rules/days { Day }
 import ./rules/entry { Dates }
 import ./rules/history { History }
-import ./rules/roll { tidy }
+import ./rules/person { Person }
 import ./rules/sample { sample_club }
 
 pub var today = local_day()
@@ -29,20 +29,22 @@ pub fn add_member(name: Str, dates: Dates) {
   @steps.record(before)
 }
 
-pub fn correct_member(old_name: Str, name: Str, spells: [Dates]) {
+pub fn correct_member(seen: Person, name: Str, spells: [Dates]) {
   (before, day) = (@club, @today)
-  @saved.change(it => entry.correct(edit it.roll, old_name, name, spells, day))
+  @saved.change(it => entry.correct(edit it.roll, seen, name, spells, day))
   @steps.record(before)
 }
 
-pub fn erase_member(name: Str) {
-  @steps.record(@club)
-  @saved.change(it => it.roll.remove(name))
+pub fn erase_member(seen: Person) {
+  before = @club
+  @saved.change(it => entry.erase(edit it.roll, seen))
+  @steps.record(before)
 }
 
-pub fn set_details(name: Str, founders_by: Day?) {
-  @steps.record(@club)
-  @saved.change(it => (it.name, it.founders_by) = (tidy(name), founders_by))
+pub fn set_details(seen: Details, wanted: Details) {
+  before = @club
+  @saved.change(it => it.set_details(seen, wanted))
+  @steps.record(before)
 }
 
 pub fn set_club(replacement: Club) {

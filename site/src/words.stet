@@ -46,6 +46,7 @@ pub fn advice(mistake: Mistake) -> Text {
     :joins_in_future => "The joining date is in the future."
     :leaves_too_soon => "The leaving date has to be after the joining date."
     :overlap(clash) => "{clash.name} is already down as a member {spell_dates(clash.existing)}."
+    :changed_meanwhile => "This has been changed in another tab. Cancel, and open it again."
   }
 }
 

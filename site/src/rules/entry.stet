@@ -1,7 +1,7 @@
 // Checks what a secretary types before it goes on the roll.
 import time { Date }
 import ./days { Day }
-import ./person { Overlap, Spell }
+import ./person { Overlap, Person, Spell }
 import ./roll { Roll, key_of, tidy }
 
 // Any earlier year is a short one, such as 87, that was meant as 1987.
@@ -16,6 +16,7 @@ pub type Mistake =
   | joins_in_future
   | leaves_too_soon
   | overlap(Overlap)
+  | changed_meanwhile
 
 // The spell that some dates stand for, if they stand for one.
 pub spec fn Dates.spell(self) -> Spell? {
@@ -78,15 +79,19 @@ pub fn enter(edit members: Roll, name: Str, dates: Dates, today: Day) {
 }
 
 // Replaces all that's known of a person. If they're given someone else's name, the two become one.
-pub fn correct(edit members: Roll, old_name: Str, name: Str, spells: [Dates], today: Day) {
-  spec old_key = key_of(old_name)
+// `seen` is the record that the secretary was shown, which another tab may since have changed.
+pub fn correct(edit members: Roll, seen: Person, name: Str, spells: [Dates], today: Day) {
+  spec old_key = key_of(seen.name)
   spec new_key = key_of(tidy(name))
   spec merged = if new_key == old_key { [] } else { (old members).spells_under(new_key) }
   claim if fails { members == old members }
 
-  // Only a mistake is refused.
+  // Only a mistake is refused, or a correction that would replace what the secretary hasn't seen.
   claim succeeds
-    == (not tidy(name).is_empty() and not spells.is_empty() and all_fit(spells, merged, today))
+    == ((old members).people.get(old_key) == seen
+      and not tidy(name).is_empty()
+      and not spells.is_empty()
+      and all_fit(spells, merged, today))
 
   // The person has just the dates that were given, along with those of anyone they're merged with.
   claim if succeeds {
@@ -102,9 +107,9 @@ pub fn correct(edit members: Roll, old_name: Str, name: Str, spells: [Dates], to
     key == old_key or key == new_key or members.people.get(key) == (old members).people.get(key)
   }
 
-  if spells.is_empty() { fail Mistake.no_joining_date }
   var corrected = members
-  corrected.remove(old_name)
+  erase(edit corrected, seen)
+  if spells.is_empty() { fail Mistake.no_joining_date }
   for at, dates in spells {
     spec so_far = corrected.spells_under(new_key)
 
@@ -122,6 +127,18 @@ pub fn correct(edit members: Roll, old_name: Str, name: Str, spells: [Dates], to
   }
 
   members = corrected
+}
+
+pub fn erase(edit members: Roll, seen: Person) {
+  spec their_key = key_of(seen.name)
+  claim succeeds == ((old members).people.get(their_key) == seen)
+  claim if fails { members == old members } else { not members.people.has(their_key) }
+  claim every key: Text {
+    key == their_key or members.people.get(key) == (old members).people.get(key)
+  }
+
+  if members.find(seen.name) != seen { fail Mistake.changed_meanwhile }
+  members.remove(seen.name)
 }
 
 // Whether each of the spells is valid, and clear of the others and of those that are `kept`.

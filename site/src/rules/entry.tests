@@ -25,7 +25,8 @@ test "correcting a misspelled name joins two records into one person" {
   var members = Roll()
   enter(edit members, "Ann Lee", between("2000-01-01", "2005-01-01"), now)
   enter(edit members, "Anne Lee", between("2010-01-01"), now)
-  correct(edit members, "Anne Lee", "Ann Lee", [between("2010-01-01")], now)
+  misspelled = copy (members.find("Anne Lee") else panic("she's on the roll"))
+  correct(edit members, misspelled, "Ann Lee", [between("2010-01-01")], now)
   expect members.by_seniority().map(it => (it.name, it.spells.size)) == [("Ann Lee", 2)]
 }
 

@@ -1,19 +1,29 @@
 // The dialog for the club's name, and for who counts as a founder.
 import widgets/dialog { AlertDialog }
 import ../records
+import ../rules/club { Details }
 import ../rules/days { date_of }
+import ../rules/entry { Mistake }
+import ../words
 
 pub view ClubDetails(on.close) {
-  var name = records.club.name
-  var founders_by = records.club.founders_by.map(day => date_of(day))
+  var seen = records.club.details()
+  var name = @seen.name
+  var founders_by = @seen.founders_by.map(day => date_of(day))
+  var mistake: Mistake? = none
+
+  fn save() {
+    wanted = Details { name: @name, founders_by: @founders_by?.day_number() }
+    records.set_details(@seen, wanted) catch refusal {
+      @mistake = refusal
+      return
+    }
+
+    on.close()
+  }
 
   <AlertDialog aria-labelledby="details-title" on.close={on.close()}>
-    <form
-      on.submit={
-        records.set_details(@name, @founders_by?.day_number())
-        on.close()
-      }
-    >
+    <form on.submit={save()}>
       <h2 id="details-title">"Name and founders"</h2>
       <label>"The club's name" <input autocomplete="off" value={edit @name}/></label>
       <label>
@@ -23,6 +33,9 @@ pub view ClubDetails(on.close) {
           "Leave this blank, and the founders are those who joined on the very first day."
         </small>
       </label>
+      if @mistake is some(refusal) {
+        <p class="alert danger" role="alert">{words.advice(refusal)}</p>
+      }
       <footer>
         <button type="button" on.click={on.close()}>"Cancel"</button>
         <button class="primary">"Save"</button>

@@ -18,7 +18,7 @@ pub view MemberEditor(person: Person, on.close) {
   var mistake: Mistake? = none
 
   fn save() {
-    records.correct_member(person.name, @name, @spells) catch refusal {
+    records.correct_member(person, @name, @spells) catch refusal {
       @mistake = refusal
       return
     }
@@ -27,7 +27,11 @@ pub view MemberEditor(person: Person, on.close) {
   }
 
   fn erase() {
-    records.erase_member(person.name)
+    records.erase_member(person) catch refusal {
+      @mistake = refusal
+      return
+    }
+
     toasts.show("Erased {person.name}. Undo will bring them back.")
     on.close()
   }
