@@ -1,4 +1,5 @@
 import test_tabs { css }
+import ../rules/person { Spell }
 import ../rules/sample { sample_club }
 import ./fixtures { open_choir_roll, open_club, table_rows }
 
@@ -57,4 +58,20 @@ test "members who joined from the start hold up the import, and each is shown or
   expect shown[0] == "Line 3, Ida: “from the start” isn't a full date, such as 1987-04-03."
   expect shown[4..] == ["And 2 more."]
   expect tab.is_disabled("Add rows")
+}
+
+test "an import asks before it erases someone who was typed into the sample" {
+  var amended = sample_club()
+  amended.roll.add("Real Person", Spell { joined: 0 })
+  tab = open_club(amended)
+  tab.click("Members")
+  tab.click("Import")
+  tab.paste("Rows", "Hal,2025-02-01")
+  tab.click("Add 1 row")
+  expect tab.is_visible("Replace Heron Reach Rowing Club?")
+  tab.press("escape")
+  expect tab.value("Rows") == "Hal,2025-02-01"
+  tab.click("Add 1 row")
+  tab.click("Replace it")
+  expect table_rows(tab) == ["Hal Founders Feb 1, 2025 Still here 2.1"]
 }
