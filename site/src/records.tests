@@ -75,3 +75,35 @@ test "a dialog adds to what another tab has done, or else is refused and changes
     if conflicts(deed, change) { tab.click("Cancel") }
   }
 }
+
+// These are all the ways to put one club in another's place.
+fn replacing_clicks(is_sample: Bool) -> List<List<Text>> {
+  if is_sample { return [["Start your own"], ["Import", "Add 1 row"]] }
+  [["Change club", "Start a new club"], ["Change club", "Show the sample club"]]
+}
+
+fn worked_on_clubs() -> List<Club> {
+  var added = sample_club()
+  added.roll.add("Real Person", Spell { joined: 0 })
+  [choir(), added, Club { ..sample_club(), name: "Larks" }, Club { ..choir(), is_sample: true }]
+}
+
+test "a club that has been worked on is never replaced without a yes" {
+  set_time_limit(3m)
+  tab = open_choir_roll()
+  for worked_on in worked_on_clubs() {
+    text = json.encode(worked_on)
+    tab.store(:local, "club", text)
+    for clicks in replacing_clicks(worked_on.is_sample) {
+      for target in clicks {
+        tab.click(target)
+        if target == "Import" { tab.type("Rows", "Hal,2025-01-01") }
+      }
+
+      is_kept = tab.stored(:local, "club") == text
+      expect is_kept and tab.is_visible("Replace it")
+      while tab.count(css("dialog[open]")) > 0 { tab.press("escape") }
+      expect tab.stored(:local, "club") == text
+    }
+  }
+}
