@@ -3,12 +3,15 @@ import locale
 import storage
 import time
 import extra/undo
+import widgets/dialog
 import ./rules/club { Club, Details }
 import ./rules/days { Day }
 import ./rules/entry { Dates }
 import ./rules/history { History }
 import ./rules/person { Person }
 import ./rules/sample { sample_club }
+import ./rules/spreadsheet { read_sheet }
+import ./rules/written_date { DateOrder }
 
 pub var today = local_day()
 
@@ -47,9 +50,28 @@ pub fn set_details(seen: Details, wanted: Details) {
   @steps.record(before)
 }
 
-pub fn set_club(replacement: Club) {
+pub fn add_sheet(text: Str, order: DateOrder) {
+  (before, day) = (@club, @today)
+  @saved.change(it => it.roll = read_sheet(text, order, it.roll, day).roll)
+  @steps.record(before)
+}
+
+// Asks first if anything would be lost, and returns whether the club was replaced.
+pub fn replace_club(replacement: Club) -> Bool {
+  has_work = not @club.roll.people.is_empty() and @club != sample_club()
+  if has_work {
+    is_sure = await dialog.confirm(
+      "Replace {@club.title()}?",
+      detail: "This browser keeps one club at a time. Download the roll first if you want to keep it.",
+      accept: "Replace it",
+      is_destructive: true,
+    )
+    if not is_sure { return false }
+  }
+
   @steps.record(@club)
   @saved.set(replacement)
+  true
 }
 
 pub fn step_back() {

@@ -1,6 +1,5 @@
 // What can be done to the club as a whole.
 import icons { Icon }
-import widgets/dialog
 import widgets/menus { Menu, MenuItem }
 import ../navigation
 import ../records
@@ -12,18 +11,7 @@ import ../voyage
 action replace_club(replacement: Club) {
   skip if running
 
-  has_work = not records.club.roll.people.is_empty() and records.club != sample_club()
-  if has_work {
-    is_sure = await dialog.confirm(
-      "Replace {records.club.title()}?",
-      detail: "This browser keeps one club at a time. Download the roll first if you want to keep it.",
-      accept: "Replace it",
-      is_destructive: true,
-    )
-    if not is_sure { return }
-  }
-
-  records.set_club(replacement)
+  if not await records.replace_club(replacement) { return }
   voyage.go_to(records.today)
   spotlight.follow(none)
   navigation.open(if replacement.is_sample { :island } else { :members })

@@ -5,6 +5,7 @@ import widgets/dialog { AlertDialog }
 import widgets/toasts
 import ../records
 import ../rules/club { Club }
+import ../rules/roll { Roll }
 import ../rules/spreadsheet { Problem, read_sheet }
 import ../rules/written_date { DateOrder }
 import ../words
@@ -18,8 +19,8 @@ pub view SheetImport(on.close) {
   var order = if locale.is_month_first() { DateOrder.month_first } else { DateOrder.day_first }
 
   // Real people are never mixed in with the made-up ones.
-  live base = if records.club.is_sample { Club {} } else { records.club }
-  live reading = read_sheet(@text, @order, @base.roll, records.today)
+  live base = if records.club.is_sample { Roll() } else { records.club.roll }
+  live reading = read_sheet(@text, @order, @base, records.today)
 
   // One bad row stops them all, since it may mean that days and months are swapped in the rest.
   live is_ready = @reading.added > 0 and @reading.problems.is_empty()
@@ -39,14 +40,20 @@ pub view SheetImport(on.close) {
   }
 
   fn add_rows() {
-    toasts.show("Added {@new_rows}.")
-    records.set_club(Club { ..@base, roll: @reading.roll })
+    done = "Added {@new_rows}."
+    if not records.club.is_sample {
+      records.add_sheet(@text, @order)
+    } else if not await records.replace_club(Club { roll: @reading.roll }) {
+      return
+    }
+
+    toasts.show(done)
     @text = ""
-    on.close()
+    await on.close()
   }
 
   <AlertDialog class="import" aria-labelledby="import-title" on.close={on.close()}>
-    <form on.submit={add_rows()}>
+    <form on.submit={await add_rows()}>
       <h2 id="import-title">"Import a spreadsheet"</h2>
       <p class="muted">
         "Paste three columns: name, joined and left. Leave the last blank for a current member, and "
