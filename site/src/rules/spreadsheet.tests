@@ -78,6 +78,11 @@ test "a row that has slipped to the right isn't taken for a blank" {
     == [Problem { line: 2, name: "", fault: :refused(:no_name) }]
 }
 
+test "two ditto marks don't hide the row between them" {
+  reading = read_afresh("Ann,1990-01-01,,Alto\nBo,1991-01-01,,\"\nCy,1992-01-01,,\"\nDi,1993-01-01")
+  expect reading.problems == [Problem { line: 2, name: "", fault: :broken_quotes }]
+}
+
 type Line = heading | empty | empty_cells | member(Entry) | vague(Entry) | nameless(Entry)
 
 fn cells_of(line: Line) -> List<Text> {
