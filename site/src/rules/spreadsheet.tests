@@ -138,3 +138,39 @@ test "each row is added, repeated or reported, as in a plain list" (
   expect reading.problems.map(problem => Int(problem.line)) == reported
   expect Set.of(spells_on(reading.roll)) == Set.of(kept)
 }
+
+// A cell as someone might type it, with no thought for what quotes mean in a CSV file.
+table Typing   | before: Str | after: Str {
+  plain        | ""          | ""
+  quoted       | "\""        | "\""
+  never_closed | "\""        | ""
+  never_opened | ""          | "\""
+}
+
+data TypedRow { name: Typing, note: Typing, has_note: Bool, is_vague: Bool }
+
+test "stray quotes never lose a line without a word" (rows: List<TypedRow>) {
+  (separator, ending) = (each(",", ";", "\t"), each("\n", "\r\n", "\r"))
+  var text = "Name{separator}Joined{separator}Left{separator}Notes{ending}"
+  for at, row in rows {
+    // With no note, a lone quote is a ditto mark.
+    note = if row.has_note { "Alto" } else { "" }
+    cells: List<Text> = [
+      "{row.name.before}Member {at}{row.name.after}",
+      if row.is_vague { "1990" } else { "1990-01-01" },
+      "",
+      "{row.note.before}{note}{row.note.after}",
+    ]
+    text += "{cells.join(separator)}{ending}"
+  }
+
+  reading = read_afresh(text)
+  expect reading.added == rows.size or not reading.problems.is_empty()
+}
+
+test "a cell may still have several lines" {
+  separator = each(",", "\t")
+  cells = ["\"Ann\nLee\"", "1990-01-01", "", "\"Flat 2, 10 High Street\nLeeds, LS1 4AB\""]
+  reading = read_afresh("Name{separator}Joined\n{cells.join(separator)}")
+  expect reading.problems.is_empty() and reading.roll.find("Ann Lee") is not none
+}
