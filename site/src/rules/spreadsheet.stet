@@ -56,6 +56,7 @@ fn split_sheet(text: Str) -> Sheet {
     }
 
     if not has_row { return sheet }
+    if hides_a_row(reader.row, separator) { return Sheet { ..sheet, broken_at: reader.line } }
     cells = List.filled_by(3, i => csv.unescape_formula((reader.row.get(i) else "").trim()))
     is_blank = reader.row.all(cell => cell.is_blank())
     sheet.rows.push(Row {
@@ -66,6 +67,30 @@ fn split_sheet(text: Str) -> Sheet {
       is_blank,
     })
   }
+}
+
+// Two stray quotes, such as ditto marks, make one cell of all the lines between them. A cell that
+// really has several lines, such as an address, doesn't begin with a lone quote or hold a row.
+fn hides_a_row(cells: [Text], separator: csv.Separator) -> Bool {
+  for at, cell in cells {
+    lines = lines_of(cell)
+    if lines.size < 2 { continue }
+    if lines[0].cut(separator).0.is_blank() or (at == 0 and cell.has(separator)) { return true }
+  }
+
+  lines = lines_of(cells[min(cells.size, 1)..].join("{Char(separator)}"))
+  lines[1..].any(line => line.split(separator).list().get(1) is some(cell) and is_dated(cell))
+}
+
+fn lines_of(text: Str) -> List<Text> {
+  text.replace("\r", "\n").split('\n').list().map(line => Text(line))
+}
+
+// A bare year counts, since its row has to be reported.
+fn is_dated(cell: Str) -> Bool {
+  read_date(cell, :day_first) is not none
+    or read_date(cell, :month_first) is not none
+    or cell.trim().to_int() is not none
 }
 
 fn read_rows(sheet: Sheet, order: DateOrder, onto: Roll, today: Day) -> Reading {
