@@ -73,6 +73,11 @@ test "the usual headings are passed over, even where two sheets have been put to
   expect reading.added == 2 and reading.problems.is_empty()
 }
 
+test "a column of renewals isn't read as departures" {
+  reading = read_afresh("Name,Joined,Renewed\nAnn,1990-01-01,2019-01-01")
+  expect reading.problems.map(problem => problem.line) == [1]
+}
+
 test "a row that has slipped to the right isn't taken for a blank" {
   expect read_afresh("Bo,1990-01-01\n,,,Ann,1990-01-01\n, ,,, ").problems
     == [Problem { line: 2, name: "", fault: :refused(:no_name) }]
