@@ -179,3 +179,32 @@ test "a cell may still have several lines" {
   reading = read_afresh("Name{separator}Joined\n{cells.join(separator)}")
   expect reading.problems.is_empty() and reading.roll.find("Ann Lee") is not none
 }
+
+table Column  | title: Str           | cell: Str {
+  departure   | "Date left"          | "1995-01-01"
+  resignation | "Resigned"           | "1995-01-01"
+  comeback    | "Rejoined"           | "2000-01-01"
+  renewal     | "Renewal date"       | "2019-01-01"
+  attendance  | "Last attended"      | "2019-06-01"
+  notes       | "Notes"              | ""
+  reason      | "Reason for leaving" | ""
+}
+
+test "under any heading, dates are read as it describes them or the sheet is reported" (
+  columns: List<Column>,
+) {
+  (titles, cells) = (columns.map(it => Text(it.title)), columns.map(it => Text(it.cell)))
+  reading = read_afresh("Name,Joined,{titles.join(",")}\nAnn,1990-01-01,{cells.join(",")}")
+
+  // Other columns do no harm once the leaving dates are in their place.
+  if columns.first() is some(:departure | :resignation)
+      and not columns[1..].any(it => it is :departure | :resignation | :comeback) {
+    expect reading.problems.is_empty()
+  }
+
+  if not reading.problems.is_empty() { return }
+  has_left = columns.any(it => it is :departure | :resignation)
+  first = Spell { joined: day_of(1990), left: if has_left { day_of(1995) } else { none } }
+  later: List<Spell> = if columns.has(:comeback) { [Spell { joined: day_of(2000) }] } else { [] }
+  expect reading.roll.find("Ann")?.spells == [first] + later
+}
