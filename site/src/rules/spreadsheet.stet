@@ -1,6 +1,7 @@
 // The roll as a spreadsheet, which has a name, a joining date and a leaving date for each spell.
 import csv
 import time { Date }
+import unicode
 import ./days { Day, date_of }
 import ./entry { Dates, Mistake, enter }
 import ./person { Spell }
@@ -12,6 +13,12 @@ const name_words = "name names full first last surname member members member's p
 const date_words = """
   date of on join joined joining start started from since leave left leaving end ended to until
   """
+
+// A later column whose title is made of these and the date words has dates that would be missed.
+const spell_words = "again re rejoin rejoined rejoining resigned return returned"
+
+// A column of leaving dates has a word in its title that begins with one of these.
+const leaving_stems = "ceas depart end exit finish laps leav left quit resign retir stop until"
 
 pub fn sheet_of(members: Roll) -> Text {
   var out = csv.Writer.for_people(',', columns: [:words])
@@ -27,14 +34,20 @@ pub fn sheet_of(members: Roll) -> Text {
   "\u{feff}" + out.take_text()
 }
 
-pub type Fault = broken_quotes | not_a_date(Text) | refused(Mistake)
+pub type Fault =
+  | broken_quotes
+  | not_for_leaving(title: Text)
+  | unread_dates(title: Text)
+  | not_a_date(Text)
+  | refused(Mistake)
+
 pub data Problem { line: Size, name: Text, fault: Fault }
 
 // `roll` has the sheet's rows added. A row that was on it already is one of the `repeated`.
 pub data Reading { roll: Roll, added: Size = 0, repeated: Size = 0, problems: List<Problem> = [] }
 
-// A row is blank only if any cells after these three are too.
-data Row { line: Size, name: Text, joined: Text, left: Text, is_blank: Bool }
+// A row is blank only if its `later` cells are too.
+data Row { line: Size, name: Text, joined: Text, left: Text, later: List<Text>, is_blank: Bool }
 
 // No rows can be told apart after broken quotes, so `broken_at` is the line where they stop.
 data Sheet { rows: List<Row> = [], broken_at: Size? = none }
@@ -64,6 +77,7 @@ fn split_sheet(text: Str) -> Sheet {
       name: cells[0],
       joined: cells[1],
       left: cells[2],
+      later: reader.row[min(reader.row.size, 3)..],
       is_blank,
     })
   }
@@ -142,10 +156,20 @@ fn Row.is_heading(self) -> Bool {
   // A row with anything like a date in it is never passed over.
   claim if result { not (@joined + @left).any(byte => '0' <= byte <= '9') }
 
+  @has_titles() and @misplaced_column() is none
+}
+
+fn Row.has_titles(self) -> Bool {
   if has_digit(@joined) or has_digit(@left) or not tells_of_joining(@joined) { return false }
 
   // "From the start" tells of joining too, so another column has to bear the heading out.
   is_title(@name, name_words) or (is_title(@joined, date_words) and is_title(@left, date_words))
+}
+
+// Columns are read by their places, so this finds a title that says they mean something else.
+fn Row.misplaced_column(self) -> Fault? {
+  if not (@left.is_empty() or tells_of_leaving(@left)) { return :not_for_leaving(@left) }
+  :unread_dates(try @later.first_where(title => tells_of_a_spell(title)))
 }
 
 fn has_digit(cell: Str) -> Bool { cell.bytes.any(byte => byte.is_digit()) }
@@ -153,6 +177,24 @@ fn has_digit(cell: Str) -> Bool { cell.bytes.any(byte => byte.is_digit()) }
 fn tells_of_joining(cell: Str) -> Bool {
   lower = cell.lower_ascii()
   lower.contains("join") or lower.contains("start") or lower is "from" | "since"
+}
+
+fn tells_of_leaving(title: Str) -> Bool {
+  stems = leaving_stems.words().list()
+  words_in(title).any(word => word == "to" or stems.any(stem => word.starts_with(stem)))
+}
+
+// "Joining fee" and "Reason for leaving" don't, and nor does "Date" alone.
+fn tells_of_a_spell(title: Str) -> Bool {
+  (words, known) = (words_in(title), date_words.words().list() + spell_words.words().list())
+  words.all(word => known.has(word)) and words.any(word => word is not "date" | "of" | "on")
+}
+
+// This leaves out numbers, and a hint such as "(dd/mm/yyyy)".
+fn words_in(title: Str) -> List<Text> {
+  lower = title.cut('(').0.lower_ascii()
+  parts = unicode.split_where(lower, letter => not unicode.is_letter(letter))
+  parts.filter(part => not part.is_empty()).map(part => Text(part))
 }
 
 fn is_title(cell: Str, vocabulary: Str) -> Bool {
@@ -169,6 +211,7 @@ fn Reading.add_row(edit self, row: Row, order: DateOrder, today: Day) {
   // Only a row that's counted as added changes the roll.
   claim @added > old @added or @roll == old @roll
 
+  if row.has_titles() and row.misplaced_column() is some(fault) { fail fault }
   dates = row.dates(order)
   enter(edit @roll, row.name, dates, today) catch mistake {
     if not (mistake is :overlap(clash) and is_same(clash.existing, dates)) {

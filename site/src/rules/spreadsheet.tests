@@ -63,7 +63,8 @@ test "a member whose joining is told in words is reported, and not taken for a h
 test "the usual headings are passed over, even where two sheets have been put together" {
   heading = each(
     "Name,Joined",
-    "FULL NAME,Date joined (dd/mm/yyyy),Notes",
+    "FULL NAME,Date joined (dd/mm/yyyy),Date left (dd/mm/yyyy),Notes",
+    "Name,Joined,Left,Joining fee,Date of birth,Date",
     "member_name,start_date,end_date",
     "Who,Since,",
     "Singer,From,To",
@@ -76,6 +77,16 @@ test "the usual headings are passed over, even where two sheets have been put to
 test "a column of renewals isn't read as departures" {
   reading = read_afresh("Name,Joined,Renewed\nAnn,1990-01-01,2019-01-01")
   expect reading.problems.map(problem => problem.line) == [1]
+}
+
+test "a heading is reported with the title that's out of place" {
+  (heading, fault) = each(
+    ("FULL NAME,Date joined (dd/mm/yyyy),Notes", Fault.not_for_leaving("Notes")),
+    ("Name,Joined,,Left", Fault.unread_dates("Left")),
+    ("Name,Joined,Left,Re-joined (dd/mm/yyyy)", Fault.unread_dates("Re-joined (dd/mm/yyyy)")),
+    ("Name,Joined,Left,Joined 2,Left 2", Fault.unread_dates("Joined 2")),
+  )
+  expect read_afresh(heading).problems.map(problem => problem.fault) == [fault]
 }
 
 test "a row that has slipped to the right isn't taken for a blank" {

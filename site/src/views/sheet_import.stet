@@ -111,6 +111,12 @@ view Problems(problems: [Problem]) {
 fn explanation(problem: Problem) -> Text {
   reason = match problem.fault {
     :broken_quotes => "A quotation mark or a line break is out of place."
+    :not_for_leaving(title) => {
+      "The third column is for leaving dates, but is headed “{title}”. Move it, or head it “Left”."
+    }
+    :unread_dates(title) => {
+      "“{title}” wouldn't be read. Put leaving dates third, and give each return its own row."
+    }
     :not_a_date(cell) => "“{cell}” isn't a full date, such as 1987-04-03."
     :refused(mistake) => words.advice(mistake)
   }
