@@ -75,3 +75,11 @@ test "an import asks before it erases someone who was typed into the sample" {
   tab.click("Replace it")
   expect table_rows(tab) == ["Hal Founders Feb 1, 2025 Still here 2.1"]
 }
+
+test "a member's row that reads like a heading isn't skipped without a word" {
+  tab = open_choir_roll()
+  tab.click("Import")
+  tab.paste("Rows", "Name,Joined,Left\nHal,2025-02-01,\nIda,since start,left")
+  expect tab.texts(css("dialog [role=status]"))
+    == ["Skipping 2 headings: line 1 (“Name”) and line 3 (“Ida”)."]
+}
