@@ -43,8 +43,17 @@ pub type Fault =
 
 pub data Problem { line: Size, name: Text, fault: Fault }
 
+// A member's row can read just like a heading, so the secretary is shown each one that's skipped.
+pub data Heading { line: Size, name: Text }
+
 // `roll` has the sheet's rows added. A row that was on it already is one of the `repeated`.
-pub data Reading { roll: Roll, added: Size = 0, repeated: Size = 0, problems: List<Problem> = [] }
+pub data Reading {
+  roll: Roll,
+  added: Size = 0,
+  repeated: Size = 0,
+  headings: List<Heading> = [],
+  problems: List<Problem> = [],
+}
 
 // A row is blank only if its `later` cells are too.
 data Row { line: Size, name: Text, joined: Text, left: Text, later: List<Text>, is_blank: Bool }
@@ -113,10 +122,10 @@ fn read_rows(sheet: Sheet, order: DateOrder, onto: Roll, today: Day) -> Reading 
     == sheet.rows.count(row => not row.is_blank and not row.is_heading())
       + Int(sheet.broken_at is not none)
 
-  // Nobody is left out unawares: a row that isn't reported is on the roll, with its own dates.
+  // Nobody is left out unawares: a row that isn't shown to them is on the roll, with its own dates.
   claim every row in sheet.rows {
     row.is_blank
-      or row.is_heading()
+      or result.headings.any(heading => heading.line == row.line)
       or result.problems.any(problem => problem.line == row.line)
       or row.is_on(result.roll, order)
   }
