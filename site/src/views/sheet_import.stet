@@ -6,7 +6,7 @@ import widgets/toasts
 import ../records
 import ../rules/club { Club }
 import ../rules/roll { Roll }
-import ../rules/spreadsheet { Problem, read_sheet }
+import ../rules/spreadsheet { Heading, Problem, read_sheet }
 import ../rules/written_date { DateOrder }
 import ../words
 
@@ -82,6 +82,7 @@ pub view SheetImport(on.close) {
         </select>
       </label>
       if not @reading.problems.is_empty() { <Problems problems={@reading.problems}/> }
+      if not @reading.headings.is_empty() { <p role="status">{skipping(@reading.headings)}</p> }
       if @reading.repeated > 0 {
         <p role="status">
           "Skipping {@reading.repeated.with_noun("row", "rows")} already entered."
@@ -106,6 +107,12 @@ view Problems(problems: [Problem]) {
       <li>"And {problems.size - most_problems_shown} more."</li>
     }
   </ul>
+}
+
+fn skipping(headings: [Heading]) -> Text {
+  places =
+    headings.map(it => "line {it.line}" + if it.name.is_empty() { "" } else { " (“{it.name}”)" })
+  "Skipping {headings.size.with_noun("heading", "headings")}: {locale.list(places)}."
 }
 
 fn explanation(problem: Problem) -> Text {
