@@ -83,3 +83,12 @@ test "a member's row that reads like a heading isn't skipped without a word" {
   expect tab.texts(css("dialog [role=status]"))
     == ["Skipping 2 headings: line 1 (“Name”) and line 3 (“Ida”)."]
 }
+
+test "two files that are dropped together are both read" {
+  tab = open_choir_roll()
+  tab.click("Import")
+  tab.add_file("past.csv", "text/csv", "Hal,2020-02-01,2021-02-01".bytes)
+  tab.add_file("present.csv", "text/csv", "Ida,2025-02-01".bytes)
+  tab.drop_files("Rows", ["past.csv", "present.csv"])
+  expect tab.is_visible("Add 2 rows")
+}
