@@ -92,3 +92,23 @@ test "two files that are dropped together are both read" {
   tab.drop_files("Rows", ["past.csv", "present.csv"])
   expect tab.is_visible("Add 2 rows")
 }
+
+test "all the dropped files are read, or one is named as unreadable and none is" {
+  set_time_limit(3m)
+  tab = open_choir_roll()
+  tab.click("Import")
+  tab.add_file("a.csv", "text/csv", "\u{feff}Name,Joined,Left\r\nHal,2025-02-01,\r\n".bytes)
+  tab.add_file("b.csv", "text/csv", "Ida,2025-02-01".bytes)
+  tab.add_file("c.csv", "text/csv", "Name,Joined\nJo,2025-02-01".bytes)
+  tab.add_file("d.xlsx", "application/zip", [0x50, 0x4b, 0xff, 0xfe])
+  for dropped in ["a", "ba", "abc", "cba", "da", "ad", "bdc"] {
+    tab.type("Rows", "Kit")
+    names = dropped.bytes.map(byte => "{Char(byte)}.{if byte == 'd' { "xlsx" } else { "csv" }}")
+    tab.drop_files("Rows", names)
+    if dropped.has('d') {
+      expect tab.value("Rows") == "Kit" and tab.has_text(css(".toast"), "d.xlsx")
+    } else {
+      expect tab.is_visible("Add {dropped.size.with_noun("row", "rows")}")
+    }
+  }
+}
