@@ -26,17 +26,21 @@ pub view SheetImport(on.close) {
   live is_ready = @reading.added > 0 and @reading.problems.is_empty()
   live new_rows = @reading.added.with_noun("row", "rows")
 
-  action open_file(file: File) {
+  action open_files(files: List<File>) {
     restart if running
 
-    if await Files.read_text(file) is some(contents) {
-      @text = contents
-    } else {
-      toasts.show(
-        "That file couldn't be read. Save it as CSV UTF-8, or paste its cells.",
-        kind: :error,
-      )
+    var sheets = List<Text>()
+    for file in files {
+      contents = await Files.read_text(file) else {
+        advice = "Save {Files.name(file)} as CSV UTF-8, or paste its cells."
+        toasts.show("That file couldn't be read. {advice}", kind: :error)
+        return
+      }
+
+      sheets.push(contents)
     }
+
+    if not sheets.is_empty() { @text = sheets.join("\n") }
   }
 
   fn add_rows() {
@@ -60,18 +64,14 @@ pub view SheetImport(on.close) {
         "give someone who rejoined a row for each time."
         if records.club.is_sample { " These will replace the sample club." }
       </p>
-      <DropZone class="stack" on.files={for file in value { open_file(file) }}>
+      <DropZone class="stack" on.files={open_files(value)}>
         <textarea
           aria-label="Rows"
           wrap="off"
           placeholder="Ann Lee, 1987-04-03, 2001-09-30\nBo Marsh, 12 May 1990,"
           value={edit @text}
         ></textarea>
-        <FileButton
-          accept=".csv,.tsv,.txt"
-          multiple={false}
-          on.files={for file in value { open_file(file) }}
-        >
+        <FileButton accept=".csv,.tsv,.txt" multiple={false} on.files={open_files(value)}>
           "Open a CSV file"
         </FileButton>
       </DropZone>
