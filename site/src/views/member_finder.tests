@@ -1,4 +1,5 @@
 import test_tabs { BrowserTab, css }
+import unicode
 import ../rules/club { Club }
 import ../rules/days { day_of }
 import ../rules/person { Spell }
@@ -25,4 +26,12 @@ test "Ann can be found among eight whose names have hers in them" {
     "Anna", "Hannah", "Joanne", "Danny", "Annie", "Suzanne", "Marianne", "Anne", "Ann",
   ])
   expect found_by(tab, "Ann") == ["Ann"]
+}
+
+// Each name is part of those before it, or differs from one only by an accent.
+test "everyone is found by their whole name, however it's typed" {
+  set_time_limit(3m)
+  names = List.filled_by(10, i => "A" + "h".repeat(9 - i)) + ["Á"]
+  tab = open_club_of(names)
+  for name in names { expect found_by(tab, " {unicode.lower(name)} ") == [name] }
 }
