@@ -7,8 +7,12 @@ const most_matches = 8
 
 pub view MemberFinder() {
   var query = ""
-  live matches =
-    records.history.people.filter(person => text_search.contains(person.name, @query.trim()))
+  live named = records.club.roll.find(@query).map(person => copy person.name)
+
+  // Whoever has just that name comes first, since typing more couldn't bring them into the list.
+  live matches = records.history.people
+    .filter(person => @named == person.name or text_search.contains(person.name, @query.trim()))
+    .sorted_by(person => @named != person.name)
 
   <Combobox
     aria-label="Find a member"
