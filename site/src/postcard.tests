@@ -1,5 +1,6 @@
 import test_tabs { BrowserTab, TestFile, becomes_true, wait }
 import ./picture/png_reader { read_png }
+import ./rules/club { Club }
 import ./rules/days { day_of }
 import ./rules/person { Spell }
 import ./views/fixtures { choir, open_choir, open_club }
@@ -50,4 +51,12 @@ test "the caption tells apart two days that have the same island" {
   tab = open_choir()
   is_same = picture_of(tab, "2010-03-02").body == picture_of(tab, "2010-03-03").body
   expect not is_same
+}
+
+test "a long name stays inside the picture's margins" {
+  set_time_limit(3m)
+  name = "The Royal Tunbridge Wells and District Amateur Operatic and Dramatic Society, Kent"
+  picture = read_png(picture_of(open_club(Club { ..choir(), name }), "2011-10-01").body)
+  is_inked = List.filled_by(2400, x => picture.color_at(x, 106).r > 230)
+  expect is_inked[2200..2320].has(true) and not is_inked[2330..].has(true)
 }
