@@ -32,7 +32,7 @@ pub action save() {
 
 fn paint_caption(pen: Pen) {
   pen.font = "36px Palatino, Georgia, serif"
-  write(pen, records.club.title(), xy(40.0, 52.0), inks.ink)
+  write(pen, records.club.title(), xy(40.0, 52.0), inks.ink, max_width: card.width - 80.0)
   pen.font = "16px system-ui, sans-serif"
   write(
     pen,
