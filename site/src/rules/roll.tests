@@ -8,6 +8,13 @@ test "a name that's typed differently is the same person rejoining" {
   expect roll.by_seniority().map(it => (it.name, it.spells.size)) == [("Zoë Adler", 2)]
 }
 
+test "someone who rejoins with a wide space in their name isn't doubled" {
+  var roll = Roll()
+  roll.add("山田 太郎", Spell { joined: 10, left: 20 })
+  roll.add("山田\u{3000}太郎", Spell { joined: 30 })
+  expect roll.by_seniority().map(it => (it.name, it.spells.size)) == [("山田 太郎", 2)]
+}
+
 test "nobody can join while they're a member" {
   var roll = Roll()
   roll.add("Ann", Spell { joined: 10 })
