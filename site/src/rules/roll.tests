@@ -15,6 +15,21 @@ test "someone who rejoins with a wide space in their name isn't doubled" {
   expect roll.by_seniority().map(it => (it.name, it.spells.size)) == [("山田 太郎", 2)]
 }
 
+test "no space or invisible mark makes a name someone else's" {
+  var roll = Roll()
+  roll.add("Ann Lee", Spell { joined: 10 })
+  for code in 0..0x10000 {
+    mark = Char.of(code) else continue
+    if mark.is_space() {
+      expect roll.find("{mark}Ann{mark}{mark}Lee{mark}") is not none
+    } else if unicode.is_default_ignorable(mark) {
+      expect roll.find("{mark} An{mark}n {mark} Lee{mark}") is not none
+    } else {
+      expect roll.find("Ann{mark} Lee") is none
+    }
+  }
+}
+
 test "nobody can join while they're a member" {
   var roll = Roll()
   roll.add("Ann", Spell { joined: 10 })

@@ -141,8 +141,9 @@ fn read_rows(sheet: Sheet, order: DateOrder, onto: Roll, today: Day) -> Reading 
     }
   }
 
-  reading.headings =
-    sheet.rows.filter(row => row.is_heading()).map(row => Heading { line: row.line, name: row.name })
+  reading.headings = sheet.rows
+    .filter(row => row.is_heading())
+    .map(row => Heading { line: row.line, name: row.name })
   if sheet.broken_at is some(line) {
     reading.problems.push(Problem { line, name: "", fault: :broken_quotes })
   }

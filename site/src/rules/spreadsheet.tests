@@ -89,6 +89,12 @@ test "a heading is reported with the title that's out of place" {
   expect read_afresh(heading).problems.map(problem => problem.fault) == [fault]
 }
 
+test "a cell with nothing but a space is empty" {
+  space = each(" ", "\u{a0}", "\u{3000}")
+  reading = read_afresh("Ann,1990-01-01,{space}\n{space},{space},{space},{space}")
+  expect reading.added == 1 and reading.problems.is_empty()
+}
+
 test "a row that has slipped to the right isn't taken for a blank" {
   expect read_afresh("Bo,1990-01-01\n,,,Ann,1990-01-01\n, ,,, ").problems
     == [Problem { line: 2, name: "", fault: :refused(:no_name) }]

@@ -54,3 +54,11 @@ test "nothing is guessed" {
 }
 
 expect read_date("June 21st 1987", :day_first) == Date.of(1987, 6, 21)
+
+test "any space may come between a date's parts" {
+  for code in 0..0x10000 {
+    if Char.of(code) is some(space) and space.is_space() {
+      expect read_date("3{space}April{space}1987", :day_first) == Date.of(1987, 4, 3)
+    }
+  }
+}
