@@ -2,7 +2,7 @@ import json
 import test_tabs { BrowserTab, css }
 import ./rules/days { day_of }
 import ./rules/person { Spell }
-import ./views/fixtures { choir, open_choir_roll }
+import ./views/fixtures { choir, open_choir_roll, table_rows }
 
 with test_tabs
 
@@ -106,4 +106,24 @@ test "a club that has been worked on is never replaced without a yes" {
       expect tab.stored(:local, "club") == text
     }
   }
+}
+
+test "a club that the first version saved is read, and its doubled rejoiner becomes one person" {
+  tab = open_choir_roll()
+  people = [
+    ("ann lee", "Ann Lee", `{"joined":0,"left":365}`),
+    ("ann\u{3000}lee", "Ann\u{3000}Lee", `{"joined":730}`),
+    ("ann\u{2009}lee", "Ann\u{2009}Lee", `{"joined":1096,"left":1461}`),
+  ].map(((filed, name, spell)) => "\"{filed}\":\{\"name\":\"{name}\",\"spells\":[{spell}]}")
+  tab.store(
+    :local,
+    "club",
+    `{"name":"Larks","roll":{"people":{` + people.join(",") + `}},"is_sample":false}`,
+  )
+  tab.reload()
+  tab.click("Members")
+  expect table_rows(tab) == [
+    "Ann Lee Founders Jan 1, 1970 Still here 56.2 Left Jan 1, 1971, rejoined Jan 1, 1972.",
+    "Ann Lee* 1973 Jan 1, 1973 Jan 1, 1974 1.0",
+  ]
 }

@@ -56,7 +56,14 @@ pub fn disc(pen: Pen, center: Point, radius: F64, color: Str) {
   pen.fill()
 }
 
-pub fn write(pen: Pen, text: Str, at: Point, color: Str, align: CanvasTextAlign = :left, max_width: F64? = none) {
+pub fn write(
+  pen: Pen,
+  text: Str,
+  at: Point,
+  color: Str,
+  align: CanvasTextAlign = :left,
+  max_width: F64? = none,
+) {
   pen.text_align = align
   pen.fill_style = color
   pen.fill_text(text, at.x, at.y, max_width: max_width)

@@ -11,7 +11,7 @@ pub data Club {
   is_sample: Bool = false,
 }
 
-pub Club is Json
+pub Club is Json { is_saved = true }
 
 pub fn Club.title(self) -> Text {
   if @name.is_blank() { "Your club" } else { @name }

@@ -3,18 +3,23 @@ import json { Json }
 import unicode
 import ./person { Person, Spell }
 
-// Two names are the same person's if they differ only in capitals or spacing.
-pub fn key_of(name: Str) -> Text { unicode.name_key(tidy(name)) }
-
-pub fn tidy(name: Str) -> Text {
-  unicode.trim(name).replace("\u{a0}", " ").words().list().join(" ")
+// Two names are the same person's if they differ only in capitals, spacing or invisible marks.
+// The keys are saved, so a change here needs a new version of Roll.
+pub fn key_of(name: Str) -> Text {
+  visible = unicode.split_where(name, unicode.is_default_ignorable).join("")
+  unicode.name_key(tidy(visible))
 }
+
+pub fn tidy(name: Str) -> Text { unicode.words(unicode.trim(name)).join(" ") }
 
 pub type Roll { pub readonly people: Map<Text, Person> }
   // Each person is filed under their own name, so nobody can be on the roll twice.
   claim every key, person in @people { key == key_of(person.name) }
 
-pub Roll is Json
+pub Roll is Json {
+  version = 2
+  fn upgrade(take old: RollV1) -> Roll { refiled(old) }
+}
 
 pub fn Roll.new() -> Roll { Roll { people: Map() } }
 
@@ -68,4 +73,30 @@ pub fn Roll.by_seniority(self) -> List<Person> {
   claim every i in 1..result.size { result[i - 1].first_joined() <= result[i].first_joined() }
 
   @people.values().sorted_by(person => (person.first_joined(), person.name[..]))
+}
+
+// The roll as it was first saved, when a wide or invisible space made a name someone else's.
+data RollV1 { people: Map<Text, Person> }
+
+pub RollV1 is Json
+
+// Records that now have the same name become one person. A spell that overlaps one of that person's
+// is kept under a starred name, for the secretary to sort out.
+fn refiled(saved: RollV1) -> Roll {
+  var members = Roll()
+  for _, person in saved.people {
+    for spell in person.spells {
+      var name = tidy(person.name)
+      loop {
+        members.add(name, spell) catch _ {
+          name += "*"
+          continue
+        }
+
+        break
+      }
+    }
+  }
+
+  members
 }

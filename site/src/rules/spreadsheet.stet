@@ -79,8 +79,8 @@ fn split_sheet(text: Str) -> Sheet {
 
     if not has_row { return sheet }
     if hides_a_row(reader.row, separator) { return Sheet { ..sheet, broken_at: reader.line } }
-    cells = List.filled_by(3, i => csv.unescape_formula((reader.row.get(i) else "").trim()))
-    is_blank = reader.row.all(cell => cell.is_blank())
+    cells = List.filled_by(3, i => csv.unescape_formula(unicode.trim(reader.row.get(i) else "")))
+    is_blank = reader.row.all(cell => unicode.trim(cell).is_empty())
     sheet.rows.push(Row {
       line: reader.line,
       name: cells[0],
@@ -211,7 +211,7 @@ fn words_in(title: Str) -> List<Text> {
 
 fn is_title(cell: Str, vocabulary: Str) -> Bool {
   (spaced, known) = (cell.lower_ascii().replace("_", " "), vocabulary.words().list())
-  not spaced.is_blank() and spaced.words().list().all(word => known.has(word))
+  not spaced.is_blank() and unicode.words(spaced).all(word => known.has(word))
 }
 
 fn Reading.add_row(edit self, row: Row, order: DateOrder, today: Day) {

@@ -1,5 +1,6 @@
 // Reads a date as a spreadsheet may have it.
 import time { Date }
+import unicode
 
 // This decides only a date such as 3/4/1987, which could be either.
 pub table DateOrder | label: Str {
@@ -12,7 +13,7 @@ pub fn read_date(text: Str, order: DateOrder) -> Date? {
   var spaced = text.lower_ascii()
   for mark in ["-", "/", ".", ","] { spaced = spaced.replace(mark, " ") }
 
-  [first, second, third] = spaced.words().list() else return none
+  [first, second, third] = unicode.words(spaced) else return none
   if first.size == 4 and first.to_int() is not none { return date_from(first, second, third) }
   if third.size != 4 { return none }
   is_month_first =
