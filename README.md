@@ -15,6 +15,18 @@ The page opens on a made-up rowing club. Choose **Start your own** to enter your
 
 The club is kept in your browser and sent nowhere, so download the roll for a lasting copy. That file has the people and their dates, but not the club's name or a chosen founders' date.
 
+## Questions for the owner
+
+Each of these could mislead a secretary, and the brief doesn't settle it.
+
+1. **Should the download hold the founders' date?** It doesn't, so a club that's restored from it has only its first-day founders, and other marked days, until the date is chosen again. The file would need a row or a column that isn't a member's.
+2. **Should a curve stop before it rests on one person?** If one of ten leaves after 243 days, and the other nine joined later and are still here, the layer is "half gone after 243 days" and its curve falls to 0%. That's the standard estimate. It could say "Too soon" instead.
+3. **Should a merge be confirmed?** Two namesakes in an import become one rejoiner if their dates don't overlap, and so does someone who's renamed to another's name. Only the form for a new member warns of this.
+4. **Are O'Brien and O’Brien one person?** They're two, as are İPEK and ipek. A phone may type the curly mark where a spreadsheet has the straight one.
+5. **Should a date after the third column hold up an import?** It's ignored, unless a heading says that it's a joining or a leaving. Refusing it would also refuse a column of birthdays.
+6. **Should a share never round to 100% or 0%?** One departure in 300 shows as 100%, and one member left of 300 as 0%. They could be ">99%" and "<1%".
+7. **Should an unreadable saved club be offered as a download?** The page says that it couldn't be read and shows the sample. The text stays in the browser's storage, where only a programmer would find it.
+
 ## Where the brief was silent
 
 These are our answers, for the owner to confirm.
@@ -22,10 +34,13 @@ These are our answers, for the owner to confirm.
 - **Founders** are those who joined on the first day, or by a later date that you choose. They have a layer of their own.
 - **They became a minority** on the first day that the others outnumbered them, even if they later recovered. A tie isn't a minority. **The last one left** only if no founder is a member today.
 - **A member** counts on the day that they join, and not on the day that they leave, so those can't be the same day. A leaving date may be in the future, but a joining date may not. Dates have to be complete, with a four-digit year.
-- **A name is a person,** whatever its capitals and spacing. Two people who share one need an initial or a nickname.
+- **A name is a person,** whatever its capitals, spacing and invisible marks. Two people who share one need an initial or a nickname. If a club from the first version has two such records, they become one, and any spell that would overlap is kept under the name with a * after it.
 - **Someone who rejoins** goes back to their first layer. Their stay is their spells added up, and is a departure only if they aren't a member today.
 - **Staying curves** are Kaplan–Meier estimates as of today, whatever date the island shows. As with any such curve, one falls to 0% if its longest stay has ended, even while someone with a shorter stay is still there.
-- **An import** adds nothing until every row can be read, and skips rows that are already on the roll. It passes over wholly blank rows and headings. A heading has no digit in its date columns, and its second cell tells of joining. It also needs a usual title, such as "Name", over the names, or usual titles, such as "From" and "To", over both dates. A doubtful row is reported. So are broken quotes, and the rows after those aren't read until they're mended.
+- **An import** adds nothing until every row can be read. It skips blank rows, rows that are already on the roll, and headings, which it lists. Files that are dropped together are read as one sheet. Broken quotes are reported, as is a quoted cell that seems to have swallowed a row, and the rows after those aren't read until they're mended.
+- **A heading** has no digit in its date columns, and its second cell tells of joining. It also needs a usual title, such as "Name", over the names, or usual titles, such as "From" and "To", over both dates. It's reported if its third title is about anything but leaving, or a later one is about joining or leaving.
+- **Replacing a club** needs a yes, unless it has no members or is the untouched sample. An import replaces the sample, and adds to any other club.
+- **With two tabs open,** a dialog's change is refused if the other tab has since changed what the dialog showed.
 
 ## The rules, and how they're checked
 
@@ -37,13 +52,13 @@ The proofs go from the dates that are entered to the calls that paint each reed 
 | Someone who rejoins is never doubled | The roll has one record for each name, a person's spells never overlap, and nobody has two reeds, whether on the island or adrift. Someone who rejoins keeps their earlier spells | Which spellings count as one name |
 | Current members never count as departures | No member drifts away, and everyone who has lately left does. A curve counts each of its people once, as a departure just if they aren't a member today, and drops just where someone left. As many buds are sent to be painted on the layers as there are unfinished stays | That today is the date in the secretary's time zone, each bud's place and pixels, and the buds of a compared curve |
 | A staying curve ends where its observations end | A curve is as long as its longest stay, and gives a share up to there and none beyond. Its line's last point is at that length | The chart's scale, and the line's pixels |
-| Each layer's figures are its own | Each intake has one curve, made of its own people, and they're listed from the oldest. A stay is the number of days spent as a member. Each drop is the Kaplan–Meier step, rounded down to a billionth. The share at a length is what the latest drop left, and is 100% just until someone leaves. "Half gone" is the first length with a half or less, and is given whenever there is one | That those steps agree with a published example and with a second method, turning years into days, and the wording |
-| What's typed is what's recorded | An entry or a correction is refused just for a blank name, or for dates that are missing, invalid or overlapping, and then changes nothing. An entry adds exactly the dates given. A correction replaces a person's dates with them, and keeps those of anyone they're merged with. Nobody else is changed, lost or added | The forms, which mistake is named, saving, and Undo |
-| An import loses no row | Each row but a heading or a blank is counted once, as added, repeated or reported. One that isn't reported is on the roll with its dates, and no earlier spell is lost. A row with a digit in a date column is never a heading | Splitting the text into rows, reading a date, what's blank, which other rows are headings, telling a repeat from a new row, and that nothing else is added |
+| Each layer's figures are its own | Each intake has one curve, made of its own people, and they're listed from the oldest. A stay is the number of days spent as a member. Each drop is the Kaplan–Meier step, rounded down to a billionth. The share at a length is what the latest drop left, and is 100% just until someone leaves. "Half gone" is the first length with a half or less, and is given whenever there is one | That those steps agree with a published example and with a second method, turning years into days, rounding to a whole percent, and the wording |
+| What's typed is what's recorded | An entry or a correction is refused just for a blank name, or for dates that are missing, invalid or overlapping, and then changes nothing. A correction or an erasure is also refused if the person's record is no longer the one that was shown. An entry adds exactly the dates given. A correction replaces a person's dates with them, and keeps those of anyone they're merged with. Nobody else is changed, lost or added | The forms, which mistake is named, saving, Undo, and asking before a club is replaced |
+| An import loses no row | Each row but a heading or a blank is counted once, as added, repeated or reported. One that isn't blank, reported or listed as a heading is on the roll with its dates, and the roll that it's added to loses no spell. A row with a digit in a date column is never a heading | Splitting the text into rows, reading a date, what's blank, which other rows are headings, that a good row isn't reported, telling a repeat from a new row, and that nothing else is added |
 | The founders' days are right | The founders are those who joined first, or by the chosen date. The minority day is the first day, up to today, on which they were outnumbered. A founder was a member the day before the last one left, and none has been since. Each is found whenever there is one | Showing the days |
 | The saved picture is of the day shown | Nothing but the painting that it shares with the page | The reeds in the PNG are counted, and it's the same when saved a day later. Its caption changes with the date, but no test reads its words |
 
-A saved club is checked at run time, as it's read. It's refused if someone is on it twice, or has spells that overlap.
+A saved club is checked at run time, as it's read. It's refused if someone is on it twice, or has spells that overlap. That a club from the first version keeps all its spells is only tested.
 
 Page tests read back the figures, the tables and the pixels of each canvas for a small club that was worked out by hand. They count its painted reeds and buds, and look at every reed of a club on each side of the size where painting gets simpler. They also cover the forms, importing, Undo, two tabs at once, full storage, a phone's width and a club of 5,000. With 1,000 members on the island at once, it played at about 13 frames a second without a GPU.
 
