@@ -10,7 +10,11 @@ pub fn key_of(name: Str) -> Text {
   unicode.name_key(tidy(visible))
 }
 
-pub fn tidy(name: Str) -> Text { unicode.words(unicode.trim(name)).join(" ") }
+// `unicode.words` would also split at a byte order mark, which `key_of` takes to be invisible.
+pub fn tidy(name: Str) -> Text {
+  parts = unicode.split_where(unicode.trim(name), letter => letter.is_space())
+  parts.filter(part => not part.is_empty()).join(" ")
+}
 
 pub type Roll { pub readonly people: Map<Text, Person> }
   // Each person is filed under their own name, so nobody can be on the roll twice.

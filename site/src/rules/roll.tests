@@ -59,3 +59,5 @@ test "an old roll keeps every spell, however its names now collide" (entries: Li
   expect spells.size == entries.size
   expect entries.all(entry => spells.has(entry.spell()))
 }
+
+expect key_of(tidy("a\u{feff}a")) == key_of("a\u{feff}a")
