@@ -22,6 +22,16 @@ pub fn choir() -> Club {
   Club { name: "The Choir", roll: singers }
 }
 
+// Bo is a founder only because of the chosen date.
+pub fn oars() -> Club {
+  var rowers = Roll()
+  rowers.add("Ann", Spell { joined: day_of(2000), left: day_of(2004) })
+  rowers.add("Bo", Spell { joined: day_of(2000, 2, 1), left: day_of(2010) })
+  rowers.add("Cy", Spell { joined: day_of(2001) })
+  rowers.add("Di", Spell { joined: day_of(2002) })
+  Club { name: "Oars, Old & New", founders_by: day_of(2000, 3, 1), roll: rowers }
+}
+
 // The frames are few, since each one is painted in software.
 pub fn open_club(saved: Club, zone: Str = "UTC") -> BrowserTab {
   tab = open_blank_tab()
@@ -34,10 +44,16 @@ pub fn open_club(saved: Club, zone: Str = "UTC") -> BrowserTab {
 
 pub fn open_choir() -> BrowserTab { open_club(choir()) }
 
-pub fn open_choir_roll() -> BrowserTab {
-  tab = open_choir()
+pub fn open_roll(saved: Club) -> BrowserTab {
+  tab = open_club(saved)
   tab.click("Members")
   tab
+}
+
+pub fn open_choir_roll() -> BrowserTab { open_roll(choir()) }
+
+pub fn saved_club(tab: BrowserTab) -> Club? {
+  json.try_decode<Club>(try tab.stored(:local, "club"))
 }
 
 pub fn table_rows(tab: BrowserTab) -> List<Text> { tab.texts(css("tbody tr")) }

@@ -1,0 +1,51 @@
+import test_tabs { BrowserTab, TestFile, css }
+import ../rules/club { Club }
+import ../rules/days { day_of }
+import ../rules/person { Spell }
+import ./fixtures { oars, open_roll, saved_club, table_rows }
+
+with test_tabs
+
+fn download(tab: BrowserTab) -> TestFile {
+  tab.click("Download")
+  tab.downloads().last() else panic("nothing was downloaded")
+}
+
+fn import_file(tab: BrowserTab, file: TestFile) {
+  tab.click("Import")
+  tab.add_file(file.name, "text/csv", file.body)
+  tab.drop_files("Rows", [file.name])
+  tab.click(css("dialog .primary"))
+}
+
+fn marked_days(tab: BrowserTab) -> List<Text> {
+  tab.click("Island")
+  days = tab.texts(css(".milestones .when"))
+  tab.click("Members")
+  days[1..3]
+}
+
+test "a restored club has its name and its founders' days, and one Undo takes it all back" {
+  tab = open_roll(oars())
+  file = download(tab)
+  tab.click("Change club")
+  tab.click("Start a new club")
+  tab.click("Replace it")
+  import_file(tab, file)
+  expect marked_days(tab) == ["January 1, 2004", "January 1, 2010"]
+  expect tab.is_visible("Oars, Old & New") and table_rows(tab).size == 4
+  tab.click("Undo")
+  expect saved_club(tab) == Club {}
+}
+
+test "a club with members keeps its own name and founders" {
+  var choir = Club { name: "The Choir" }
+  choir.roll.add("Eve", Spell { joined: day_of(1999) })
+  file = download(open_roll(oars()))
+  tab = open_roll(choir)
+  import_file(tab, file)
+  expect tab.is_visible("The Choir") and table_rows(tab).size == 5
+  expect table_rows(tab).filter(row => row.contains("Founders"))
+    == ["Eve Founders Jan 1, 1999 Still here 28.2"]
+  expect marked_days(tab)[0] == "February 1, 2000"
+}
