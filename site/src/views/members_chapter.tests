@@ -1,7 +1,11 @@
+import json
 import test_tabs { BrowserTab, TestFile, css }
 import ../rules/club { Club }
-import ../rules/days { day_of }
+import ../rules/days { Day, day_of }
+import ../rules/helpers { Entry, roll_of }
 import ../rules/person { Spell }
+import ../rules/roll { tidy }
+import ../rules/sample { sample_club }
 import ./fixtures { oars, open_roll, saved_club, table_rows }
 
 with test_tabs
@@ -48,4 +52,21 @@ test "a club with members keeps its own name and founders" {
   expect table_rows(tab).filter(row => row.contains("Founders"))
     == ["Eve Founders Jan 1, 1999 Still here 28.2"]
   expect marked_days(tab)[0] == "February 1, 2000"
+}
+
+test "any club comes back whole, in place of the sample or of a club with no members" (
+  name: Text,
+  founders_by: Day?,
+  entries: List<Entry>,
+) {
+  set_time_limit(3m)
+  original = Club { name: tidy(name), founders_by, roll: roll_of(entries) }
+  tab = open_roll(Club {})
+  tab.store(:local, "club", json.encode(original))
+  file = download(tab)
+  for replaced in [Club {}, Club { name: "Draft", founders_by: day_of(1971) }, sample_club()] {
+    tab.store(:local, "club", json.encode(replaced))
+    import_file(tab, file)
+    expect saved_club(tab) == original
+  }
 }
