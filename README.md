@@ -13,23 +13,11 @@ The page opens on a made-up rowing club. Choose **Start your own** to enter your
 - **How long they stayed.** Slide the layers to a common beginning, overlay their staying curves, and compare any two.
 - **Members.** Type people in, or import three columns from a spreadsheet: name, joined and left. Enter a name again to record a return.
 
-The club is kept in your browser and sent nowhere, so download the roll for a lasting copy. That file has the people and their dates, but not the club's name or a chosen founders' date.
-
-## Questions for the owner
-
-Each of these could mislead a secretary, and the brief doesn't settle it.
-
-1. **Should the download hold the founders' date?** It doesn't, so a club that's restored from it has only its first-day founders, and other marked days, until the date is chosen again. The file would need a row or a column that isn't a member's.
-2. **Should a curve stop before it rests on one person?** If one of ten leaves after 243 days, and the other nine joined later and are still here, the layer is "half gone after 243 days" and its curve falls to 0%. That's the standard estimate. It could say "Too soon" instead.
-3. **Should a merge be confirmed?** Two namesakes in an import become one rejoiner if their dates don't overlap, and so does someone who's renamed to another's name. Only the form for a new member warns of this.
-4. **Are O'Brien and O’Brien one person?** They're two, as are İPEK and ipek. A phone may type the curly mark where a spreadsheet has the straight one.
-5. **Should a date after the third column hold up an import?** It's ignored, unless a heading says that it's a joining or a leaving. Refusing it would also refuse a column of birthdays.
-6. **Should a share never round to 100% or 0%?** One departure in 300 shows as 100%, and one member left of 300 as 0%. They could be ">99%" and "<1%".
-7. **Should an unreadable saved club be offered as a download?** The page says that it couldn't be read and shows the sample. The text stays in the browser's storage, where only a programmer would find it.
+The club is kept in your browser and sent nowhere, so download it for a lasting copy. That file has the people and their dates, the club's name and any chosen founders' date.
 
 ## Where the brief was silent
 
-These are our answers, for the owner to confirm.
+The owner has confirmed these answers, apart from the one that dates have to be complete, which stands for now.
 
 - **Founders** are those who joined on the first day, or by a later date that you choose. They have a layer of their own.
 - **They became a minority** on the first day that the others outnumbered them, even if they later recovered. A tie isn't a minority. **The last one left** only if no founder is a member today.
@@ -39,6 +27,9 @@ These are our answers, for the owner to confirm.
 - **Staying curves** are Kaplan–Meier estimates as of today, whatever date the island shows. As with any such curve, one falls to 0% if its longest stay has ended, even while someone with a shorter stay is still there.
 - **An import** adds nothing until every row can be read. It skips blank rows, rows that are already on the roll, and headings, which it lists. Files that are dropped together are read as one sheet. Broken quotes are reported, as is a quoted cell that seems to have swallowed a row, and the rows after those aren't read until they're mended.
 - **A heading** has no digit in its date columns, and its second cell tells of joining. It also needs a usual title, such as "Name", over the names, or usual titles, such as "From" and "To", over both dates. It's reported if its third title is about anything but leaving, or a later one is about joining or leaving.
+- **A date after the third column** is ignored, unless a heading says that it's a joining or a leaving.
+- **A download** has two rows under its heading whose name is blank: `,Club name,…` and `,Founders joined by,…`. Importing it into the sample, or into a club with no members, restores both, even where they're blank. A club with members keeps its own, as does any club if the sheet has neither row. An unreadable founders' date is reported, as are two different names or dates in one import. A blank isn't counted as a second name or date.
+- **An unreadable saved club** isn't offered as a download. The page says that it couldn't be read, and shows the sample.
 - **Replacing a club** needs a yes, unless it has no members or is the untouched sample. An import replaces the sample, and adds to any other club.
 - **With two tabs open,** a dialog's change is refused if the other tab has since changed what the dialog showed.
 
@@ -54,7 +45,8 @@ The proofs go from the dates that are entered to the calls that paint each reed 
 | A staying curve ends where its observations end | A curve is as long as its longest stay, and gives a share up to there and none beyond. Its line's last point is at that length | The chart's scale, and the line's pixels |
 | Each layer's figures are its own | Each intake has one curve, made of its own people, and they're listed from the oldest. A stay is the number of days spent as a member. Each drop is the Kaplan–Meier step, rounded down to a billionth. The share at a length is what the latest drop left, and is 100% just until someone leaves. "Half gone" is the first length with a half or less, and is given whenever there is one | That those steps agree with a published example and with a second method, turning years into days, rounding to a whole percent, and the wording |
 | What's typed is what's recorded | An entry or a correction is refused just for a blank name, or for dates that are missing, invalid or overlapping, and then changes nothing. A correction or an erasure is also refused if the person's record is no longer the one that was shown. An entry adds exactly the dates given. A correction replaces a person's dates with them, and keeps those of anyone they're merged with. Nobody else is changed, lost or added | The forms, which mistake is named, saving, Undo, and asking before a club is replaced |
-| An import loses no row | Each row but a heading or a blank is counted once, as added, repeated or reported. One that isn't blank, reported or listed as a heading is on the roll with its dates, and the roll that it's added to loses no spell. A row with a digit in a date column is never a heading | Splitting the text into rows, reading a date, what's blank, which other rows are headings, that a good row isn't reported, telling a repeat from a new row, and that nothing else is added |
+| An import loses no row | Each row but a heading or a blank is counted once, as added, repeated, about the club or reported. One that isn't blank, reported or listed as a heading is on the roll with its dates, unless it's about the club, and the roll that it's added to loses no spell. A row with a digit in a date column is never a heading | Splitting the text into rows, reading a date, what's blank, which other rows are headings, that a good row isn't reported, telling a repeat from a new row, and that nothing else is added |
+| A download brings the club back | A row about the club never changes the roll. Unless it's reported or its value is blank, it agrees with the name or founders' date that's read. A club takes those just if it has no members and the sheet has such a row | Writing the file, that any club reads back the same, which rows are about the club, and that one Undo takes an import back |
 | The founders' days are right | The founders are those who joined first, or by the chosen date. The minority day is the first day, up to today, on which they were outnumbered. A founder was a member the day before the last one left, and none has been since. Each is found whenever there is one | Showing the days |
 | The saved picture is of the day shown | Nothing but the painting that it shares with the page | The reeds in the PNG are counted, and it's the same when saved a day later. Its caption changes with the date, but no test reads its words |
 

@@ -52,7 +52,7 @@ pub fn set_details(seen: Details, wanted: Details) {
 
 pub fn add_sheet(text: Str, order: DateOrder) {
   (before, day) = (@club, @today)
-  @saved.change(it => it.roll = read_sheet(text, order, copy it.roll, day).roll)
+  @saved.change(it => it = read_sheet(text, order, copy it.roll, day).applied_to(it))
   @steps.record(before)
 }
 

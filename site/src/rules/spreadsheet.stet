@@ -1,7 +1,8 @@
-// The roll as a spreadsheet, which has a name, a joining date and a leaving date for each spell.
+// A club as a spreadsheet, which has a name, a joining date and a leaving date for each spell.
 import csv
 import time { Date }
 import unicode
+import ./club { Club, Details }
 import ./days { Day, date_of }
 import ./entry { Dates, Mistake, enter }
 import ./person { Spell }
@@ -20,25 +21,39 @@ const spell_words = "again re rejoin rejoined rejoining resigned return returned
 // A column of leaving dates has a word in its title that begins with one of these.
 const leaving_stems = "ceas depart end exit finish laps leav left quit resign retir stop until"
 
-pub fn sheet_of(members: Roll) -> Text {
+// A row about the club has no name, so it's never mistaken for a member's. Its second cell has one
+// of these labels, and its third has the value, if there is one.
+table Detail  | label: Str {
+  club_name   | "Club name"
+  founders_by | "Founders joined by"
+}
+
+pub fn sheet_of(whole: Club) -> Text {
+  var top = csv.Writer.for_people(',', columns: [:words, :words, :words])
+  top.write_row(["Name", "Joined", "Left"])
+  top.write_row(["", Detail.club_name.label, whole.name])
+
   var out = csv.Writer.for_people(',', columns: [:words])
-  out.write_row(["Name", "Joined", "Left"])
-  for member in members.by_seniority() {
+  out.write_row(["", Detail.founders_by.label, date_cell(whole.founders_by)])
+  for member in whole.roll.by_seniority() {
     for spell in member.spells {
-      left = spell.left.map(day => "{date_of(day)}") else ""
-      out.write_row([member.name, "{date_of(spell.joined)}", left])
+      out.write_row([member.name, date_cell(spell.joined), date_cell(spell.left)])
     }
   }
 
   // Without this mark, Excel garbles accents.
-  "\u{feff}" + out.take_text()
+  "\u{feff}" + top.take_text() + out.take_text()
 }
+
+fn date_cell(day: Day?) -> Text { day.map(it => "{date_of(it)}") else "" }
 
 pub type Fault =
   | broken_quotes
   | not_for_leaving(title: Text)
   | unread_dates(title: Text)
   | not_a_date(Text)
+  | two_names(first: Text, second: Text)
+  | two_founders_dates(first: Day, second: Day)
   | refused(Mistake)
 
 pub data Problem { line: Size, name: Text, fault: Fault }
@@ -47,12 +62,31 @@ pub data Problem { line: Size, name: Text, fault: Fault }
 pub data Heading { line: Size, name: Text }
 
 // `roll` has the sheet's rows added. A row that was on it already is one of the `repeated`.
+// `details` are what the `detail_rows` say of the club. An earlier download has no such rows.
 pub data Reading {
   roll: Roll,
   added: Size = 0,
   repeated: Size = 0,
+  detail_rows: Size = 0,
+  details: Details = Details { name: "", founders_by: none },
   headings: List<Heading> = [],
   problems: List<Problem> = [],
+}
+
+pub fn Reading.restores(self, onto: Club) -> Bool {
+  @detail_rows > 0 and onto.roll.people.is_empty()
+}
+
+// Returns what becomes of the club whose roll the sheet was read onto.
+pub fn Reading.applied_to(self, onto: Club) -> Club {
+  claim result.roll == @roll
+
+  // A club with members keeps its own name and founders' date, and any other takes the sheet's.
+  claim result.details()
+    == if onto.roll.people.size > 0 or @detail_rows == 0 { onto.details() } else { @details }
+
+  details = if @restores(onto) { @details } else { onto.details() }
+  Club { ..onto, name: details.name, founders_by: details.founders_by, roll: @roll }
 }
 
 // A row is blank only if its `later` cells are too.
@@ -117,26 +151,42 @@ fn is_dated(cell: Str) -> Bool {
 }
 
 fn read_rows(sheet: Sheet, order: DateOrder, onto: Roll, today: Day) -> Reading {
-  // Each row but a heading or a blank is counted once, as added, repeated or a problem.
-  claim result.added + result.repeated + result.problems.size
+  // Each row but a heading or a blank is counted once, as added, repeated, a detail or a problem.
+  claim result.added + result.repeated + result.detail_rows + result.problems.size
     == sheet.rows.count(row => not row.is_blank and not row.is_heading())
       + Int(sheet.broken_at is not none)
 
-  // Nobody is left out unawares: a row that isn't shown to them is on the roll, with its own dates.
+  // Nothing is left out unawares: a row that isn't shown to them is on the roll, with its own
+  // dates, or else is about the club, and agrees with the details that were read.
   claim every row in sheet.rows {
     row.is_blank
       or result.headings.any(heading => heading.line == row.line)
       or result.problems.any(problem => problem.line == row.line)
       or row.is_on(result.roll, order)
+      or row.agrees_with(result.details, order)
   }
 
   // Every spell that was on the roll still is.
   claim keeps_spells(onto, result.roll)
 
   var reading = Reading { roll: onto }
-  for row in sheet.rows {
+  for at, row in sheet.rows {
+    invariant every done in sheet.rows[..at] {
+      done.is_blank
+        or done.is_heading()
+        or reading.problems.any(problem => problem.line == done.line)
+        or done.is_on(reading.roll, order)
+        or done.agrees_with(reading.details, order)
+    }
+
     if row.is_blank or row.is_heading() { continue }
-    reading.add_row(row, order, today) catch fault {
+    {
+      if row.detail() is some(detail) {
+        reading.add_detail(detail, row, order)
+      } else {
+        reading.add_row(row, order, today)
+      }
+    } catch fault {
       reading.problems.push(Problem { line: row.line, name: row.name, fault })
     }
   }
@@ -157,11 +207,33 @@ spec fn Row.is_on(self, members: Roll, order: DateOrder) -> Bool {
     and members.spells_under(key_of(tidy(@name))).has(spell)
 }
 
+spec fn Row.agrees_with(self, details: Details, order: DateOrder) -> Bool {
+  match @detail() {
+    none => false
+    some(:club_name) => {
+      name = @club_name()
+      name.is_empty() or name == details.name or is_same_name(name, details.name)
+    }
+    some(:founders_by) => {
+      date_in(@left, order) returns date
+        and (date is none or date?.day_number() == details.founders_by)
+    }
+  }
+}
+
 spec fn keeps_spells(earlier: Roll, later: Roll) -> Bool {
   every key, person in earlier.people {
     every spell in person.spells { later.spells_under(key).has(spell) }
   }
 }
+
+fn Row.detail(self) -> Detail? {
+  if not @name.is_empty() { return none }
+  Detail.all.first_where(detail => @joined.equals_no_case_ascii(detail.label))
+}
+
+// `tidy` would change a wide space, which a club's name may have from the first version.
+fn Row.club_name(self) -> Text { @left.words().list().join(" ") }
 
 // Any other heading is reported as a bad date, so a column of birthdays is never read as joinings.
 fn Row.is_heading(self) -> Bool {
@@ -214,9 +286,47 @@ fn is_title(cell: Str, vocabulary: Str) -> Bool {
   not spaced.is_blank() and unicode.words(spaced).all(word => known.has(word))
 }
 
+// A blank value says that the club has none, so it doesn't clash with another row's.
+fn Reading.add_detail(edit self, detail: Detail, row: Row, order: DateOrder) {
+  proved require row.detail() == detail
+
+  // The club's name and founders' date never become members.
+  claim identical(self, Reading { ..old self, details: @details, detail_rows: @detail_rows })
+  claim @detail_rows == old @detail_rows + Int(succeeds)
+  claim if succeeds { row.agrees_with(@details, order) }
+
+  // What an earlier row gave is never replaced.
+  claim (old @details.name).is_empty() or @details.name == old @details.name
+  claim (old @details.founders_by) is none or @details.founders_by == old @details.founders_by
+
+  match detail {
+    :club_name => {
+      name = row.club_name()
+      if @details.name.is_empty() {
+        @details.name = name
+      } else if not (name.is_empty() or is_same_name(name, @details.name)) {
+        fail Fault.two_names(@details.name, name)
+      }
+    }
+    :founders_by => {
+      if date_in(row.left, order)?.day_number() is some(day) {
+        if @details.founders_by is some(first) and first != day {
+          fail Fault.two_founders_dates(first, day)
+        }
+
+        @details.founders_by = day
+      }
+    }
+  }
+
+  @detail_rows += 1
+}
+
+fn is_same_name(a: Str, b: Str) -> Bool { not b.is_empty() and key_of(a) == key_of(b) }
+
 fn Reading.add_row(edit self, row: Row, order: DateOrder, today: Day) {
   claim @added + @repeated == old @added + old @repeated + Int(succeeds)
-  claim @problems == old @problems
+  claim @problems == old @problems and @details == old @details and @detail_rows == old @detail_rows
   claim if succeeds { row.is_on(@roll, order) }
   claim keeps_spells(old @roll, @roll)
 

@@ -5,22 +5,78 @@ const now = day_of(2020)
 
 fn read_afresh(text: Str) -> Reading { read_sheet(text, :day_first, Roll(), now) }
 
-test "a roll reads back from its sheet" (entries: List<Entry>, odd_name: Text) {
+test "a club reads back from its sheet" (
+  entries: List<Entry>,
+  odd_name: Text,
+  club_name: Text,
+  founders_by: Day?,
+) {
   var members = roll_of(entries)
   enter(edit members, odd_name, Dates { joined: date_of(0) }, now) catch _ { return }
-  reading = read_afresh(sheet_of(members))
-  expect reading.problems.is_empty() and reading.roll == members
+  original = Club { name: tidy(club_name), founders_by, roll: members }
+  reading = read_sheet(sheet_of(original), each(:day_first, :month_first), Roll(), now)
+  expect reading.problems.is_empty() and reading.applied_to(Club {}) == original
 }
 
 test "awkward names survive the trip" {
-  var members = Roll()
-  members.add(each("=1+1", `Lee, Ann "Nan"`, "Name", "007", "'t Hooft"), Spell { joined: 0 })
-  expect read_afresh(sheet_of(members)).roll == members
+  name = each(
+    "=1+1",
+    `Lee, Ann "Nan"`,
+    "Name",
+    "007",
+    "'t Hooft",
+    "'=1",
+    "a;b;c;d",
+    "a|b|c|d",
+    "山田\u{3000}会",
+    "Club name",
+    "Founders joined by",
+  )
+  var original = Club { name, founders_by: each(day_of(0), day_of(87), day_of(9999, 12, 31)) }
+  if each(true, false) { original.roll.add(tidy(name), Spell { joined: 0 }) }
+  expect read_afresh(sheet_of(original)).applied_to(Club {}) == original
+}
+
+test "a download is one table of three columns" {
+  var original = Club { name: "Oars, Old & New", founders_by: day_of(2000, 3, 1) }
+  original.roll.add("Ann", Spell { joined: day_of(2000), left: day_of(2004) })
+  expect sheet_of(original).split_text("\r\n").list() == [
+    "\u{feff}Name,Joined,Left",
+    `,Club name,"Oars, Old & New"`,
+    ",Founders joined by,2000-03-01",
+    "Ann,2000-01-01,2004-01-01",
+    "",
+  ]
+}
+
+test "an earlier download has only members, whatever they're called" {
+  text = "\u{feff}Name,Joined,Left\r\nClub name,1990-01-01,\r\nFounders joined by,1991-01-01,\r\n"
+  named = Club { name: "Larks", founders_by: day_of(1995) }
+  imported = read_afresh(text).applied_to(named)
+  expect imported.details() == named.details() and imported.roll.people.size == 2
+}
+
+type Choice = Int where 0 <= it <= 1
+
+test "downloads that are put together are reported just if their names or dates differ" (
+  clubs: List<(Choice?, Choice?)>,
+) {
+  sheets = clubs.map(((name, day)) => sheet_of(Club {
+    name: name.map(it => "Club {it}") else "",
+    founders_by: day.map(it => Day(it)),
+  }))
+
+  (names, days) = (clubs.filter_map(it => it.0), clubs.filter_map(it => it.1))
+  reading = read_afresh(sheets.join("\n"))
+  expect reading.problems.is_empty() == (Set.of(names).size < 2 and Set.of(days).size < 2)
+  expect reading.details.name == (names.first().map(it => "Club {it}") else "")
+  expect reading.details.founders_by == days.first().map(it => Day(it))
+  expect reading.roll == Roll()
 }
 
 test "reading a sheet twice doubles nobody" (entries: List<Entry>) {
   members = roll_of(entries)
-  reading = read_sheet(sheet_of(members), :month_first, members, now)
+  reading = read_sheet(sheet_of(Club { roll: members }), :month_first, members, now)
   expect reading.roll == members and reading.added == 0 and reading.problems.is_empty()
 }
 

@@ -7,7 +7,7 @@ import ./member_table { MemberTable }
 import ./sheet_import { SheetImport }
 
 fn download_roll() {
-  sheet = sheet_of(records.club.roll)
+  sheet = sheet_of(records.club)
   Files.download(Files.from_bytes("{records.club.title()}.csv", "text/csv", sheet))
 }
 

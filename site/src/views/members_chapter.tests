@@ -1,10 +1,9 @@
 import json
 import test_tabs { BrowserTab, TestFile, css }
 import ../rules/club { Club }
-import ../rules/days { Day, day_of }
-import ../rules/helpers { Entry, roll_of }
+import ../rules/days { day_of }
 import ../rules/person { Spell }
-import ../rules/roll { tidy }
+import ../rules/roll { Roll }
 import ../rules/sample { sample_club }
 import ./fixtures { oars, open_roll, saved_club, table_rows }
 
@@ -54,15 +53,18 @@ test "a club with members keeps its own name and founders" {
   expect marked_days(tab)[0] == "February 1, 2000"
 }
 
-test "any club comes back whole, in place of the sample or of a club with no members" (
-  name: Text,
-  founders_by: Day?,
-  entries: List<Entry>,
-) {
+// The rules' tests draw the names, dates and people.
+test "a club comes back whole, in place of the sample or of a club with no members" {
   set_time_limit(3m)
-  original = Club { name: tidy(name), founders_by, roll: roll_of(entries) }
-  tab = open_roll(Club {})
-  tab.store(:local, "club", json.encode(original))
+  whole = oars()
+  original = each(
+    whole,
+    Club { ..whole, name: "" },
+    Club { ..whole, founders_by: none },
+    Club { ..whole, roll: Roll() },
+    Club {},
+  )
+  tab = open_roll(original)
   file = download(tab)
   for replaced in [Club {}, Club { name: "Draft", founders_by: day_of(1971) }, sample_club()] {
     tab.store(:local, "club", json.encode(replaced))

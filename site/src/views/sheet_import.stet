@@ -4,8 +4,7 @@ import uploads { DropZone, FileButton }
 import widgets/dialog { AlertDialog }
 import widgets/toasts
 import ../records
-import ../rules/club { Club }
-import ../rules/roll { Roll }
+import ../rules/club { Club, Details }
 import ../rules/spreadsheet { Heading, Problem, read_sheet }
 import ../rules/written_date { DateOrder }
 import ../words
@@ -19,11 +18,12 @@ pub view SheetImport(on.close) {
   var order = if locale.is_month_first() { DateOrder.month_first } else { DateOrder.day_first }
 
   // Real people are never mixed in with the made-up ones.
-  live base = if records.club.is_sample { Roll() } else { records.club.roll }
-  live reading = read_sheet(@text, @order, @base, records.today)
+  live base = if records.club.is_sample { Club {} } else { records.club }
+  live reading = read_sheet(@text, @order, @base.roll, records.today)
+  live restores = @reading.restores(@base)
 
   // One bad row stops them all, since it may mean that days and months are swapped in the rest.
-  live is_ready = @reading.added > 0 and @reading.problems.is_empty()
+  live is_ready = (@reading.added > 0 or @restores) and @reading.problems.is_empty()
   live new_rows = @reading.added.with_noun("row", "rows")
 
   action open_files(files: List<File>) {
@@ -44,10 +44,10 @@ pub view SheetImport(on.close) {
   }
 
   fn add_rows() {
-    done = "Added {@new_rows}."
+    done = if @reading.added > 0 { "Added {@new_rows}." } else { "Restored the club." }
     if not records.club.is_sample {
       records.add_sheet(@text, @order)
-    } else if not await records.replace_club(Club { roll: @reading.roll }) {
+    } else if not await records.replace_club(@reading.applied_to(@base)) {
       return
     }
 
@@ -83,6 +83,11 @@ pub view SheetImport(on.close) {
       </label>
       if not @reading.problems.is_empty() { <Problems problems={@reading.problems}/> }
       if not @reading.headings.is_empty() { <p role="status">{skipping(@reading.headings)}</p> }
+      if @restores {
+        <p role="status">{restoring(@reading.details)}</p>
+      } else if @reading.detail_rows > 0 {
+        <p role="status">"This club has members, so it keeps its own name and founders' date."</p>
+      }
       if @reading.repeated > 0 {
         <p role="status">
           "Skipping {@reading.repeated.with_noun("row", "rows")} already entered."
@@ -91,7 +96,13 @@ pub view SheetImport(on.close) {
       <footer>
         <button type="button" on.click={on.close()}>"Cancel"</button>
         <button class="primary" disabled={not @is_ready}>
-          if @is_ready { "Add {@new_rows}" } else { "Add rows" }
+          if not @is_ready {
+            "Add rows"
+          } else if @reading.added > 0 {
+            "Add {@new_rows}"
+          } else {
+            "Restore the club"
+          }
         </button>
       </footer>
     </form>
@@ -115,6 +126,12 @@ fn skipping(headings: [Heading]) -> Text {
   "Skipping {headings.size.with_noun("heading", "headings")}: {locale.list(places)}."
 }
 
+fn restoring(details: Details) -> Text {
+  name = if details.name.is_empty() { "have no name" } else { "be called “{details.name}”" }
+  day = details.founders_by.map(it => words.long_date(it)) else "the very first day"
+  "The club will {name}, and its founders had all joined by {day}."
+}
+
 fn explanation(problem: Problem) -> Text {
   reason = match problem.fault {
     :broken_quotes => "A quotation mark or a line break is out of place."
@@ -125,6 +142,10 @@ fn explanation(problem: Problem) -> Text {
       "“{title}” wouldn't be read. Put leaving dates third, and give each return its own row."
     }
     :not_a_date(cell) => "“{cell}” isn't a full date, such as 1987-04-03."
+    :two_names(first, second) => "The club is called both “{first}” and “{second}”. Keep one."
+    :two_founders_dates(first, second) => {
+      "The founders' date is both {words.short_date(first)} and {words.short_date(second)}. Keep one."
+    }
     :refused(mistake) => words.advice(mistake)
   }
 

@@ -1,7 +1,8 @@
 import test_tabs { css }
+import ../rules/days { day_of }
 import ../rules/person { Spell }
 import ../rules/sample { sample_club }
-import ./fixtures { open_choir_roll, open_club, table_rows }
+import ./fixtures { open_choir_roll, open_club, open_roll, saved_club, table_rows }
 
 with test_tabs
 
@@ -34,7 +35,38 @@ test "a downloaded roll can be dropped in to replace the sample" {
   second.add_file(file.name, "text/csv", file.body)
   second.drop_files("Rows", [file.name])
   second.click("Add 9 rows")
-  expect table_rows(second) == rows and second.is_visible("Your club")
+  expect table_rows(second) == rows and second.is_visible("The Choir")
+}
+
+test "the dialog says what becomes of the name and the founders' date, or what's wrong with them" {
+  tab = open_roll(Club {})
+  tab.click("Import")
+  details = "\tClub name\tOars\n\tFounders joined by\t1 March 2000\n"
+  tab.type(
+    "Rows",
+    details + "\tFounders joined by\tsoon\n\tFounders joined by\t2001-01-01\n\tClub name\tLarks",
+  )
+  expect tab.texts(css(".problems li")) == [
+    "Line 3: “soon” isn't a full date, such as 1987-04-03.",
+    "Line 4: The founders' date is both Mar 1, 2000 and Jan 1, 2001. Keep one.",
+    "Line 5: The club is called both “Oars” and “Larks”. Keep one.",
+  ]
+  expect tab.is_disabled("Add rows")
+  tab.type("Rows", details)
+  expect tab.texts(css("dialog [role=status]"))
+    == ["The club will be called “Oars”, and its founders had all joined by March 1, 2000."]
+  tab.click("Restore the club")
+
+  tab.click("Import")
+  tab.type("Rows", "Hal,2025-02-01")
+  tab.click("Add 1 row")
+  expect saved_club(tab)?.details() == Details { name: "Oars", founders_by: day_of(2000, 3, 1) }
+
+  tab.click("Import")
+  tab.type("Rows", details)
+  expect tab.texts(css("dialog [role=status]"))
+    == ["This club has members, so it keeps its own name and founders' date."]
+  expect tab.is_disabled("Add rows")
 }
 
 test "a file that isn't text is refused, and what was pasted outlasts an Escape" {
