@@ -1,10 +1,13 @@
 import test_tabs { BrowserTab, css, wait }
-import ./fixtures { open_choir, table_rows }
+import ../rules/club { Club }
+import ../rules/days { day_of }
+import ../rules/person { Spell }
+import ./fixtures { choir, open_club, table_rows }
 
 with test_tabs
 
-fn open_staying() -> BrowserTab {
-  tab = open_choir()
+fn open_staying(shown: Club = choir()) -> BrowserTab {
+  tab = open_club(shown)
   tab.click("How long they stayed")
   tab
 }
@@ -17,6 +20,21 @@ test "each layer's figures allow for those who are still here" {
     "2011 4 2 100% 75% 38% 7.5 years 15.7 years",
     "2024 1 1 100% Too soon Too soon Not yet 2.8 years",
   ]
+}
+
+// Al's stay is his layer's longest, so its curve falls to 0% however many of the others are here.
+test "a layer isn't half gone until half of its people have left" {
+  (leavers, half_gone) = each((0, "Not yet"), (3, "Not yet"), (4, "243 days"))
+  var club = Club {}
+  club.roll.add("Fay", Spell { joined: day_of(2020) })
+  club.roll.add("Al", Spell { joined: day_of(2026), left: day_of(2026, 9, 1) })
+  for i in 0..9 {
+    left = if i < leavers { day_of(2026, 12, 1) } else { none }
+    club.roll.add("Member {i}", Spell { joined: day_of(2026, 10, 1), left })
+  }
+
+  expect table_rows(open_staying(shown: club))[1]
+    == "2026 10 {9 - leavers} Too soon Too soon Too soon {half_gone} 243 days"
 }
 
 // The choir's chart is 17 years wide. `height` is from 0 at its bottom to 1 at its top.
