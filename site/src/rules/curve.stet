@@ -119,6 +119,9 @@ pub fn Curve.share_after(self, days: Int) -> Share? {
 pub fn Curve.half_gone_after(self) -> Size? {
   claim if result is some(days) { days <= @length }
 
+  // No group is called half gone while more than half of its people are still here.
+  claim if 2 * @stays.count(stay => not stay.has_left) > @stays.size { result is none }
+
   // It's the first length at which the curve gives a half or less.
   claim if result is some(days) { @share_after(days) is some(share) and 2 * share <= whole }
   claim every earlier in 0..(result else @length + 1) {
