@@ -24,7 +24,7 @@ The owner has confirmed these answers, apart from the one that dates have to be 
 - **A member** counts on the day that they join, and not on the day that they leave, so those can't be the same day. A leaving date may be in the future, but a joining date may not. Dates have to be complete, with a four-digit year.
 - **A name is a person,** whatever its capitals, spacing and invisible marks. Two people who share one need an initial or a nickname. If a club from the first version has two such records, they become one, and any spell that would overlap is kept under the name with a * after it.
 - **Someone who rejoins** goes back to their first layer. Their stay is their spells added up, and is a departure only if they aren't a member today.
-- **Staying curves** are Kaplan–Meier estimates as of today, whatever date the island shows. As with any such curve, one falls to 0% if its longest stay has ended, even while someone with a shorter stay is still there.
+- **Staying curves** are Kaplan–Meier estimates as of today, whatever date the island shows. As with any such curve, one falls to 0% if its longest stay has ended, even while someone with a shorter stay is still there. "Half gone after" is read from the curve, but says "Not yet" until at least half of the layer's people aren't members today.
 - **An import** adds nothing until every row can be read. It skips blank rows, rows that are already on the roll, and headings, which it lists. Files that are dropped together are read as one sheet. Broken quotes are reported, as is a quoted cell that seems to have swallowed a row, and the rows after those aren't read until they're mended.
 - **A heading** has no digit in its date columns, and its second cell tells of joining. It also needs a usual title, such as "Name", over the names, or usual titles, such as "From" and "To", over both dates. It's reported if its third title is about anything but leaving, or a later one is about joining or leaving.
 - **A date after the third column** is ignored, unless a heading says that it's a joining or a leaving.
@@ -43,7 +43,7 @@ The proofs go from the dates that are entered to the calls that paint each reed 
 | Someone who rejoins is never doubled | The roll has one record for each name, a person's spells never overlap, and nobody has two reeds, whether on the island or adrift. Someone who rejoins keeps their earlier spells | Which spellings count as one name |
 | Current members never count as departures | No member drifts away, and everyone who has lately left does. A curve counts each of its people once, as a departure just if they aren't a member today, and drops just where someone left. As many buds are sent to be painted on the layers as there are unfinished stays | That today is the date in the secretary's time zone, each bud's place and pixels, and the buds of a compared curve |
 | A staying curve ends where its observations end | A curve is as long as its longest stay, and gives a share up to there and none beyond. Its line's last point is at that length | The chart's scale, and the line's pixels |
-| Each layer's figures are its own | Each intake has one curve, made of its own people, and they're listed from the oldest. A stay is the number of days spent as a member. Each drop is the Kaplan–Meier step, rounded down to a billionth. The share at a length is what the latest drop left, and is 100% just until someone leaves. "Half gone" is the first length with a half or less, and is given whenever there is one | That those steps agree with a published example and with a second method, turning years into days, rounding to a whole percent, and the wording |
+| Each layer's figures are its own | Each intake has one curve, made of its own people, and they're listed from the oldest. A stay is the number of days spent as a member. Each drop is the Kaplan–Meier step, rounded down to a billionth. The share at a length is what the latest drop left, and is 100% just until someone leaves. "Half gone" is given just when at least half of the layer's people have left, and is the first length with a half or less | That those steps agree with a published example and with a second method, turning years into days, rounding to a whole percent, and the wording |
 | What's typed is what's recorded | An entry or a correction is refused just for a blank name, or for dates that are missing, invalid or overlapping, and then changes nothing. A correction or an erasure is also refused if the person's record is no longer the one that was shown. An entry adds exactly the dates given. A correction replaces a person's dates with them, and keeps those of anyone they're merged with. Nobody else is changed, lost or added | The forms, which mistake is named, saving, Undo, and asking before a club is replaced |
 | An import loses no row | Each row but a heading or a blank is counted once, as added, repeated, about the club or reported. One that isn't blank, reported or listed as a heading is on the roll with its dates, unless it's about the club, and the roll that it's added to loses no spell. A row with a digit in a date column is never a heading | Splitting the text into rows, reading a date, what's blank, which other rows are headings, that a good row isn't reported, telling a repeat from a new row, and that nothing else is added |
 | A download brings the club back | A row about the club never changes the roll. Unless it's reported or its value is blank, it agrees with the name or founders' date that's read. A club takes those just if it has no members and the sheet has such a row | Writing the file, that any club reads back the same, which rows are about the club, and that one Undo takes an import back |

@@ -35,6 +35,9 @@ pub type Curve {
   claim every i, drop in @drops {
     follows_from(drop, if i == 0 { whole } else { @drops[i - 1].share })
   }
+  // It ends no higher than the share of its people who are still here.
+  claim (@drops.last()?.share else whole) * @stays.size
+    <= whole * @stays.count(stay => not stay.has_left)
 
 spec fn follows_from(drop: Drop, share: Int) -> Bool {
   drop.watched > 0 and drop.share == share * (drop.watched - drop.left) / drop.watched
@@ -58,14 +61,39 @@ pub fn curve_of(stays: [Stay]) -> Curve? {
       if stay.has_left and stay.days <= reached { drops.any(drop => drop.days == stay.days) }
     }
 
+    invariant share * stays.size <= whole * not_gone_by(stays, reached)
+
     watched = stays.count(stay => stay.days >= days)
     left = stays.count(stay => stay.has_left and stay.days == days)
+    spec remaining = not_gone_by(stays, reached)
+    prove watched <= remaining and not_gone_by(stays, days) == remaining - left
+    proof falls_as_far(share, stays.size, remaining, watched, left)
     share = part_of(share, watched - left, watched)
     drops.push(Drop { days, watched, left, share })
     reached = days
   }
 
+  prove not_gone_by(stays, reached) == stays.count(stay => not stay.has_left)
+  prove share == (drops.last()?.share else whole)
   Curve { stays, drops, length: longest.days }
+}
+
+spec fn not_gone_by(stays: [Stay], days: Int) -> Int {
+  stays.count(stay => not stay.has_left or stay.days > days)
+}
+
+// Those who leave are at least as large a part of the `watched` as of all the `remaining`.
+proof fn falls_as_far(share: Int, total: Int, remaining: Int, watched: Int, left: Int) {
+  require share >= 0 and total >= 0 and 0 < left <= watched <= remaining
+  require share * total <= whole * remaining
+  claim share * (watched - left) / watched * total <= whole * (remaining - left)
+
+  next = share * (watched - left) / watched
+  prove next * watched <= share * (watched - left)
+  prove next * watched * total <= share * total * (watched - left)
+  prove share * total * (watched - left) <= whole * remaining * (watched - left)
+  prove remaining * (watched - left) <= (remaining - left) * watched
+  prove next * total * watched <= whole * (remaining - left) * watched
 }
 
 fn part_of(share: Share, kept: Int, total: Int) -> Share {
@@ -115,18 +143,23 @@ pub fn Curve.share_after(self, days: Int) -> Share? {
   @drops.last_where(drop => drop.days <= days)?.share else whole
 }
 
-// Returns how many days it took for half to go, or none if the curve ends before that.
+// Returns how many days it took for half to go, or none until half of the people have left. The
+// curve can fall to a half sooner, on the strength of a few who joined early.
 pub fn Curve.half_gone_after(self) -> Size? {
   claim if result is some(days) { days <= @length }
 
   // No group is called half gone while more than half of its people are still here.
   claim if 2 * @stays.count(stay => not stay.has_left) > @stays.size { result is none }
 
+  // Any other has a figure.
+  claim if 2 * @stays.count(stay => not stay.has_left) <= @stays.size { result is not none }
+
   // It's the first length at which the curve gives a half or less.
   claim if result is some(days) { @share_after(days) is some(share) and 2 * share <= whole }
-  claim every earlier in 0..(result else @length + 1) {
+  claim every earlier in 0..(result else 0) {
     @share_after(earlier) is some(share) and 2 * share > whole
   }
 
+  if 2 * @stays.count(stay => stay.has_left) < @stays.size { return none }
   @drops.first_where(drop => drop.share <= whole / 2)?.days
 }

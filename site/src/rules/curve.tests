@@ -14,7 +14,10 @@ test "it gives the published estimates" {
     + [6, 9, 10, 11, 17, 19, 20, 25, 32, 32, 34, 35].map(days => still_here(days))
   expect percents(stays, [5, 6, 7, 10, 13, 16, 22, 23, 35, 36])
     == [100, 86, 81, 75, 69, 63, 54, 45, 45, none]
-  expect curve_of(stays)?.half_gone_after() == 23
+
+  // The published median is 23, but only 9 of these 21 have left. Two more departures make half.
+  expect curve_of(stays)?.half_gone_after() is none
+  expect curve_of(stays[..19] + [gone(34), gone(35)])?.half_gone_after() == 23
 }
 
 test "an intake that has lost nobody stays whole, for as long as it has been watched" {
