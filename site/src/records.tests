@@ -127,3 +127,28 @@ test "a club that the first version saved is read, and its doubled rejoiner beco
     "Ann Lee* 1973 Jan 1, 1973 Jan 1, 1974 1.0",
   ]
 }
+
+// This is how the second version saved these four records, and one more that overlaps Pat's return.
+test "a club that was saved with Pat doubled opens with one Pat, spelled as first entered" {
+  tab = open_choir_roll()
+  people = [
+    `"pat o'neil":{"name":"Pat O'Neil","spells":[{"joined":10957,"left":12784}]}`,
+    `"pat o’neil":{"name":"Pat O’Neil","spells":[{"joined":14610}]}`,
+    `"ann lee-ray":{"name":"Ann Lee-Ray","spells":[{"joined":10957,"left":12784}]}`,
+    `"ann lee–ray":{"name":"Ann Lee–Ray","spells":[{"joined":14610}]}`,
+    `"pat oʼneil":{"name":"Pat OʼNeil","spells":[{"joined":14975,"left":15340}]}`,
+  ]
+  roll = `{"stet_version":2,"people":{` + people.join(",") + "}}"
+  tab.store(
+    :local,
+    "club",
+    `{"name":"Larks","founders_by":10960,"roll":` + roll + `,"is_sample":false}`,
+  )
+  tab.reload()
+  tab.click("Members")
+  expect table_rows(tab) == [
+    "Ann Lee-Ray Founders Jan 1, 2000 Still here 22.2 Left Jan 1, 2005, rejoined Jan 1, 2010.",
+    "Pat O'Neil Founders Jan 1, 2000 Still here 22.2 Left Jan 1, 2005, rejoined Jan 1, 2010.",
+    "Pat OʼNeil* 2011 Jan 1, 2011 Jan 1, 2012 1.0",
+  ]
+}

@@ -1,4 +1,4 @@
-import test_tabs { css }
+import test_tabs { css, role }
 import ../rules/days { day_of }
 import ../rules/person { Spell }
 import ../rules/sample { sample_club }
@@ -114,6 +114,28 @@ test "a member's row that reads like a heading isn't skipped without a word" {
   tab.paste("Rows", "Name,Joined,Left\nHal,2025-02-01,\nIda,since start,left")
   expect tab.texts(css("dialog [role=status]"))
     == ["Skipping 2 headings: line 1 (“Name”) and line 3 (“Ida”)."]
+}
+
+test "a return that a phone typed with other punctuation is the same person's" {
+  tab = open_roll(Club {})
+  tab.click("Import")
+  tab.paste(
+    "Rows",
+    """
+      Pat O'Neil,2000-01-01,2005-01-01
+      Pat O’Neil,2010-01-01,
+      Ann Lee-Ray,2000-01-01,2005-01-01
+      Ann Lee–Ray,2010-01-01,
+      """,
+  )
+  tab.click("Add 4 rows")
+  expect table_rows(tab) == ["Ann Lee-Ray", "Pat O'Neil"].map(
+    name => "{name} Founders Jan 1, 2000 Still here 22.2 Left Jan 1, 2005, rejoined Jan 1, 2010."
+  )
+  tab.click("Island")
+  expect tab.name_of(css("#island")) == "An island of 2 reeds in 1 layer, with 0 drifting away"
+  tab.type("Find a member", "O’Neil")
+  expect tab.texts(role(:option)) == ["Pat O'Neil"]
 }
 
 test "two files that are dropped together are both read" {
