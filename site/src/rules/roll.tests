@@ -30,6 +30,21 @@ test "no space or invisible mark makes a name someone else's" {
   }
 }
 
+test "the four apostrophes are one character, as are the four dashes, and no other is one of them" {
+  alike = each("'’‘ʼ", "-‐‑–")
+  var roll = Roll()
+  roll.add("O{alike.chars.list()[each(0..4)]}Neil", Spell { joined: 10 })
+  for code in 0..0x10000 {
+    mark = Char.of(code) else continue
+    expect (roll.find("o{mark}neil") is not none) == alike.contains("{mark}")
+  }
+}
+
+expect key_of("İPEK") != key_of("ipek")
+
+// Unicode folds the one letter ŉ to an apostrophe and an n.
+expect key_of("ŉ") == key_of("ʼn")
+
 test "nobody can join while they're a member" {
   var roll = Roll()
   roll.add("Ann", Spell { joined: 10 })

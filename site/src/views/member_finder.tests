@@ -1,4 +1,4 @@
-import test_tabs { BrowserTab, css }
+import test_tabs { BrowserTab, css, role }
 import unicode
 import ../rules/club { Club }
 import ../rules/days { day_of }
@@ -34,4 +34,14 @@ test "everyone is found by their whole name, however it's typed" {
   names = List.filled_by(10, i => "A" + "h".repeat(9 - i)) + ["Á"]
   tab = open_club_of(names)
   for name in names { expect found_by(tab, " {unicode.lower(name)} ") == [name] }
+}
+
+test "part of a name is found with any apostrophe or dash" {
+  set_time_limit(3m)
+  names: List<Text> = ["Al O'Neil-Ray", "Bo O’Neil‐Ray", "Cy O‘Neil‑Ray", "Di OʼNeil–Ray"]
+  tab = open_club_of(names + ["Ed ONeil Ray"])
+  for name in names {
+    tab.type("Find a member", name[3..])
+    expect tab.texts(role(:option)) == names
+  }
 }
