@@ -22,7 +22,8 @@ The owner has confirmed these answers, apart from the one that dates have to be 
 - **Founders** are those who joined on the first day, or by a later date that you choose. They have a layer of their own.
 - **They became a minority** on the first day that the others outnumbered them, even if they later recovered. A tie isn't a minority. **The last one left** only if no founder is a member today.
 - **A member** counts on the day that they join, and not on the day that they leave, so those can't be the same day. A leaving date may be in the future, but a joining date may not. Dates have to be complete, with a four-digit year.
-- **A name is a person,** whatever its capitals, spacing and invisible marks. Two people who share one need an initial or a nickname. If a club from the first version has two such records, they become one, and any spell that would overlap is kept under the name with a * after it.
+- **A name is a person,** whatever its capitals, spacing and invisible marks. The apostrophes ' ’ ‘ ʼ are one character, as are the hyphens and dashes - ‐ ‑ –, and the spelling first entered is kept. That's the limit: accents and other punctuation count, and İPEK and ipek are two people. Two people who share a name need an initial or a nickname.
+- **If a club that an earlier version saved has two records of one name,** they become one, spelled as whichever comes first in what was saved. Any spell that would overlap is kept under the name with a * after it. In an import, such a spell is reported like any overlap.
 - **Someone who rejoins** goes back to their first layer. Their stay is their spells added up, and is a departure only if they aren't a member today.
 - **Staying curves** are Kaplan–Meier estimates as of today, whatever date the island shows. As with any such curve, one falls to 0% if its longest stay has ended, even while someone with a shorter stay is still there. "Half gone after" is read from the curve, but says "Not yet" until at least half of the layer's people aren't members today.
 - **An import** adds nothing until every row can be read. It skips blank rows, rows that are already on the roll, and headings, which it lists. Files that are dropped together are read as one sheet. Broken quotes are reported, as is a quoted cell that seems to have swallowed a row, and the rows after those aren't read until they're mended.
@@ -50,7 +51,7 @@ The proofs go from the dates that are entered to the calls that paint each reed 
 | The founders' days are right | The founders are those who joined first, or by the chosen date. The minority day is the first day, up to today, on which they were outnumbered. A founder was a member the day before the last one left, and none has been since. Each is found whenever there is one | Showing the days |
 | The saved picture is of the day shown | Nothing but the painting that it shares with the page | The reeds in the PNG are counted, and it's the same when saved a day later. Its caption changes with the date, but no test reads its words |
 
-A saved club is checked at run time, as it's read. It's refused if someone is on it twice, or has spells that overlap. That a club from the first version keeps all its spells is only tested.
+A saved club is checked at run time, as it's read. It's refused if someone is on it twice, or has spells that overlap. A club from an earlier version is filed afresh instead, and that it keeps all its spells is only tested. An earlier release can't read a club that this one has saved.
 
 Page tests read back the figures, the tables and the pixels of each canvas for a small club that was worked out by hand. They count its painted reeds and buds, and look at every reed of a club on each side of the size where painting gets simpler. They also cover the forms, importing, Undo, two tabs at once, full storage, a phone's width and a club of 5,000. With 1,000 members on the island at once, it played at about 13 frames a second without a GPU.
 

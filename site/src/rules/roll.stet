@@ -3,11 +3,14 @@ import json { Json }
 import unicode
 import ./person { Person, Spell }
 
-// Two names are the same person's if they differ only in capitals, spacing or invisible marks.
-// The keys are saved, so a change here needs a new version of Roll.
+// Two names are the same person's if they differ only in capitals, spacing, invisible marks, or the
+// kind of apostrophe or dash. The keys are saved, so a change here needs a new version of Roll.
 pub fn key_of(name: Str) -> Text {
   visible = unicode.split_where(name, unicode.is_default_ignorable).join("")
-  unicode.name_key(tidy(visible))
+  folded = unicode.name_key(tidy(visible))
+  straight =
+    unicode.split_where(folded, mark => mark is '\u{2018}' | '\u{2019}' | '\u{2bc}').join("'")
+  unicode.split_where(straight, mark => mark is '\u{2010}' | '\u{2011}' | '\u{2013}').join("-")
 }
 
 // `unicode.words` would also split at a byte order mark, which `key_of` takes to be invisible.
@@ -21,8 +24,8 @@ pub type Roll { pub readonly people: Map<Text, Person> }
   claim every key, person in @people { key == key_of(person.name) }
 
 pub Roll is Json {
-  version = 2
-  fn upgrade(take old: RollV1) -> Roll { refiled(old) }
+  version = 3
+  fn upgrade(take old: RollV2) -> Roll { refiled(old) }
 }
 
 pub fn Roll.new() -> Roll { Roll { people: Map() } }
@@ -84,9 +87,17 @@ data RollV1 { people: Map<Text, Person> }
 
 pub RollV1 is Json
 
+// In the second version, so did another apostrophe or dash.
+data RollV2 { people: Map<Text, Person> }
+
+pub RollV2 is Json {
+  version = 2
+  fn upgrade(take old: RollV1) -> RollV2 { RollV2 { people: old.people } }
+}
+
 // Records that now have the same name become one person. A spell that overlaps one of that person's
 // is kept under a starred name, for the secretary to sort out.
-fn refiled(saved: RollV1) -> Roll {
+fn refiled(saved: RollV2) -> Roll {
   var members = Roll()
   for _, person in saved.people {
     for spell in person.spells {
