@@ -1,5 +1,8 @@
 import test_tabs { css, open_tab }
-import ./fixtures { open_choir_roll, table_rows }
+import ../rules/club { Club }
+import ../rules/days { day_of }
+import ../rules/person { Spell }
+import ./fixtures { open_choir_roll, open_roll, table_rows }
 
 with test_tabs
 
@@ -36,6 +39,26 @@ test "a correction that's refused and then abandoned changes nothing" {
   expect table_rows(tab) == before and tab.is_disabled("Undo")
   tab.click("Edit Cy")
   expect tab.value("Their name") == "Cy"
+}
+
+test "taking another person's name is said to be a rejoining before it's saved" {
+  var club = Club {}
+  club.roll.add("Ann", Spell { joined: day_of(2000), left: day_of(2004) })
+  club.roll.add("Anne", Spell { joined: day_of(2010) })
+  tab = open_roll(club)
+  tab.click("Edit Anne")
+  for name in ["Anne", "ANNE", "Annie", ""] {
+    tab.type("Their name", name)
+    expect tab.count(css("dialog [role=status]")) == 0
+  }
+
+  tab.type("Their name", "ann")
+  expect tab.texts(css("dialog [role=status]")) == [
+    "Ann is already on the roll, so this will count as rejoining. If it's someone else, add an initial or a nickname.",
+  ]
+  tab.click("Save")
+  expect table_rows(tab)
+    == ["Ann Founders Jan 1, 2000 Still here 21.2 Left Jan 1, 2004, rejoined Jan 1, 2010."]
 }
 
 test "erasing can be undone and redone" {

@@ -138,6 +138,24 @@ test "a return that a phone typed with other punctuation is the same person's" {
   expect tab.texts(role(:option)) == ["Pat O'Neil"]
 }
 
+test "namesakes are named as rejoining before they're added, but not when they're repeated" {
+  tab = open_roll(Club {})
+  rows = "John Smith,1960-01-01,1970-01-01\nJohn Smith,2015-01-01,\nAnn,1960-01-01,"
+  tab.click("Import")
+  tab.paste("Rows", rows)
+  expect tab.texts(css(".rejoiners li")) == ["John Smith"]
+  expect tab.texts(css("dialog [role=status]")) == [
+    "1 person will have more than one spell, and so will count as rejoining. If a row is someone else's, add an initial or a nickname.",
+  ]
+  tab.click("Add 3 rows")
+  tab.click("Import")
+  tab.paste("Rows", rows + "\nBo,2020-01-01,")
+  expect tab.count(css(".rejoiners")) == 0
+  expect tab.texts(css("dialog [role=status]")) == ["Skipping 3 rows already entered."]
+  tab.click("Add 1 row")
+  expect table_rows(tab).size == 3
+}
+
 test "two files that are dropped together are both read" {
   tab = open_choir_roll()
   tab.click("Import")
