@@ -63,12 +63,14 @@ pub data Heading { line: Size, name: Text }
 
 // `roll` has the sheet's rows added. A row that was on it already is one of the `repeated`.
 // `details` are what the `detail_rows` say of the club. An earlier download has no such rows.
+// Namesakes look just like someone who came back, so the secretary is shown who's `rejoining`.
 pub data Reading {
   roll: Roll,
   added: Size = 0,
   repeated: Size = 0,
   detail_rows: Size = 0,
   details: Details = Details { name: "", founders_by: none },
+  rejoining: List<Text> = [],
   headings: List<Heading> = [],
   problems: List<Problem> = [],
 }
@@ -166,6 +168,27 @@ fn read_rows(sheet: Sheet, order: DateOrder, onto: Roll, today: Day) -> Reading 
       or row.agrees_with(result.details, order)
   }
 
+  // Two rows never become one person unawares, unless the roll already had both.
+  claim every row in sheet.rows {
+    every other in sheet.rows {
+      if row.is_on(result.roll, order)
+          and not row.is_on(onto, order)
+          and other.is_on(result.roll, order) {
+        key_of(tidy(row.name)) != key_of(tidy(other.name))
+          or row.spell(order) == other.spell(order)
+          or (result.roll.people.get(key_of(tidy(row.name))) is some(person)
+            and result.rejoining.has(person.name))
+      }
+    }
+  }
+
+  // Just those are named who gain a spell, and then have more than one.
+  claim every key, person in result.roll.people {
+    result.rejoining.has(person.name)
+      == (person.spells.size > 1
+        and person.spells.any(spell => not onto.spells_under(key).has(spell)))
+  }
+
   // Every spell that was on the roll still is.
   claim keeps_spells(onto, result.roll)
 
@@ -201,10 +224,12 @@ fn read_rows(sheet: Sheet, order: DateOrder, onto: Roll, today: Day) -> Reading 
   reading
 }
 
+spec fn Row.spell(self, order: DateOrder) -> Spell? {
+  if @dates(order) returns dates { dates.spell() } else { none }
+}
+
 spec fn Row.is_on(self, members: Roll, order: DateOrder) -> Bool {
-  @dates(order) returns dates
-    and dates.spell() is some(spell)
-    and members.spells_under(key_of(tidy(@name))).has(spell)
+  @spell(order) is some(spell) and members.spells_under(key_of(tidy(@name))).has(spell)
 }
 
 spec fn Row.agrees_with(self, details: Details, order: DateOrder) -> Bool {

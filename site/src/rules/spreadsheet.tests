@@ -215,6 +215,10 @@ test "each row is added, repeated or reported, as in a plain list" (
   expect reading.added == added and reading.repeated == repeated
   expect reading.problems.map(problem => Int(problem.line)) == reported
   expect Set.of(spells_on(reading.roll)) == Set.of(kept)
+
+  gainers = Set.of(kept[kept.size - added..].map(it => copy it.0))
+  rejoining = gainers.keys().filter(name => kept.count(it => it.0 == name) > 1)
+  expect reading.rejoining.sorted() == rejoining.sorted()
 }
 
 // A cell as someone might type it, with no thought for what quotes mean in a CSV file.

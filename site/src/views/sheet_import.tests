@@ -1,4 +1,4 @@
-import test_tabs { css, role }
+import test_tabs { becomes_true, css, role }
 import ../rules/days { day_of }
 import ../rules/person { Spell }
 import ../rules/sample { sample_club }
@@ -154,6 +154,25 @@ test "namesakes are named as rejoining before they're added, but not when they'r
   expect tab.texts(css("dialog [role=status]")) == ["Skipping 3 rows already entered."]
   tab.click("Add 1 row")
   expect table_rows(tab).size == 3
+}
+
+test "every name that's rejoining can be read on a phone, however many and however long" {
+  set_time_limit(3m)
+  tab = open_roll(Club {})
+  tab.resize(360, 740)
+  names = List.filled_by(200, i => "Member {i.zero_pad(3)}") + ["W".repeat(80)]
+  tab.click("Import")
+  tab.paste("Rows", names.map(name => "{name},1960-01-01,1970-01-01\n{name},2015-01-01,").join("\n"))
+  expect tab.texts(css(".rejoiners li")) == names
+  expect not tab.overflows_horizontally(css(".rejoiners"))
+
+  // The keyboard reaches the end of the list.
+  tab.press_in(css(".rejoiners"), "end")
+  expect becomes_true(5s, () => {
+    (list, last) = (tab.bounding_box(css(".rejoiners")), tab.bounding_box(css(".rejoiners li:last-child")))
+    last.y >= list.y and last.y + last.height <= min(list.y + list.height, 740.0) + 1.0
+  })
+  tab.click("Add 402 rows")
 }
 
 test "two files that are dropped together are both read" {
