@@ -50,6 +50,11 @@ pub fn advice(mistake: Mistake) -> Text {
   }
 }
 
+pub fn rejoining(known_name: Str) -> Text {
+  "{known_name} is already on the roll, so this will count as rejoining. "
+    + "If it's someone else, add an initial or a nickname."
+}
+
 pub fn headcount(census: Census) -> Text {
   members = census.members.with_noun("member", "members")
   match (census.members, census.founders) {

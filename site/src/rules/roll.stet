@@ -82,6 +82,25 @@ pub fn Roll.by_seniority(self) -> List<Person> {
   @people.values().sorted_by(person => (person.first_joined(), person.name[..]))
 }
 
+// Returns the names of those who have more than one spell, and have gained one since `earlier`.
+pub fn Roll.rejoined_since(self, earlier: Roll) -> List<Text> {
+  claim every key, person in @people {
+    result.has(person.name)
+      == (person.spells.size > 1
+        and person.spells.any(spell => not earlier.spells_under(key).has(spell)))
+  }
+
+  var names = List<Text>()
+  for key, person in @people {
+    known: [Spell] = if earlier.people.get(key) is some(was) { was.spells } else { [] }
+    if person.spells.size > 1 and person.spells.any(spell => not known.has(spell)) {
+      names.push(person.name)
+    }
+  }
+
+  names
+}
+
 // The roll as it was first saved, when a wide or invisible space made a name someone else's.
 data RollV1 { people: Map<Text, Person> }
 

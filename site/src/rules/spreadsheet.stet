@@ -214,6 +214,7 @@ fn read_rows(sheet: Sheet, order: DateOrder, onto: Roll, today: Day) -> Reading 
     }
   }
 
+  reading.rejoining = reading.roll.rejoined_since(onto)
   reading.headings = sheet.rows
     .filter(row => row.is_heading())
     .map(row => Heading { line: row.line, name: row.name })

@@ -6,6 +6,7 @@ import ../records
 import ../rules/days { date_of }
 import ../rules/entry { Dates, Mistake }
 import ../rules/person { Person }
+import ../rules/roll { key_of }
 import ../words
 
 pub view MemberEditor(person: Person, on.close) {
@@ -40,6 +41,9 @@ pub view MemberEditor(person: Person, on.close) {
     <form on.submit={save()} on.input={@mistake = none}>
       <h2 id="editor-title">{person.name}</h2>
       <label>"Their name" <input autocomplete="off" value={edit @name}/></label>
+      if records.club.roll.find(@name) is some(known) and key_of(@name) != key_of(person.name) {
+        <p role="status">{words.rejoining(known.name)}</p>
+      }
       for i in 0..@spells.size {
         <div class="spell">
           <label>

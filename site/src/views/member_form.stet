@@ -40,10 +40,7 @@ pub view MemberForm() {
       <p class="alert danger" role="alert">{words.advice(refusal)}</p>
     }
     if @known_name is some(known) {
-      <p class="muted" role="status">
-        "{known} is already on the roll, so this will count as rejoining. If it's someone else, add "
-        "an initial or a nickname."
-      </p>
+      <p class="muted" role="status">{words.rejoining(known)}</p>
     }
   </form>
 }

@@ -82,6 +82,7 @@ pub view SheetImport(on.close) {
         </select>
       </label>
       if not @reading.problems.is_empty() { <Problems problems={@reading.problems}/> }
+      if not @reading.rejoining.is_empty() { <Rejoiners names={@reading.rejoining}/> }
       if not @reading.headings.is_empty() { <p role="status">{skipping(@reading.headings)}</p> }
       if @restores {
         <p role="status">{restoring(@reading.details)}</p>
@@ -117,6 +118,16 @@ view Problems(problems: [Problem]) {
     if problems.size > most_problems_shown {
       <li>"And {problems.size - most_problems_shown} more."</li>
     }
+  </ul>
+}
+
+view Rejoiners(names: [Text]) {
+  <p role="status">
+    "{names.size.with_noun("person", "people")} will have more than one spell, and so will count as "
+    "rejoining. If a row is someone else's, add an initial or a nickname."
+  </p>
+  <ul class="rejoiners" aria-label="Who will count as rejoining" tabindex="0">
+    for name in names { <li>{name}</li> }
   </ul>
 }
 

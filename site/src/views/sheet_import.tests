@@ -162,16 +162,21 @@ test "every name that's rejoining can be read on a phone, however many and howev
   tab.resize(360, 740)
   names = List.filled_by(200, i => "Member {i.zero_pad(3)}") + ["W".repeat(80)]
   tab.click("Import")
-  tab.paste("Rows", names.map(name => "{name},1960-01-01,1970-01-01\n{name},2015-01-01,").join("\n"))
+  tab.paste(
+    "Rows",
+    names.map(name => "{name},1960-01-01,1970-01-01\n{name},2015-01-01,").join("\n"),
+  )
   expect tab.texts(css(".rejoiners li")) == names
   expect not tab.overflows_horizontally(css(".rejoiners"))
 
   // The keyboard reaches the end of the list.
   tab.press_in(css(".rejoiners"), "end")
   expect becomes_true(5s, () => {
-    (list, last) = (tab.bounding_box(css(".rejoiners")), tab.bounding_box(css(".rejoiners li:last-child")))
+    (list, last) =
+      (tab.bounding_box(css(".rejoiners")), tab.bounding_box(css(".rejoiners li:last-child")))
     last.y >= list.y and last.y + last.height <= min(list.y + list.height, 740.0) + 1.0
   })
+
   tab.click("Add 402 rows")
 }
 
