@@ -37,6 +37,35 @@ test "a layer isn't half gone until half of its people have left" {
     == "2026 10 {9 - leavers} Too soon Too soon Too soon {half_gone} 243 days"
 }
 
+test "one person in 300 is never rounded away" {
+  set_time_limit(3m)
+  var club = Club {}
+  for i in 0..300 {
+    club.roll.add("Founder {i}", Spell {
+      joined: day_of(2000),
+      left: if i == 0 { day_of(2000, 6, 1) } else { none },
+    })
+
+    club.roll.add("Member {i}", Spell {
+      joined: day_of(2001),
+      left: if i == 0 { none } else { day_of(2001, 6, 1) },
+    })
+  }
+
+  club.roll.add("Last", Spell { joined: day_of(2002) })
+  tab = open_staying(shown: club)
+  expect table_rows(tab) == [
+    "Founders 300 299 >99% >99% >99% Not yet 27.2 years",
+    "2001 300 1 <1% <1% <1% 151 days 26.2 years",
+    "2002 1 1 100% 100% 100% Not yet 25.2 years",
+  ]
+  tab.type(css("#years"), "1")
+  tab.type("With", "2001")
+  expect tab.is_visible(">99% stay over 1 year.") and tab.is_visible("<1% stay over 1 year.")
+  tab.type("With", "2002")
+  expect tab.texts(css(".group strong")) == [">99%", "100%"]
+}
+
 // The choir's chart is 17 years wide. `height` is from 0 at its bottom to 1 at its top.
 fn spot(tab: BrowserTab, years: F64, height: F64) -> (F64, F64) {
   box = tab.bounding_box(css("#strata"))
