@@ -27,6 +27,7 @@ The owner has confirmed these answers, apart from the one that dates have to be 
 - **Someone who rejoins** goes back to their first layer. Their stay is their spells added up, and is a departure only if they aren't a member today.
 - **Before two records become one,** the page says that they'll count as rejoining, and blocks nothing. An import lists everyone who gains a spell by it and then has more than one, and the form and the editor name whoever already has the name. A row that repeats both another's name and its dates is only counted as skipped.
 - **Staying curves** are Kaplan–Meier estimates as of today, whatever date the island shows. As with any such curve, one falls to 0% if its longest stay has ended, even while someone with a shorter stay is still there. "Half gone after" is read from the curve, but says "Not yet" until at least half of the layer's people aren't members today.
+- **A share** is rounded to a whole percent, but reads ">99%" or "<1%" if it would round to 100% or 0% without being exactly that.
 - **An import** adds nothing until every row can be read. It skips blank rows, rows that are already on the roll, and headings, which it lists. Files that are dropped together are read as one sheet. Broken quotes are reported, as is a quoted cell that seems to have swallowed a row, and the rows after those aren't read until they're mended.
 - **A heading** has no digit in its date columns, and its second cell tells of joining. It also needs a usual title, such as "Name", over the names, or usual titles, such as "From" and "To", over both dates. It's reported if its third title is about anything but leaving, or a later one is about joining or leaving.
 - **A date after the third column** is ignored, unless a heading says that it's a joining or a leaving.

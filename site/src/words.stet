@@ -10,7 +10,13 @@ pub fn long_date(day: Day) -> Text { locale.date(date_of(day), :long) }
 
 pub fn short_date(day: Day) -> Text { locale.date(date_of(day)) }
 
-pub fn percent(share: Int) -> Text { locale.percent(F64(share) / F64(whole)) }
+// 100% and 0% would say that nobody has left, or that everyone has.
+pub fn percent(share: Int) -> Text {
+  rounded = locale.percent(F64(share) / F64(whole))
+  if share < whole and rounded == locale.percent(1.0) { return ">{locale.percent(0.99)}" }
+  if share > 0 and rounded == locale.percent(0.0) { return "<{locale.percent(0.01)}" }
+  rounded
+}
 
 pub fn span(length: Int) -> Text {
   if length < 365 { return length.with_noun("day", "days") }
