@@ -52,7 +52,7 @@ The proofs go from the dates that are entered to the calls that paint each reed 
 | An import never makes one person of two rows without saying so | If two rows have one name and different dates, and the roll didn't already have both, that person is named. Of those on the roll, just those are named who gain a spell and then have more than one | Showing the names, the count of repeated rows, and the notices in the form and the editor |
 | A download brings the club back | A row about the club never changes the roll. Unless it's reported or its value is blank, it agrees with the name or founders' date that's read. A club takes those just if it has no members and the sheet has such a row | Writing the file, that any club reads back the same, which rows are about the club, and that one Undo takes an import back |
 | The founders' days are right | The founders are those who joined first, or by the chosen date. The minority day is the first day, up to today, on which they were outnumbered. A founder was a member the day before the last one left, and none has been since. Each is found whenever there is one | Showing the days |
-| The saved picture is of the day shown | Nothing but the painting that it shares with the page | The reeds in the PNG are counted, and it's the same when saved a day later. Its caption changes with the date, but no test reads its words |
+| The saved picture is of the day shown | Nothing but the painting that it shares with the page | The reeds in the PNG are counted, and it's the same when saved a day later. The caption's name, day and headcount are read as they're sent to be painted. Its pixels are only checked to change with the date, and to keep a long name inside the margins |
 
 A saved club is checked at run time, as it's read. It's refused if someone is on it twice, or has spells that overlap. A club from an earlier version is filed afresh instead, and that it keeps all its spells is only tested. An earlier release can't read a club that this one has saved.
 

@@ -2,11 +2,14 @@ import widgets/dialog
 import widgets/tabs
 import widgets/toasts
 import ./navigation { Chapter }
+import ./postcard { Caption, PaintedCaption }
 import ./records
 import ./views/club_menu { ClubMenu }
 import ./views/island_chapter { IslandChapter }
 import ./views/members_chapter { MembersChapter }
 import ./views/staying_chapter { StayingChapter }
+
+with Caption = PaintedCaption {}
 
 view Page() {
   <div class="dark">

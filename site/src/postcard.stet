@@ -1,7 +1,7 @@
 // A picture of the island to put in a newsletter or an invitation.
 import browser
 import widgets/toasts
-import ./picture/geometry { Extent, xy }
+import ./picture/geometry { Extent, Point, xy }
 import ./picture/inks
 import ./picture/island_picture { paint_island }
 import ./picture/pen { Pen, sized_pen, write }
@@ -12,6 +12,19 @@ import ./voyage
 import ./words
 
 const card = Extent { width: 1200.0, height: 675.0 }
+
+// The caption is written through a port, so that a test can read its words.
+pub port Caption {
+  write(pen: Pen, text: Str, at: Point, color: Str)
+}
+
+pub data PaintedCaption {}
+
+pub PaintedCaption is Caption {
+  fn write(self, pen: Pen, text: Str, at: Point, color: Str) {
+    write(pen, text, at, color, max_width: card.width - 80.0)
+  }
+}
 
 pub action save() {
   skip if running
@@ -32,9 +45,9 @@ pub action save() {
 
 fn paint_caption(pen: Pen) {
   pen.font = "36px Palatino, Georgia, serif"
-  write(pen, records.club.title(), xy(40.0, 52.0), inks.ink, max_width: card.width - 80.0)
+  Caption.write(pen, records.club.title(), xy(40.0, 52.0), inks.ink)
   pen.font = "16px system-ui, sans-serif"
-  write(
+  Caption.write(
     pen,
     "{words.long_date(voyage.day)} · {words.headcount(voyage.census)}",
     xy(40.0, 90.0),

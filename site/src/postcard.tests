@@ -3,7 +3,7 @@ import ./picture/png_reader { read_png }
 import ./rules/club { Club }
 import ./rules/days { day_of }
 import ./rules/person { Spell }
-import ./views/fixtures { choir, open_choir, open_club }
+import ./views/fixtures { choir, oars, open_choir, open_club }
 import ./views/paints { stacked_reeds }
 
 with test_tabs
@@ -59,4 +59,25 @@ test "a long name stays inside the picture's margins" {
   picture = read_png(picture_of(open_club(Club { ..choir(), name }), "2011-10-01").body)
   is_inked = List.filled_by(2400, x => picture.color_at(x, 106).r > 230)
   expect is_inked[2200..2320].has(true) and not is_inked[2330..].has(true)
+}
+
+type ReadCaption { lines: List<Text> = [] }
+
+ReadCaption is Caption {
+  fn write(edit self, _pen: Pen, text: Str, _at: Point, _color: Str) { @lines.push(text) }
+}
+
+// Di joins between these two days, so a headcount from the day before or after is wrong for one.
+test "the caption gives the club's name, the day shown and that day's headcount"
+    with Caption = ReadCaption {} {
+  set_time_limit(3m)
+  tab = open_club(oars())
+  for date in ["2002-01-01", "2001-12-31"] { _ = picture_of(tab, date) }
+
+  expect Caption.lines == [
+    "Oars, Old & New",
+    "January 1, 2002 · 4 members, 2 of them founders",
+    "Oars, Old & New",
+    "December 31, 2001 · 3 members, 2 of them founders",
+  ]
 }
