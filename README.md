@@ -17,7 +17,7 @@ The club is kept in your browser and sent nowhere, so download it for a lasting 
 
 ## Where the brief was silent
 
-The owner has confirmed these answers, apart from the one that dates have to be complete, which stands for now.
+The owner has confirmed these answers, apart from the one that dates have to be complete, which stands for now. How a download holds the club's details, and what a blank one does, are our own choices.
 
 - **Founders** are those who joined on the first day, or by a later date that you choose. They have a layer of their own.
 - **They became a minority** on the first day that the others outnumbered them, even if they later recovered. A tie isn't a minority. **The last one left** only if no founder is a member today.
@@ -25,7 +25,7 @@ The owner has confirmed these answers, apart from the one that dates have to be 
 - **A name is a person,** whatever its capitals, spacing and invisible marks. The apostrophes ' ’ ‘ ʼ are one character, as are the hyphens and dashes - ‐ ‑ –, and the spelling first entered is kept. That's the limit: accents and other punctuation count, and İPEK and ipek are two people. Two people who share a name need an initial or a nickname.
 - **If a club that an earlier version saved has two records of one name,** they become one, spelled as whichever comes first in what was saved. Any spell that would overlap is kept under the name with a * after it. In an import, such a spell is reported like any overlap.
 - **Someone who rejoins** goes back to their first layer. Their stay is their spells added up, and is a departure only if they aren't a member today.
-- **Before two records become one,** the page says that they'll count as rejoining, and blocks nothing. An import lists everyone who gains a spell by it and then has more than one, and the form and the editor name whoever already has the name. A row that repeats both another's name and its dates is only counted as skipped.
+- **Before a name is given another spell,** the page says that it will count as rejoining, and blocks nothing. An import lists everyone who gains a spell by it and then has more than one, and the form and the editor name whoever already has the name. A row that repeats both another's name and its dates is only counted as skipped.
 - **Staying curves** are Kaplan–Meier estimates as of today, whatever date the island shows. As with any such curve, one falls to 0% if its longest stay has ended, even while someone with a shorter stay is still there. "Half gone after" is read from the curve, but says "Not yet" until at least half of the layer's people aren't members today.
 - **A share** is rounded to a whole percent, but reads ">99%" or "<1%" if it would round to 100% or 0% without being exactly that.
 - **An import** adds nothing until every row can be read. It skips blank rows, rows that are already on the roll, and headings, which it lists. Files that are dropped together are read as one sheet. Broken quotes are reported, as is a quoted cell that seems to have swallowed a row, and the rows after those aren't read until they're mended.
@@ -50,7 +50,7 @@ The proofs go from the dates that are entered to the calls that paint each reed 
 | What's typed is what's recorded | An entry or a correction is refused just for a blank name, or for dates that are missing, invalid or overlapping, and then changes nothing. A correction or an erasure is also refused if the person's record is no longer the one that was shown. An entry adds exactly the dates given. A correction replaces a person's dates with them, and keeps those of anyone they're merged with. Nobody else is changed, lost or added | The forms, which mistake is named, saving, Undo, and asking before a club is replaced |
 | An import loses no row | Each row but a heading or a blank is counted once, as added, repeated, about the club or reported. One that isn't blank, reported or listed as a heading is on the roll with its dates, unless it's about the club, and the roll that it's added to loses no spell. A row with a digit in a date column is never a heading | Splitting the text into rows, reading a date, what's blank, which other rows are headings, that a good row isn't reported, telling a repeat from a new row, and that nothing else is added |
 | An import never makes one person of two rows without saying so | If two rows have one name and different dates, and the roll didn't already have both, that person is named. Of those on the roll, just those are named who gain a spell and then have more than one | Showing the names, the count of repeated rows, and the notices in the form and the editor |
-| A download brings the club back | A row about the club never changes the roll. Unless it's reported or its value is blank, it agrees with the name or founders' date that's read. A club takes those just if it has no members and the sheet has such a row | Writing the file, that any club reads back the same, which rows are about the club, and that one Undo takes an import back |
+| A download brings the club back | A row about the club never changes the roll. Unless it's reported or its value is blank, it agrees with the name or founders' date that's read. A club takes those just if it has no members and such a row was counted | Writing the file, that any club reads back the same, which rows are about the club, and that one Undo takes an import back |
 | The founders' days are right | The founders are those who joined first, or by the chosen date. The minority day is the first day, up to today, on which they were outnumbered. A founder was a member the day before the last one left, and none has been since. Each is found whenever there is one | Showing the days |
 | The saved picture is of the day shown | Nothing but the painting that it shares with the page | The reeds in the PNG are counted, and it's the same when saved a day later. The caption's name, day and headcount are read as they're sent to be painted. Its pixels are only checked to change with the date, and to keep a long name inside the margins |
 

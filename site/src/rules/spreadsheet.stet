@@ -29,6 +29,7 @@ table Detail  | label: Str {
 }
 
 pub fn sheet_of(whole: Club) -> Text {
+  // The third column has words only in these rows, and dates below them.
   var top = csv.Writer.for_people(',', columns: [:words, :words, :words])
   top.write_row(["Name", "Joined", "Left"])
   top.write_row(["", Detail.club_name.label, whole.name])
@@ -238,7 +239,9 @@ spec fn Row.agrees_with(self, details: Details, order: DateOrder) -> Bool {
     none => false
     some(:club_name) => {
       name = @club_name()
-      name.is_empty() or name == details.name or is_same_name(name, details.name)
+      name.is_empty()
+        or name == details.name
+        or (not details.name.is_empty() and key_of(name) == key_of(details.name))
     }
     some(:founders_by) => {
       date_in(@left, order) returns date
@@ -330,7 +333,7 @@ fn Reading.add_detail(edit self, detail: Detail, row: Row, order: DateOrder) {
       name = row.club_name()
       if @details.name.is_empty() {
         @details.name = name
-      } else if not (name.is_empty() or is_same_name(name, @details.name)) {
+      } else if not name.is_empty() and key_of(name) != key_of(@details.name) {
         fail Fault.two_names(@details.name, name)
       }
     }
@@ -347,8 +350,6 @@ fn Reading.add_detail(edit self, detail: Detail, row: Row, order: DateOrder) {
 
   @detail_rows += 1
 }
-
-fn is_same_name(a: Str, b: Str) -> Bool { not b.is_empty() and key_of(a) == key_of(b) }
 
 fn Reading.add_row(edit self, row: Row, order: DateOrder, today: Day) {
   claim @added + @repeated == old @added + old @repeated + Int(succeeds)
