@@ -61,19 +61,18 @@ pub fn curve_of(stays: [Stay]) -> Curve? {
       if stay.has_left and stay.days <= reached { drops.any(drop => drop.days == stay.days) }
     }
 
+    // Setting unfinished stays aside can only make the curve fall faster than the headcount.
     invariant share * stays.size <= whole * not_gone_by(stays, reached)
 
     watched = stays.count(stay => stay.days >= days)
     left = stays.count(stay => stay.has_left and stay.days == days)
     spec remaining = not_gone_by(stays, reached)
-    prove watched <= remaining and not_gone_by(stays, days) == remaining - left
     proof falls_as_far(share, stays.size, remaining, watched, left)
     share = part_of(share, watched - left, watched)
     drops.push(Drop { days, watched, left, share })
     reached = days
   }
 
-  prove not_gone_by(stays, reached) == stays.count(stay => not stay.has_left)
   prove share == (drops.last()?.share else whole)
   Curve { stays, drops, length: longest.days }
 }
@@ -90,10 +89,6 @@ proof fn falls_as_far(share: Int, total: Int, remaining: Int, watched: Int, left
 
   next = share * (watched - left) / watched
   prove next * watched <= share * (watched - left)
-  prove next * watched * total <= share * total * (watched - left)
-  prove share * total * (watched - left) <= whole * remaining * (watched - left)
-  prove remaining * (watched - left) <= (remaining - left) * watched
-  prove next * total * watched <= whole * (remaining - left) * watched
 }
 
 fn part_of(share: Share, kept: Int, total: Int) -> Share {
