@@ -285,3 +285,24 @@ test "under any heading, dates are read as it describes them or the sheet is rep
   later: List<Spell> = if columns.has(:comeback) { [Spell { joined: day_of(2000) }] } else { [] }
   expect reading.roll.find("Ann")?.spells == [first] + later
 }
+
+type Mark = Int where 0 <= it <= 11
+
+fn punctuated(marks: [Mark]) -> Text {
+  tidy(marks.map(at => "{Char(`",;|'=-+@ a1`[at])}").join(""))
+}
+
+test "names that are mostly punctuation survive the trip" (
+  name: List<Mark>,
+  members: List<List<Mark>>,
+) {
+  var original = Club { name: punctuated(name) }
+  for member in members {
+    enter(edit original.roll, punctuated(member), Dates { joined: date_of(0) }, now) catch _ {
+      continue
+    }
+  }
+
+  reading = read_afresh(sheet_of(original))
+  expect reading.problems.is_empty() and reading.applied_to(Club {}) == original
+}
