@@ -17,11 +17,11 @@ The club is kept in your browser and sent nowhere, so download it for a lasting 
 
 ## Where the brief was silent
 
-The owner has confirmed these answers, apart from the one that dates have to be complete, which stands for now. How a download holds the club's details, and what a blank one does, are our own choices.
+The owner has confirmed these answers. How a download holds the club's details, and what a blank one does, are our own choices.
 
 - **Founders** are those who joined on the first day, or by a later date that you choose. They have a layer of their own.
 - **They became a minority** on the first day that the others outnumbered them, even if they later recovered. A tie isn't a minority. **The last one left** only if no founder is a member today.
-- **A member** counts on the day that they join, and not on the day that they leave, so those can't be the same day. A leaving date may be in the future, but a joining date may not. Dates have to be complete, with a four-digit year.
+- **A member** counts on the day that they join, and not on the day that they leave, so those can't be the same day. A leaving date may be in the future, but a joining date may not. A year has four digits.
 - **A name is a person,** whatever its capitals, spacing and invisible marks. The apostrophes ' ’ ‘ ʼ are one character, as are the hyphens and dashes - ‐ ‑ –, and the spelling first entered is kept. That's the limit: accents and other punctuation count, and İPEK and ipek are two people. Two people who share a name need an initial or a nickname.
 - **If a club that an earlier version saved has two records of one name,** they become one, spelled as whichever comes first in what was saved. Any spell that would overlap is kept under the name with a * after it. In an import, such a spell is reported like any overlap.
 - **Someone who rejoins** goes back to their first layer. Their stay is their spells added up, and is a departure only if they aren't a member today.
@@ -35,6 +35,17 @@ The owner has confirmed these answers, apart from the one that dates have to be 
 - **An unreadable saved club** isn't offered as a download. The page says that it couldn't be read, and shows the sample.
 - **Replacing a club** needs a yes, unless it has no members or is the untouched sample. An import replaces the sample, and adds to any other club.
 - **With two tabs open,** a dialog's change is refused if the other tab has since changed what the dialog showed.
+
+## Rough dates and unknown leavings
+
+The import, the form and the editor take dates as an old club's books have them. They're shown and downloaded as roughly as they were given: "1980", "May 1981" or "Unknown". The founders' date has to be a full one.
+
+- **A rough date** is a year, or a month such as `May 1981` or `5/1981`. `2004-05` is refused, since it may be a season, and so is a rough leaving whose year or month isn't over.
+- **It counts as** July 1 or the 15th, and the reeds, layers, founders, stays and sorting go by that day. If the leaving then wouldn't follow the joining, a rough leaving counts as its last day. If that isn't enough, a rough joining counts as its first, as does one that would be after today. If a leaving and the next return would overlap, a rough one moves just far enough, in whatever order they were entered. Dates that still don't fit are refused.
+- **An unknown leaving** is `?`, `unknown`, `died` or `deceased`, and means any day up to the person's return or today. It counts as the January 1 after they joined, or as their return if that's sooner. It's refused after a joining in the current year. A joining can't be unknown.
+- **Anyone with an unknown leaving is left out of the staying curves,** but counts as having joined, and as still here if they're back. The table says how many of each layer are left out. Such a layer reads "Not known" wherever it has no curve or the curve has no figure, though "Not yet" goes by the whole layer.
+- **The headcount** begins with "About" on a day when anyone's membership is in doubt.
+- **A marked day** is given in full if the records fix it, taking the founders to have joined before anyone else. Otherwise it reads "In 1990", "Between 1985 and 1991", or "Not before 1985" if it may not have happened. The words under it state no guess, and its mark on the timeline is on the counted day.
 
 ## The rules, and how they're checked
 
