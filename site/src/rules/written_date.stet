@@ -1,6 +1,8 @@
-// Reads a date as a spreadsheet may have it.
+// Reads a date as a spreadsheet may have it, and writes one so that it reads back.
 import time { Date }
 import unicode
+import ./days { date_of }
+import ./when { When }
 
 // This decides only a date such as 3/4/1987, which could be either.
 pub table DateOrder | label: Str {
@@ -8,12 +10,50 @@ pub table DateOrder | label: Str {
   month_first       | "March 4, 1987"
 }
 
-// The year has to have four digits, since a club may well be over a century old.
-pub fn read_date(text: Str, order: DateOrder) -> Date? {
+// Reads a joining or a leaving, which may be rough.
+pub fn read_when(text: Str, order: DateOrder) -> When? {
+  cell = unicode.trim(text).lower_ascii()
+  if cell.is_empty() { return :blank }
+  if cell is "?" | "unknown" | "died" | "deceased" { return :unknown }
+  if year_in(cell) is some(year) { return :year(year) }
+  if read_date(cell, order) is some(date) { return :day(date.day_number()) }
+
+  // A number after the year is never a month, since 2004-05 may be a season.
+  [first, second] = parts_of(cell) else return none
+  (year, month) = if month_named(second) is some(named) {
+    (first, named)
+  } else {
+    (second, try (month_named(first) else first.parse_digits(10)))
+  }
+
+  :month(try year_in(year), try time.Month.of(month))
+}
+
+// This is in English whatever the reader's language, as `read_when` is.
+pub fn write_when(when: When) -> Text {
+  match when {
+    :blank => ""
+    :unknown => "Unknown"
+    :year(year) => year.zero_pad(4)
+    :month(year, month) => "{time.month_names[month - 1]} {year.zero_pad(4)}"
+    :day(day) => "{date_of(day)}"
+  }
+}
+
+fn year_in(word: Str) -> time.Year? {
+  if word.size == 4 { time.Year.of(try word.parse_digits(10)) } else { none }
+}
+
+fn parts_of(text: Str) -> List<Text> {
   var spaced = text.lower_ascii()
   for mark in ["-", "/", ".", ","] { spaced = spaced.replace(mark, " ") }
 
-  [first, second, third] = unicode.words(spaced) else return none
+  unicode.words(spaced).map(word => Text(word))
+}
+
+// The year has to have four digits, since a club may well be over a century old.
+pub fn read_date(text: Str, order: DateOrder) -> Date? {
+  [first, second, third] = parts_of(text) else return none
   if first.size == 4 and first.to_int() is not none { return date_from(first, second, third) }
   if third.size != 4 { return none }
   is_month_first =
@@ -62,4 +102,34 @@ test "any space may come between a date's parts" {
       expect read_date("3{space}April{space}1987", :day_first) == Date.of(1987, 4, 3)
     }
   }
+}
+
+test "a year, a month and an unknown day are read as they're written" {
+  (text, when) = each(
+    (" 1980\u{a0}", When.year(1980)),
+    ("May 1981", When.month(1981, 5)),
+    ("5/1981", When.month(1981, 5)),
+    ("05.1981", When.month(1981, 5)),
+    ("SEPT. 1981", When.month(1981, 9)),
+    ("1981 May", When.month(1981, 5)),
+    ("?", When.unknown),
+    ("UNKNOWN", When.unknown),
+    ("Died", When.unknown),
+    ("deceased", When.unknown),
+    (" ", When.blank),
+  )
+  expect read_when(text, each(DateOrder.day_first, DateOrder.month_first)) == when
+}
+
+test "a season, a span of years or a short year is not a rough date" {
+  for text in [
+    "2004-05", "2004/5", "2004-2005", "04/05", "1980-", "-1980", "+980", "80", "19800", "1980s",
+    "1980?", "13/1981", "0/1981", "May 81", "3 May", "May", "died 1990", "31 Feb 1981",
+  ] {
+    expect read_when(text, :day_first) is none
+  }
+}
+
+test "any date reads back as it was written" (when: When, order: DateOrder) {
+  expect read_when(write_when(when), order) == when
 }
