@@ -152,3 +152,18 @@ test "a club that was saved with Pat doubled opens with one Pat, spelled as firs
     "Pat OʼNeil* 2011 Jan 1, 2011 Jan 1, 2012 1.0",
   ]
 }
+
+test "a club that the third version saved opens as it was, unless someone is doubled" {
+  tab = open_choir_roll()
+  text = `{"name":"Larks","roll":{"stet_version":3,"people":{`
+    + `"ann":{"name":"Ann","spells":[{"joined":10957,"left":12784},{"joined":14610}]},`
+    + `"bo":{"name":"Bo","spells":[{"joined":14975,"left":15340}]}}},"is_sample":false}`
+  tab.store(:local, "club", text)
+  tab.reload()
+  tab.click("Members")
+  expect table_rows(tab) == [
+    "Ann Founders Jan 1, 2000 Still here 22.2 Left Jan 1, 2005, rejoined Jan 1, 2010.",
+    "Bo 2011 Jan 1, 2011 Jan 1, 2012 1.0",
+  ]
+  expect json.try_decode<Club>(text.replace(`"Bo"`, `"Ann"`)) is none
+}

@@ -1,6 +1,9 @@
 // Ways to make people for the rules' tests.
+import ./days { Day, date_of, day_of }
 import ./person { Person, Spell }
 import ./roll { Roll }
+import ./when { Dates, When }
+import ./written_date { read_when }
 
 pub fn person_with(name: Str, spells: [Spell]) -> Person {
   var made = Person(name, spells[0])
@@ -34,4 +37,62 @@ pub fn roll_of(entries: [Entry]) -> Roll {
   }
 
   made
+}
+
+pub fn dates_of(joined: Str, left: Str = "") -> Dates {
+  Dates {
+    joined: read_when(joined, :day_first) else panic("that's not a date"),
+    left: read_when(left, :day_first) else panic("that's not a date"),
+  }
+}
+
+// Real days are drawn from the ends and middles of a few months, where rough dates are most
+// awkward.
+pub type Pick = Int where 0 <= it <= 29
+
+const picked_days = [
+  (1, 1), (1, 2), (3, 1), (3, 15), (3, 31), (7, 1), (9, 9), (12, 1), (12, 30), (12, 31),
+]
+
+pub fn picked(pick: Pick) -> Day {
+  (month, day) = picked_days[pick % 10]
+  day_of(1980 + pick / 10, month, day)
+}
+
+pub type Blur = to_day | to_month | to_year
+
+pub fn blurred(day: Day, blur: Blur) -> When {
+  date = date_of(day)
+  match blur {
+    :to_day => :day(day)
+    :to_month => :month(date.year, date.month)
+    :to_year => :year(date.year)
+  }
+}
+
+// A spell as it really was, and how well the books kept it. With no blur, the leaving is unknown.
+pub data Truth { joined: Pick, left: Pick?, joined_blur: Blur, left_blur: Blur? }
+
+pub fn Truth.spell(self) -> Spell {
+  other = @left else return Spell { joined: picked(@joined) }
+  joined = picked(min(@joined, other))
+  Spell { joined, left: max(picked(max(@joined, other)), joined + 1) }
+}
+
+pub fn Truth.dates(self) -> Dates {
+  joined = blurred(@spell().joined, @joined_blur)
+  left = @spell().left else return Dates { joined }
+  Dates { joined, left: if @left_blur is some(blur) { blurred(left, blur) } else { :unknown } }
+}
+
+// Leaves out any that couldn't be the same person's as those before it, or would be a repeat.
+pub fn one_life(truths: [Truth]) -> List<Truth> {
+  var kept = List<Truth>()
+  for truth in truths {
+    if kept.all(it => not it.spell().overlaps(truth.spell()) and it.dates() != truth.dates()) {
+      kept.push(truth)
+    }
+  }
+
+  kept
 }

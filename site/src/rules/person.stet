@@ -1,12 +1,22 @@
 // One person, and the times that they've belonged to the club.
 import json { Json }
 import ./days { Day }
+import ./when { Dates }
 
 // An unbroken time as a member. It includes the day of joining, but not the day of leaving.
-pub data Spell { joined: Day, left: Day? = none }
-  where if left is some(day) { joined < day } else { true }
+// If it was given with `rough` dates, then `joined` and `left` are only the days that they count
+// as, each of which is within its own year or month.
+pub data Spell { joined: Day, left: Day? = none, rough: Dates? = none }
+  where if left is some(day) { joined < day } else { true },
+    if rough is some(dates) { dates.could_mean(joined, left) } else { true }
 
 pub Spell is Json
+
+// Its dates as they were given, which is all that may be shown or downloaded.
+pub fn Spell.dates(self) -> Dates {
+  @rough
+    else Dates { joined: :day(@joined), left: if @left is some(day) { :day(day) } else { :blank } }
+}
 
 pub fn Spell.has_ended_by(self, day: Int) -> Bool { @left is some(left) and left <= day }
 

@@ -24,8 +24,8 @@ pub type Roll { pub readonly people: Map<Text, Person> }
   claim every key, person in @people { key == key_of(person.name) }
 
 pub Roll is Json {
-  version = 3
-  fn upgrade(take old: RollV2) -> Roll { refiled(old) }
+  version = 4
+  fn upgrade(take old: RollV3) -> Roll { Roll { people: old.people } }
 }
 
 pub fn Roll.new() -> Roll { Roll { people: Map() } }
@@ -112,6 +112,15 @@ data RollV2 { people: Map<Text, Person> }
 pub RollV2 is Json {
   version = 2
   fn upgrade(take old: RollV1) -> RollV2 { RollV2 { people: old.people } }
+}
+
+// The third had only full dates. A release that reads it would take a counted day for a known one.
+type RollV3 { people: Map<Text, Person> }
+  claim every key, person in @people { key == key_of(person.name) }
+
+pub RollV3 is Json {
+  version = 3
+  fn upgrade(take old: RollV2) -> RollV3 { RollV3 { people: refiled(old).people } }
 }
 
 // Records that now have the same name become one person. A spell that overlaps one of that person's

@@ -49,6 +49,50 @@ pub fn When.middle(self) -> Bound {
 
 pub fn When.is_rough(self) -> Bool { self is :year(_) | :month(_, _) | :unknown }
 
+// The dates of one spell.
+pub data Dates { joined: When = :blank, left: When = :blank }
+
+pub Dates is Json
+
+pub fn Dates.are_rough(self) -> Bool { @joined.is_rough() or @left.is_rough() }
+
+pub fn Dates.could_mean(self, joined: Day, left: Day?) -> Bool {
+  @joined != :unknown
+    and @joined.first() <= joined <= @joined.last()
+    and if left is some(day) { @left.first() <= day <= @left.last() } else { @left == :blank }
+}
+
+// The days on which a spell could really have begun and ended.
+pub data Leeway { first_joining: Int, last_joining: Int, first_leaving: Int, last_leaving: Int }
+
+// Someone who has been entered has joined by today, and if their leaving is unknown, has left.
+pub fn Dates.leeway(self, today: Day) -> Leeway {
+  first_joining = @joined.first()
+  Leeway {
+    first_joining,
+    last_joining: min(@joined.last(), max(today, first_joining)),
+    first_leaving: @left.first(),
+    last_leaving: if @left == :unknown { max(today, first_joining + 1) } else { @left.last() },
+  }.between(long_ago, far_off)
+}
+
+// What's left for a spell that begins no sooner than `from`, ends by `to` and has at least a day.
+pub fn Leeway.between(self, from: Int, to: Int) -> Leeway {
+  (first_joining, last_leaving) = (max(@first_joining, from), min(@last_leaving, to))
+  Leeway {
+    first_joining,
+    last_joining: min(@last_joining, last_leaving - 1),
+    first_leaving: max(@first_leaving, first_joining + 1),
+    last_leaving,
+  }
+}
+
+pub fn Leeway.has_room(self) -> Bool {
+  @first_joining <= @last_joining and @first_leaving <= @last_leaving
+}
+
+pub fn Leeway.may_precede(self, other: Leeway) -> Bool { @first_leaving <= other.last_joining }
+
 test "a year or a month runs from its first day to its last" {
   (when, first, middle, last) = each(
     (When.year(1980), "1980-01-01", "1980-07-01", "1980-12-31"),

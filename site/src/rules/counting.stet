@@ -1,0 +1,127 @@
+// Which days a person's dates count as.
+import ./days { Day, day_of, year_of }
+import ./person { Spell }
+import ./when { Dates, Leeway, When, far_off, long_ago }
+
+// Returns a spell for each of one person's dates, or none if no real days could fit them all.
+pub fn counted(given: [Dates], today: Day) -> List<Spell>? {
+  claim if result is some(spells) {
+    is_permutation(spells.map(spell => spell.dates()), given) and are_in_order(spells)
+  }
+
+  if given.any(dates => dates.joined is :blank | :unknown) { return none }
+  settled(in_order(given, today), today)
+}
+
+pub spec fn are_in_order(spells: [Spell]) -> Bool {
+  every later in 0..spells.size {
+    every earlier in 0..later { spells[earlier].has_ended_by(spells[later].joined) }
+  }
+}
+
+// The days of joining and leaving that dates count as, unless another spell is in the way.
+fn usual_days(dates: Dates, today: Day) -> (Int, Int) {
+  var joined = dates.joined.middle(), left = dates.left.middle()
+  if dates.left == :unknown { left = When.year(joining_year(dates)).last() + 1 }
+  if left <= joined { left = dates.left.last() }
+  if left <= joined or joined > today { joined = dates.joined.first() }
+  (joined, left)
+}
+
+fn joining_year(dates: Dates) -> Int { year_of(Day(dates.joined.first())) }
+
+// Ties are broken by the dates themselves, so the order that they were entered in never matters.
+fn usual_place(dates: Dates, today: Day) -> (Int, Int, Int, Int) {
+  (joined, left) = usual_days(dates, today)
+  (joined, left, dates.joined.first(), dates.left.first())
+}
+
+// Spells that began in one year go by their usual days, unless they can only fit another way.
+fn in_order(given: [Dates], today: Day) -> List<Dates> {
+  claim is_permutation(result, given)
+
+  usual = given.sorted_by(dates => usual_place(dates, today))
+  if leeways_in_turn(usual, today) is not none { return usual }
+
+  starts = packed_starts(usual, today)
+  var order = usual.sorted_by(dates => starts.get(dates) else panic("every spell is packed"))
+  for year in Set.of(usual.map(dates => joining_year(dates))) {
+    trial = order.sorted_by(
+      dates => (
+        joining_year(dates),
+        if joining_year(dates) == year { usual_place(dates, today) } else { (0, 0, 0, 0) },
+      )
+    )
+    if leeways_in_turn(trial, today) is not none { order = trial }
+  }
+
+  order
+}
+
+// Makes each spell as short and as early as it can be, and where there's a choice, takes the one
+// that can wait least. That finds an order that fits whenever there is one.
+fn packed_starts(given: [Dates], today: Day) -> Map<Dates, Int> {
+  var waiting = given.map(dates => (dates, dates.leeway(today)))
+  var starts = Map<Dates, Int>(), free_from = long_ago
+  while waiting.map(it => shortest_start(it.1)).min() is some(soonest) {
+    start = max(soonest, free_from)
+    ready = waiting.filter(it => shortest_start(it.1) <= start)
+    (dates, leeway) = ready.min_by(it => it.1.last_joining) else panic("the soonest is ready")
+    starts[dates] = start
+    free_from = max(start + 1, leeway.first_leaving)
+    waiting.retain(it => it.0 != dates)
+  }
+
+  starts
+}
+
+fn shortest_start(leeway: Leeway) -> Int { min(leeway.last_joining, leeway.first_leaving - 1) }
+
+// Returns the leeway that each spell has if it leaves room for those after it, or none if one has
+// no room.
+fn leeways_in_turn(order: [Dates], today: Day) -> List<Leeway>? {
+  var leeways = order.map(dates => dates.leeway(today)), next_joining = far_off
+  for at in reverse 0..leeways.size {
+    leeways[at] = leeways[at].between(long_ago, next_joining)
+    if not leeways[at].has_room() { return none }
+    next_joining = leeways[at].last_joining
+  }
+
+  leeways
+}
+
+fn settled(order: [Dates], today: Day) -> List<Spell>? {
+  claim if result is some(spells) {
+    spells.map(spell => spell.dates()) == order and are_in_order(spells)
+  }
+
+  leeways = try leeways_in_turn(order, today)
+  var spells = List<Spell>(), free_from = long_ago
+  for at, dates in order {
+    next_joining = order.get(at + 1).map(next => usual_days(next, today).0) else far_off
+    spell = spell_within(dates, leeways[at].between(free_from, far_off), next_joining, today)
+    free_from = spell.left else far_off
+    spells.push(spell)
+  }
+
+  spells
+}
+
+// `next_joining` is the day that the person's return usually counts as.
+fn spell_within(dates: Dates, leeway: Leeway, next_joining: Int, today: Day) -> Spell {
+  var (joined, left) = usual_days(dates, today)
+  if not (leeway.first_joining <= joined <= leeway.last_joining) { joined = leeway.first_joining }
+  if left <= joined { left = leeway.last_leaving }
+
+  // A leaving gives way to the return if that's enough. If not, the return will give way to it.
+  soonest = max(leeway.first_leaving, joined + 1)
+  if soonest <= next_joining or dates.left == :unknown {
+    left = min(left, max(next_joining, soonest))
+  }
+
+  Spell {
+    joined,
+    left: if dates.left == :blank { none } else { min(left, leeway.last_leaving) },
+    rough: if dates.are_rough() { dates } else { none },
+  }
+}
