@@ -5,10 +5,21 @@ import ./rules/days { Day, date_of, days_per_year }
 import ./rules/entry { Mistake }
 import ./rules/founders { Census }
 import ./rules/person { Person, Spell }
+import ./rules/when { When }
+import ./rules/written_date { write_when }
 
 pub fn long_date(day: Day) -> Text { locale.date(date_of(day), :long) }
 
 pub fn short_date(day: Day) -> Text { locale.date(date_of(day)) }
+
+// A person's date is shown as roughly as it was given.
+pub fn as_given(when: When) -> Text {
+  match when {
+    :day(day) => short_date(day)
+    :month(_, _) => locale.date(date_of(Day(when.first())), :month_and_year)
+    else => write_when(when)
+  }
+}
 
 // 100% and 0% would say that nobody has left, or that everyone has.
 pub fn percent(share: Int) -> Text {
@@ -24,8 +35,8 @@ pub fn span(length: Int) -> Text {
 }
 
 pub fn spell_dates(spell: Spell) -> Text {
-  left = spell.left else return "since {short_date(spell.joined)}"
-  "from {short_date(spell.joined)} to {short_date(left)}"
+  (joined, left) = (as_given(spell.dates().joined), as_given(spell.dates().left))
+  if spell.left is none { "since {joined}" } else { "from {joined} to {left}" }
 }
 
 // Tells of the dates that come between a person's first joining and last leaving, or are yet to
@@ -33,11 +44,12 @@ pub fn spell_dates(spell: Spell) -> Text {
 pub fn remarks(person: Person, today: Day) -> Text {
   var sentences = List<Text>()
   for i, spell in person.spells {
-    left = spell.left else continue
+    day = spell.left else continue
+    left = as_given(spell.dates().left)
     if person.spells.get(i + 1) is some(next) {
-      sentences.push("Left {short_date(left)}, rejoined {short_date(next.joined)}.")
-    } else if left > today {
-      sentences.push("Will leave {short_date(left)}.")
+      sentences.push("Left {left}, rejoined {as_given(next.dates().joined)}.")
+    } else if day > today {
+      sentences.push("Will leave {left}.")
     }
   }
 

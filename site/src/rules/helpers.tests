@@ -1,4 +1,5 @@
 // Ways to make people for the rules' tests.
+import ./counting { counted }
 import ./days { Day, date_of, day_of }
 import ./person { Person, Spell }
 import ./roll { Roll }
@@ -44,6 +45,18 @@ pub fn dates_of(joined: Str, left: Str = "") -> Dates {
     joined: read_when(joined, :day_first) else panic("that's not a date"),
     left: read_when(left, :day_first) else panic("that's not a date"),
   }
+}
+
+// Each line has a name, a joining and a leaving.
+pub fn roll_from(lines: Str, today: Day = day_of(2027, 3, 1)) -> Roll {
+  var made = Roll()
+  for line in lines.lines() {
+    [name, joined, left] = line.split(',').list() else panic("a line has three cells")
+    alone = counted([dates_of(joined, left: left)], today) else panic("the dates don't fit")
+    made.fit_in(name, alone[0], today) catch _ { panic("the spells overlap") }
+  }
+
+  made
 }
 
 // Real days are drawn from the ends and middles of a few months, where rough dates are most

@@ -1,7 +1,7 @@
 // The people of a club, and the layer that each belongs to.
 import ./days { Day, year_of }
 import ./person { Person }
-import ./roll { Roll }
+import ./roll { Roll, in_order_of_joining }
 
 // The founders are a layer of their own, under any others who joined in the same year.
 pub type Intake = founders | year(Int)
@@ -28,7 +28,7 @@ pub type History {
 
 // The founders are those who joined on the first day, or by `founders_by` if that's later.
 pub fn History.new(roll: Roll, founders_by: Day?, today: Day) -> History {
-  claim is_permutation(result.people, roll.people.values())
+  claim is_permutation(result.people, roll.people.values().map(person => person.as_of(today)))
   claim result.today == today
   claim every person in result.people {
     result.is_founder(person)
@@ -36,7 +36,7 @@ pub fn History.new(roll: Roll, founders_by: Day?, today: Day) -> History {
         or (founders_by is some(chosen) and person.first_joined() <= chosen))
   }
 
-  people = roll.by_seniority()
+  people = in_order_of_joining(roll.people.values().map(person => person.as_of(today)))
   first_day = people.first()?.first_joined() else today
   History { people, founders_by: max(first_day, founders_by else first_day), today }
 }

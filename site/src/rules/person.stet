@@ -1,5 +1,6 @@
 // One person, and the times that they've belonged to the club.
 import json { Json }
+import ./counting { counted }
 import ./days { Day }
 import ./when { Dates }
 
@@ -59,6 +60,52 @@ pub fn Person.add(edit self, spell: Spell) {
 
   at = @spells.find_where(other => other.joined > spell.joined) else @spells.size
   @spells.insert(at, spell)
+}
+
+pub fn Person.dates(self) -> List<Dates> { @spells.map(spell => spell.dates()) }
+
+pub fn Person.has_rough_dates(self) -> Bool { @spells.any(spell => spell.rough is not none) }
+
+pub fn Person.has_unknown_leaving(self) -> Bool {
+  @spells.any(spell => spell.dates().left == :unknown)
+}
+
+// Adds a spell, and counts all of their dates afresh, so that rough ones make room for each other.
+pub fn Person.fit_in(edit self, spell: Spell, today: Day) {
+  claim if fails { self == old self } else {
+    is_permutation(@dates(), (old self).dates() + [spell.dates()])
+  }
+
+  claim if (old self).dates().has(spell.dates()) { fails }
+  claim @name == old @name
+
+  if @spells.first_where(other => other.dates() == spell.dates()) is some(existing) {
+    fail Overlap { name: @name, existing }
+  }
+
+  @spells = counted(@dates() + [spell.dates()], today)
+    else fail Overlap { name: @name, existing: @most_in_the_way(spell, today) }
+}
+
+// No one spell need be to blame, since several may leave no room between them.
+fn Person.most_in_the_way(self, spell: Spell, today: Day) -> Spell {
+  leeway = spell.dates().leeway(today)
+  worst = @spells.min_by(other => {
+    theirs = other.dates().leeway(today)
+    (leeway.may_precede(theirs) or theirs.may_precede(leeway), not other.overlaps(spell))
+  })
+
+  worst else panic("everyone has a spell")
+}
+
+// The day that a rough joining counts as depends on today. Dates that once fitted always will,
+// unless the clock is put back, and then they keep the days that they had.
+pub fn Person.as_of(self, today: Day) -> Person {
+  claim result.name == @name and is_permutation(result.dates(), @dates())
+  claim @has_rough_dates() or result == self
+
+  if not @has_rough_dates() { return self }
+  Person { name: @name, spells: counted(@dates(), today) else return self }
 }
 
 pub fn Person.is_member_on(self, day: Int) -> Bool { @spells.any(spell => spell.covers(day)) }

@@ -1,6 +1,7 @@
 // Everyone who has ever belonged to the club.
 import json { Json }
 import unicode
+import ./days { Day }
 import ./person { Person, Spell }
 
 // Two names are the same person's if they differ only in capitals, spacing, invisible marks, or the
@@ -66,6 +67,16 @@ pub fn Roll.add(edit self, name: Str, spell: Spell) {
   }
 }
 
+// This is `add` for a spell that a secretary has entered, whose dates may be rough.
+pub fn Roll.fit_in(edit self, name: Str, spell: Spell, today: Day) {
+  if edit @people.get(key_of(name)) is some(person)
+      and (person.has_rough_dates() or spell.rough is not none) {
+    person.fit_in(spell, today)
+  } else {
+    @add(name, spell)
+  }
+}
+
 pub fn Roll.remove(edit self, name: Str) {
   claim not @people.has(key_of(name))
   claim every key, person in old @people { key == key_of(name) or @people.get(key) == person }
@@ -74,12 +85,13 @@ pub fn Roll.remove(edit self, name: Str) {
   _ = @people.swap_remove(key_of(name))
 }
 
-// Everyone, from the first to join to the latest.
-pub fn Roll.by_seniority(self) -> List<Person> {
-  claim is_permutation(result, @people.values())
+pub fn Roll.by_seniority(self) -> List<Person> { in_order_of_joining(@people.values()) }
+
+pub fn in_order_of_joining(people: [Person]) -> List<Person> {
+  claim is_permutation(result, people)
   claim every i in 1..result.size { result[i - 1].first_joined() <= result[i].first_joined() }
 
-  @people.values().sorted_by(person => (person.first_joined(), person.name[..]))
+  people.sorted_by(person => (person.first_joined(), person.name[..]))
 }
 
 // Returns the names of those who have more than one spell, and have gained one since `earlier`.

@@ -3,6 +3,7 @@ import json
 import test_tabs { BrowserTab, css, open_blank_tab }
 import ../rules/club { Club }
 import ../rules/days { day_of }
+import ../rules/helpers { roll_from }
 import ../rules/person { Spell }
 import ../rules/roll { Roll }
 
@@ -31,6 +32,29 @@ pub fn oars() -> Club {
   rowers.add("Di", Spell { joined: day_of(2002) })
   Club { name: "Oars, Old & New", founders_by: day_of(2000, 3, 1), roll: rowers }
 }
+
+// These are clubs from old books, as the lines of a spreadsheet.
+pub const years_and_months = "Ann,1980,1985\nBo,1980,1990\nCy,May 1981,\nDi,5/1982,"
+
+pub const tight_dates = "Ann,1980,1980\nBo,1981,1981-03-01\nCy,1982,1985\nCy,1985-03-01,\nDi,2027,"
+
+pub const unknown_leavings = """
+  Ann,2000-01-01,?
+  Bo,2000-01-01,2009-01-01
+  Cy,2000-01-01,2004-01-01
+  Di,2001-01-01,
+  Ed,2002-01-01,
+  Flo,2003-01-01,Deceased
+  """
+
+pub const maybe_outnumbered = """
+  Ann,2000-01-01,
+  Bo,2000-01-01,unknown
+  Cy,2005-01-01,2006-01-01
+  Di,2005-06-01,2007-01-01
+  """
+
+pub fn old_club(lines: Str) -> Club { Club { roll: roll_from(lines) } }
 
 // The frames are few, since each one is painted in software.
 pub fn open_club(saved: Club, zone: Str = "UTC") -> BrowserTab {
