@@ -2,15 +2,14 @@
 import ./frames
 import ./picture/geometry { mix }
 import ./records
-import ./rules/cohorts { cohorts_of, staying_curve }
-import ./rules/curve { Curve }
+import ./rules/cohorts { Staying, cohorts_of, staying_of }
 import ./rules/history { Intake }
 
 const seconds_per_stop = 1.3
 const everyone_label = "Everyone"
 
 // One layer, or all of them together.
-pub data Group { label: Text, curve: Curve }
+pub data Group { label: Text, staying: Staying }
 
 pub table Arrangement | stop: F64 | label: Str {
   as_laid             | 0.0       | "As they were laid"
@@ -26,18 +25,18 @@ var wanted_years = 5
 pub live layers = cohorts_of(records.history)
 pub live arrangement = Arrangement.all[@progress.round().to_int_clamped(0, 2)]
 
-live everyone = staying_curve(records.history, none)
+live everyone = staying_of(records.history, none)
 pub live labels: List<Text> = [Text(everyone_label)] + @layers.map(layer => layer.intake.label())
-pub live groups = @picked.filter_map(label => group_called(label))
+pub live groups = @picked.map(label => group_called(label))
 
 pub live most_years = max((Int(records.today) - records.history.first_day()) / 366, 1)
 pub live years = min(@wanted_years, @most_years)
 
 // A layer that was picked may since have been edited away, and then everyone stands in for it.
-fn group_called(label: Str) -> Group? {
+fn group_called(label: Str) -> Group {
   layer = @layers.first_where(it => it.intake.label() == label)
-    else return Group { label: everyone_label, curve: try @everyone }
-  Group { label, curve: layer.curve }
+    else return Group { label: everyone_label, staying: @everyone }
+  Group { label, staying: layer.staying }
 }
 
 pub fn pick(side: Size, label: Str) { @picked[side] = label }

@@ -31,20 +31,25 @@ pub fn Chart.width_of(self, days: Int) -> F64 { @time.x(days) - @time.x(0) }
 pub data Trace { top: F64, floor: F64, steps: List<Point>, shoots: List<Point> }
 pub data Stratum { intake: Intake, trace: Trace }
 
+// A layer that has no curve has no row.
 pub fn Chart.strata(self, cohorts: [Cohort]) -> List<Stratum> {
-  claim result.size == cohorts.size
-  claim every i, cohort in cohorts {
+  spec curved = cohorts.filter(cohort => cohort.staying.curve is not none)
+  claim result.size == curved.size
+  claim every i, cohort in curved {
     result[i].intake == cohort.intake
-      and result[i].trace.shoots.size == cohort.curve.stays.count(stay => not stay.has_left)
+      and cohort.staying.curve is some(curve)
+      and result[i].trace.shoots.size == curve.stays.count(stay => not stay.has_left)
   }
 
-  row_height = (@bottom - @top) / F64(max(cohorts.size, 1))
-  List.filled_by(cohorts.size, i => {
+  rows = cohorts.filter(cohort => cohort.staying.curve is not none)
+  row_height = (@bottom - @top) / F64(max(rows.size, 1))
+  List.filled_by(rows.size, i => {
+    curve = rows[i].staying.curve else panic("each row has a curve")
     row_floor = @bottom - row_height * F64(i)
-    start = mix(@time.x(cohorts[i].began), @time.left, @slide)
+    start = mix(@time.x(rows[i].began), @time.left, @slide)
     (top, floor) =
       (mix(row_floor - row_height * 0.88, @top, @overlay), mix(row_floor, @bottom, @overlay))
-    Stratum { intake: cohorts[i].intake, trace: @trace_of(cohorts[i].curve, start, top, floor) }
+    Stratum { intake: rows[i].intake, trace: @trace_of(curve, start, top, floor) }
   })
 }
 

@@ -1,4 +1,5 @@
 import ../rules/cohorts { cohorts_of }
+import ../rules/helpers { roll_from }
 import ../rules/person { Spell }
 import ../rules/roll { Roll }
 
@@ -33,4 +34,9 @@ test "a point picks its row, or the nearest curve" {
   (rows, curves) = (chart_at(1.0, 0.0), chart_at(1.0, 1.0))
   expect rows.layer_at(rows.strata(two_layers()), xy(295.0, 20.0)) == Intake.year(1971)
   expect curves.layer_at(curves.strata(two_layers()), xy(295.0, 20.0)) == Intake.founders
+}
+
+test "a layer whose people are all left out has no row" {
+  cohorts = cohorts_of(History(roll_from("Ann,1970,?\nBo,1971,"), none, 1024))
+  expect chart_at(1.0, 0.0).strata(cohorts).map(it => it.intake) == [Intake.year(1971)]
 }

@@ -138,23 +138,17 @@ pub fn Curve.share_after(self, days: Int) -> Share? {
   @drops.last_where(drop => drop.days <= days)?.share else whole
 }
 
-// Returns how many days it took for half to go, or none until half of the people have left. The
-// curve can fall to a half sooner, on the strength of a few who joined early.
-pub fn Curve.half_gone_after(self) -> Size? {
-  claim if result is some(days) { days <= @length }
-
-  // No group is called half gone while more than half of its people are still here.
-  claim if 2 * @stays.count(stay => not stay.has_left) > @stays.size { result is none }
-
-  // Any other has a figure.
+// Returns the first length at which the curve gives a half or less. That can come before half of
+// its people have left, on the strength of a few who joined early.
+pub fn Curve.halved_after(self) -> Size? {
   claim if 2 * @stays.count(stay => not stay.has_left) <= @stays.size { result is not none }
+  claim if result is some(days) {
+    days <= @length and @share_after(days) is some(share) and 2 * share <= whole
+  }
 
-  // It's the first length at which the curve gives a half or less.
-  claim if result is some(days) { @share_after(days) is some(share) and 2 * share <= whole }
-  claim every earlier in 0..(result else 0) {
+  claim every earlier in 0..(result else @length + 1) {
     @share_after(earlier) is some(share) and 2 * share > whole
   }
 
-  if 2 * @stays.count(stay => stay.has_left) < @stays.size { return none }
   @drops.first_where(drop => drop.share <= whole / 2)?.days
 }

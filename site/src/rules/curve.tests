@@ -1,9 +1,16 @@
+import ./cohorts { HalfGone, Staying }
+
 fn gone(days: Size) -> Stay { Stay { days, has_left: true } }
 fn still_here(days: Size) -> Stay { Stay { days, has_left: false } }
 
 fn percents(stays: [Stay], days: [Int]) -> List<Int?> {
   curve = curve_of(stays) else panic("there are stays")
   days.map(day => curve.share_after(day).map(share => (share + whole / 200) / (whole / 100)))
+}
+
+fn half_gone(stays: [Stay]) -> HalfGone {
+  here = stays.count(stay => not stay.has_left)
+  Staying { joined: stays.size, here, left_out: 0, curve: curve_of(stays) }.half_gone()
 }
 
 expect curve_of([]) is none
@@ -16,20 +23,20 @@ test "it gives the published estimates" {
     == [100, 86, 81, 75, 69, 63, 54, 45, 45, none]
 
   // The published median is 23, but only 9 of these 21 have left. Two more departures make half.
-  expect curve_of(stays)?.half_gone_after() is none
-  expect curve_of(stays[..19] + [gone(34), gone(35)])?.half_gone_after() == 23
+  expect half_gone(stays) == :not_yet
+  expect half_gone(stays[..19] + [gone(34), gone(35)]) == :after(23)
 }
 
 test "an intake that has lost nobody stays whole, for as long as it has been watched" {
   stays = [still_here(0), still_here(40)]
   expect percents(stays, [0, 40, 41]) == [100, 100, none]
-  expect curve_of(stays)?.half_gone_after() is none
+  expect half_gone(stays) == :not_yet
 }
 
 test "half are gone when exactly half have left" {
   half = each(1..=12)
   stays = List.filled_by(2 * half, i => gone(i + 1))
-  expect curve_of(stays)?.half_gone_after() == half
+  expect half_gone(stays) == :after(half)
 }
 
 type Length = Int where 0 <= it <= 9

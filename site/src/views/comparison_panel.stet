@@ -1,6 +1,6 @@
 // Two groups' figures, side by side.
 import ../comparison { Group }
-import ../rules/curve { Curve }
+import ../rules/cohorts { Staying }
 import ../rules/days { days_in }
 import ../words
 
@@ -25,9 +25,6 @@ pub view ComparisonPanel() {
 }
 
 view GroupCard(side: Size, group: Group) {
-  live stays = group.curve.stays
-  live here = @stays.count(stay => not stay.has_left)
-
   <div class="group side-{side}">
     <label>
       if side == 0 { "Compare" } else { "With" }
@@ -35,20 +32,29 @@ view GroupCard(side: Size, group: Group) {
         for label in comparison.labels { <option value={label}>{label}</option> }
       </select>
     </label>
-    <Estimate curve={group.curve}/>
-    <p class="muted">"{@stays.size} joined, {@stays.size - @here} left, {@here} still here."</p>
+    <Estimate staying={group.staying}/>
+    (joined, here, left_out) = (group.staying.joined, group.staying.here, group.staying.left_out)
+    <p class="muted">
+      "{joined} joined, {joined - here} left, {here} still here."
+      if left_out > 0 { " {left_out} left out of the curve." }
+    </p>
   </div>
 }
 
-view Estimate(curve: Curve) {
+view Estimate(staying: Staying) {
   <p>
     years = comparison.years.with_noun("year", "years")
-    if curve.share_after(days_in(comparison.years)) is some(share) {
+    if staying.curve?.share_after(days_in(comparison.years)) is some(share) {
       <strong>{words.percent(share)}</strong> " stay over {years}."
-    } else if curve.stays.all(stay => stay.has_left) {
-      <strong>"All left"</strong> " within {words.span(curve.length)}."
+    } else if staying.left_out == 0 and staying.curve is some(curve) {
+      longest = words.span(curve.length)
+      if staying.here == 0 {
+        <strong>"All left"</strong> " within {longest}."
+      } else {
+        <strong>"Too soon"</strong> " to say. The longest stay so far is {longest}."
+      }
     } else {
-      <strong>"Too soon"</strong> " to say. The longest stay so far is {words.span(curve.length)}."
+      <strong>"Not known"</strong> " how many stay over {years}."
     }
   </p>
 }

@@ -2,7 +2,9 @@ import test_tabs { BrowserTab, css, wait }
 import ../rules/club { Club }
 import ../rules/days { day_of }
 import ../rules/person { Spell }
-import ./fixtures { choir, open_club, table_rows }
+import ./fixtures {
+  choir, maybe_outnumbered, old_club, open_club, table_rows, unknown_leavings, years_and_months,
+}
 
 with test_tabs
 
@@ -64,6 +66,48 @@ test "one person in 300 is never rounded away" {
   expect tab.is_visible(">99% stay over 1 year.") and tab.is_visible("<1% stay over 1 year.")
   tab.type("With", "2002")
   expect tab.texts(css(".group strong")) == [">99%", "100%"]
+}
+
+test "rough dates enter a curve by their counted days, and nobody is said to be left out" {
+  tab = open_staying(shown: old_club(years_and_months))
+  expect table_rows(tab)[0] == "Founders 2 0 100% 50% All left 5.0 years 10.0 years"
+  expect not tab.screen().contains("eft out")
+}
+
+test "someone with an unknown leaving is counted, but is left out of the curves" {
+  tab = open_staying(shown: old_club(unknown_leavings))
+  expect tab.texts(css("thead th"))[..4] == ["Layer", "Joined", "Still here", "Left out"]
+  expect table_rows(tab) == [
+    "Founders 3 0 1 100% 50% Not known 4.0 years 9.0 years",
+    "2001 1 1 0 100% 100% 100% Not yet 26.2 years",
+    "2002 1 1 0 100% 100% 100% Not yet 25.2 years",
+    "2003 1 0 1 Not known Not known Not known Not known Not known",
+  ]
+  expect tab.has_text(css(".alert"), "That can skew their layer's figures")
+  tab.type(css("#years"), "10")
+  expect tab.texts(css(".group p")) == [
+    "Not known how many stay over 10 years.",
+    "3 joined, 3 left, 0 still here. 1 left out of the curve.",
+    "50% stay over 10 years.",
+    "6 joined, 4 left, 2 still here. 2 left out of the curve.",
+  ]
+  tab.type("With", "2003")
+  expect tab.value("With") == "2003" and tab.texts(css(".group strong"))[1] == "Not known"
+}
+
+test "someone who comes back after an unknown leaving is still here, and is still left out" {
+  (return_row, figures) =
+    each(("", "2 1 1 100% 100% 100% Not known"), ("\nBo,2010,", "2 2 1 100% 100% 100% Not yet"))
+  tab = open_staying(shown: old_club(maybe_outnumbered + return_row))
+  expect table_rows(tab)[0] == "Founders {figures} 27.2 years"
+}
+
+test "a club in which every leaving is unknown has no curve at all" {
+  tab = open_staying(shown: old_club("Ann,2010-03-01,?"))
+  tab.type("Slide the layers", "2")
+  wait(500ms)
+  expect tab.texts(css(".group strong")) == ["Not known", "Not known"]
+  expect not is_painted(tab, 0.4, 1.0)
 }
 
 // The choir's chart is 17 years wide. `height` is from 0 at its bottom to 1 at its top.

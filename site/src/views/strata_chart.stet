@@ -35,8 +35,8 @@ pub view StrataChart() {
   fn paint_group(pen: Pen, group: Group, color: Str) {
     if @layers.first_where(it => it.intake.label() == group.label) is some(layer) {
       paint_compared(pen, layer.trace, color, 1.0)
-    } else {
-      whole_height = @chart.trace_of(group.curve, @chart.time.left, @chart.top, @chart.bottom)
+    } else if group.staying.curve is some(curve) {
+      whole_height = @chart.trace_of(curve, @chart.time.left, @chart.top, @chart.bottom)
       paint_compared(pen, whole_height, color, @chart.overlay)
     }
   }
