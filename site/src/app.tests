@@ -2,7 +2,10 @@ import test_tabs { css, open_tab, role, wait }
 import ./rules/club { Club }
 import ./rules/days { day_of }
 import ./rules/person { Spell }
-import ./views/fixtures { choir, open_choir, open_choir_roll, open_club, table_rows }
+import ./views/fixtures {
+  choir, old_club, open_choir, open_choir_roll, open_club, table_rows, unknown_leavings,
+  years_and_months,
+}
 
 with test_tabs
 
@@ -25,6 +28,36 @@ test "the reeds on a date are the members on that date" {
     ("2020-09-30", "1 member, not a founder", "1 reed in 1 layer, with 2"),
     ("2027-03-01", "3 members, none of them founders", "3 reeds in 2 layers, with 0"),
   ] {
+    tab.type("Date shown", date)
+    expect tab.texts(css(".headcount")) == [headcount]
+    expect tab.name_of(css("#island")) == "An island of {island} drifting away"
+  }
+}
+
+test "the reeds go by the counted days, and the headcount says when it's in doubt" {
+  set_time_limit(3m)
+  (lines, days) = each(
+    (
+      years_and_months,
+      [
+        ("1984-12-31", "4 members, 2 of them founders", "4 reeds in 3 layers, with 0"),
+        ("1985-06-30", "About 4 members, 2 of them founders", "4 reeds in 3 layers, with 0"),
+        ("1985-07-01", "About 3 members, 1 of them a founder", "3 reeds in 3 layers, with 1"),
+        ("1986-01-01", "3 members, 1 of them a founder", "3 reeds in 3 layers, with 1"),
+      ],
+    ),
+    (
+      unknown_leavings,
+      [
+        ("2000-01-01", "3 members, all of them founders", "3 reeds in 1 layer, with 0"),
+        ("2000-12-31", "About 3 members, all of them founders", "3 reeds in 1 layer, with 0"),
+        ("2001-01-01", "About 3 members, 2 of them founders", "3 reeds in 2 layers, with 1"),
+        ("2027-03-01", "2 members, none of them founders", "2 reeds in 2 layers, with 0"),
+      ],
+    ),
+  )
+  tab = open_club(old_club(lines))
+  for (date, headcount, island) in days {
     tab.type("Date shown", date)
     expect tab.texts(css(".headcount")) == [headcount]
     expect tab.name_of(css("#island")) == "An island of {island} drifting away"

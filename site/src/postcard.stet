@@ -49,7 +49,7 @@ fn paint_caption(pen: Pen) {
   pen.font = "16px system-ui, sans-serif"
   Caption.write(
     pen,
-    "{words.long_date(voyage.day)} · {words.headcount(voyage.census)}",
+    "{words.long_date(voyage.day)} · {words.headcount(voyage.census, voyage.is_in_doubt)}",
     xy(40.0, 90.0),
     inks.ink,
   )

@@ -3,7 +3,7 @@ import ./picture/png_reader { read_png }
 import ./rules/club { Club }
 import ./rules/days { day_of }
 import ./rules/person { Spell }
-import ./views/fixtures { choir, oars, open_choir, open_club }
+import ./views/fixtures { choir, oars, old_club, open_choir, open_club, years_and_months }
 import ./views/paints { stacked_reeds }
 
 with test_tabs
@@ -79,5 +79,18 @@ test "the caption gives the club's name, the day shown and that day's headcount"
     "January 1, 2002 · 4 members, 2 of them founders",
     "Oars, Old & New",
     "December 31, 2001 · 3 members, 2 of them founders",
+  ]
+}
+
+test "the caption says when its headcount is in doubt" with Caption = ReadCaption {} {
+  set_time_limit(3m)
+  tab = open_club(old_club(years_and_months))
+  for date in ["1985-07-01", "1986-01-01"] { _ = picture_of(tab, date) }
+
+  expect Caption.lines == [
+    "Your club",
+    "July 1, 1985 · About 3 members, 1 of them a founder",
+    "Your club",
+    "January 1, 1986 · 3 members, 1 of them a founder",
   ]
 }

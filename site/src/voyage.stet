@@ -3,6 +3,7 @@ import ./frames
 import ./milestones { milestones_of }
 import ./records
 import ./rules/days { Day, days_per_year }
+import ./rules/doubt { evidence_in }
 import ./rules/founders { census_on }
 import ./rules/tide { tide_of }
 
@@ -12,6 +13,8 @@ pub var is_playing = false
 
 pub live day: Day = max(records.history.first_day(), min(@chosen else records.today, records.today))
 pub live census = census_on(records.history, @day)
+live evidence = evidence_in(records.history)
+pub live is_in_doubt = doubt.is_in_doubt(@evidence, @day)
 pub live marked = milestones_of(records.history)
 pub live tide = tide_of(records.history)
 pub live most_members = @tide.map(reading => reading.members).max() else 0

@@ -73,7 +73,12 @@ pub fn rejoining(known_name: Str) -> Text {
     + "If it's someone else, add an initial or a nickname."
 }
 
-pub fn headcount(census: Census) -> Text {
+pub fn headcount(census: Census, is_in_doubt: Bool) -> Text {
+  if not is_in_doubt { return counted_heads(census) }
+  if census.members == 0 { "About 0 members" } else { "About {counted_heads(census)}" }
+}
+
+fn counted_heads(census: Census) -> Text {
   members = census.members.with_noun("member", "members")
   match (census.members, census.founders) {
     (0, _) => "No members"

@@ -17,3 +17,8 @@ test "a share reads as all or none just when it is, and is otherwise rounded" (d
     }
   }
 }
+
+test "an empty island may be in doubt too" {
+  nobody = Census { members: 0, founders: 0 }
+  expect headcount(nobody, false) == "No members" and headcount(nobody, true) == "About 0 members"
+}

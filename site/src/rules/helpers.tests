@@ -4,7 +4,7 @@ import ./days { Day, date_of, day_of }
 import ./person { Person, Spell }
 import ./roll { Roll }
 import ./when { Dates, When }
-import ./written_date { read_when }
+import ./written_date { read_when, write_when }
 
 pub fn person_with(name: Str, spells: [Spell]) -> Person {
   var made = Person(name, spells[0])
@@ -109,3 +109,17 @@ pub fn one_life(truths: [Truth]) -> List<Truth> {
 
   kept
 }
+
+// Each life is one person's, as the books have it.
+pub fn roll_kept_of(lives: [List<Truth>]) -> Roll {
+  var lines = ""
+  for who, life in lives {
+    for truth in life {
+      lines += "Member {who},{write_when(truth.dates().joined)},{write_when(truth.dates().left)}\n"
+    }
+  }
+
+  roll_from(lines)
+}
+
+pub fn days_to_try() -> List<Day> { List.filled_by(90, i => picked(i / 3) + i % 3 - 1) }

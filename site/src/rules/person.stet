@@ -72,7 +72,9 @@ pub fn Person.has_unknown_leaving(self) -> Bool {
 
 // Adds a spell, and counts all of their dates afresh, so that rough ones make room for each other.
 pub fn Person.fit_in(edit self, spell: Spell, today: Day) {
-  claim if fails { self == old self } else {
+  claim if fails {
+    self == old self
+  } else {
     is_permutation(@dates(), (old self).dates() + [spell.dates()])
   }
 

@@ -71,7 +71,7 @@ pub view IslandStage() {
         if records.club.is_sample { <span class="narrow-only">" (made up)"</span> }
       </p>
       <h2>{words.long_date(voyage.day)}</h2>
-      <p class="headcount">{words.headcount(voyage.census)}</p>
+      <p class="headcount">{words.headcount(voyage.census, voyage.is_in_doubt)}</p>
       for milestone in voyage.marked
           if milestone.day == voyage.day and milestone.occasion != :today {
         <p class="occasion">{milestone.occasion.title}</p>

@@ -1,0 +1,43 @@
+// What the records settle about who was a member, whatever the real dates were.
+import ./days { Day }
+import ./history { History }
+import ./person { Person }
+import ./when { Leeway, far_off, long_ago }
+
+// All that one person's dates say, with none of the days that they count as.
+pub data Evidence { is_founder: Bool, spells: List<Leeway> }
+
+pub fn evidence_in(history: History) -> List<Evidence> {
+  history.people.map(person => Evidence {
+    is_founder: history.is_founder(person),
+    spells: leeways_of(person, history.today),
+  })
+}
+
+// Spells don't overlap, so one that can't come after another has to end by the time that begins.
+fn leeways_of(person: Person, today: Day) -> List<Leeway> {
+  alone = person.spells.map(spell => spell.dates().leeway(today))
+  if not person.has_rough_dates() { return alone }
+  List.filled_by(alone.size, at => {
+    var from = long_ago, to = far_off
+    for other_at, other in alone {
+      if other_at == at { continue }
+      if not alone[at].may_precede(other) { from = max(from, other.first_leaving) }
+      if not other.may_precede(alone[at]) { to = min(to, other.last_joining) }
+    }
+
+    alone[at].between(from, to)
+  })
+}
+
+pub fn Evidence.is_sure_on(self, day: Int) -> Bool {
+  @spells.any(spell => spell.last_joining <= day < spell.first_leaving)
+}
+
+pub fn Evidence.is_possible_on(self, day: Int) -> Bool {
+  @spells.any(spell => spell.first_joining <= day < spell.last_leaving)
+}
+
+pub fn is_in_doubt(people: [Evidence], day: Int) -> Bool {
+  people.any(person => person.is_possible_on(day) and not person.is_sure_on(day))
+}
