@@ -1,6 +1,10 @@
 // The days that the page marks, and what it says of each.
 import locale
+import ./rules/dating {
+  Dating, founding_dating, is_last_founder_known, last_founder_dating, minority_dating,
+}
 import ./rules/days { Day }
+import ./rules/doubt { Evidence, is_in_doubt }
 import ./rules/founders { census_on, last_founder_day, minority_day }
 import ./rules/history { History }
 import ./rules/stays { people_of }
@@ -12,36 +16,55 @@ pub table Occasion | title: Str {
   today            | "Today"
 }
 
-// `day` is none if it hasn't happened.
-pub data Milestone { key occasion: Occasion, day: Day?, story: Text }
+// `day` is the counted day, which is only for the timeline, and is none if by that count it hasn't
+// happened. What's said of when it was comes from `dating`.
+pub data Milestone { key occasion: Occasion, day: Day?, dating: Dating, story: Text }
 
-pub fn milestones_of(history: History) -> List<Milestone> {
-  [founding(history), minority(history), last_founder(history), today(history)]
+pub fn milestones_of(history: History, evidence: [Evidence]) -> List<Milestone> {
+  [
+    founding(history, evidence),
+    minority(history, evidence),
+    last_founder(history, evidence),
+    today(history),
+  ]
 }
 
-fn founding(history: History) -> Milestone {
+fn founding(history: History, evidence: [Evidence]) -> Milestone {
   count = people_of(history, :founders).size
   story = "{count.with_noun("founder begins", "founders begin")} the club."
-  Milestone { occasion: :founding, day: history.first_day(), story }
+  dating = founding_dating(evidence, history.today)
+  Milestone { occasion: :founding, day: history.first_day(), dating, story }
 }
 
-fn minority(history: History) -> Milestone {
-  day = minority_day(history)
-  census = census_on(history, day else history.today)
-  others = (census.members - census.founders).with_noun("later arrival", "later arrivals")
-  story = "{census.founders.with_noun("founder", "founders")} to {others}."
-  Milestone { occasion: :minority, day, story }
-}
-
-fn last_founder(history: History) -> Milestone {
-  day = last_founder_day(history)
-  story = if day is some(left) {
-    "Farewell to {founders_on(history, left - 1)}."
+fn minority(history: History, evidence: [Evidence]) -> Milestone {
+  (day, dating) = (minority_day(history), minority_dating(evidence, history.today))
+  story = if dating.first <= history.today < dating.last {
+    "The records don't settle whether it has happened."
+  } else if not dating.is_fixed() {
+    "The records don't give the day."
+  } else if is_in_doubt(evidence, day else history.today) {
+    "The records don't give that day's numbers."
   } else {
-    "Still here: {founders_on(history, history.today)}."
+    census = census_on(history, day else history.today)
+    others = (census.members - census.founders).with_noun("later arrival", "later arrivals")
+    "{census.founders.with_noun("founder", "founders")} to {others}."
   }
 
-  Milestone { occasion: :last_founder, day, story }
+  Milestone { occasion: :minority, day, dating, story }
+}
+
+fn last_founder(history: History, evidence: [Evidence]) -> Milestone {
+  day = last_founder_day(history)
+  story = match day {
+    none => "Still here: {founders_on(history, history.today)}."
+    some(left) if is_last_founder_known(evidence, history.today) => {
+      "Farewell to {founders_on(history, left - 1)}."
+    }
+    some(_) => "The records don't say who it was."
+  }
+
+  dating = last_founder_dating(evidence, history.today)
+  Milestone { occasion: :last_founder, day, dating, story }
 }
 
 fn founders_on(history: History, day: Int) -> Text {
@@ -52,5 +75,6 @@ fn founders_on(history: History, day: Int) -> Text {
 fn today(history: History) -> Milestone {
   (here, ever) = (census_on(history, history.today).members, people_of(history, none).size)
   story = "{here.with_commas()} still here, of {ever.with_commas()} who ever joined."
-  Milestone { occasion: :today, day: history.today, story }
+  dating = Dating { first: history.today, last: history.today }
+  Milestone { occasion: :today, day: history.today, dating, story }
 }

@@ -15,7 +15,7 @@ pub live day: Day = max(records.history.first_day(), min(@chosen else records.to
 pub live census = census_on(records.history, @day)
 live evidence = evidence_in(records.history)
 pub live is_in_doubt = doubt.is_in_doubt(@evidence, @day)
-pub live marked = milestones_of(records.history)
+pub live marked = milestones_of(records.history, @evidence)
 pub live tide = tide_of(records.history)
 pub live most_members = @tide.map(reading => reading.members).max() else 0
 

@@ -1,7 +1,8 @@
 // How the page words its dates and figures.
 import locale
 import ./rules/curve { whole }
-import ./rules/days { Day, date_of, days_per_year }
+import ./rules/dating { Dating }
+import ./rules/days { Day, date_of, days_per_year, year_of }
 import ./rules/entry { Mistake }
 import ./rules/founders { Census }
 import ./rules/person { Person, Spell }
@@ -19,6 +20,15 @@ pub fn as_given(when: When) -> Text {
     :month(_, _) => locale.date(date_of(Day(when.first())), :month_and_year)
     else => write_when(when)
   }
+}
+
+pub fn when_it_was(dating: Dating, today: Day) -> Text {
+  if dating.first > today { return "Not so far" }
+  if dating.is_fixed() { return long_date(Day(dating.first)) }
+  first = year_of(Day(dating.first))
+  if dating.last > today { return "Not before {first}" }
+  last = year_of(Day(dating.last))
+  if first == last { "In {first}" } else { "Between {first} and {last}" }
 }
 
 // 100% and 0% would say that nobody has left, or that everyone has.

@@ -30,6 +30,19 @@ fn leeways_of(person: Person, today: Day) -> List<Leeway> {
   })
 }
 
+pub fn Evidence.first_joining(self) -> Int {
+  @spells.min_by(spell => spell.first_joining)?.first_joining else far_off
+}
+
+pub fn Evidence.first_leaving(self) -> Int {
+  @spells.min_by(spell => spell.first_leaving)?.first_leaving else far_off
+}
+
+// Whether a spell that has no sure day must have had one of the days from `from` to `to`.
+pub fn Evidence.came_between(self, from: Int, to: Int) -> Bool {
+  @spells.any(spell => from < spell.first_leaving <= spell.last_joining <= to)
+}
+
 pub fn Evidence.is_sure_on(self, day: Int) -> Bool {
   @spells.any(spell => spell.last_joining <= day < spell.first_leaving)
 }

@@ -74,7 +74,13 @@ pub view IslandStage() {
       <p class="headcount">{words.headcount(voyage.census, voyage.is_in_doubt)}</p>
       for milestone in voyage.marked
           if milestone.day == voyage.day and milestone.occasion != :today {
-        <p class="occasion">{milestone.occasion.title}</p>
+        // Under a full date, the title alone would pass a counted day off as the real one.
+        <p class="occasion">
+          {milestone.occasion.title}
+          if not milestone.dating.is_fixed() {
+            " · {words.when_it_was(milestone.dating, records.today)}"
+          }
+        </p>
       }
     </hgroup>
     <div class="tools">

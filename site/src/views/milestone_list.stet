@@ -1,3 +1,4 @@
+import ../records
 import ../voyage
 import ../words
 
@@ -16,7 +17,7 @@ pub view MilestoneList() {
           <div>
             <span class="moon moon-{milestone.occasion.name}"></span>{milestone.occasion.title}
           </div>
-          <div class="when">{milestone.day.map(day => words.long_date(day)) else "Not so far"}</div>
+          <div class="when">{words.when_it_was(milestone.dating, records.today)}</div>
           <div class="muted">{milestone.story}</div>
         </button>
       </li>

@@ -1,7 +1,10 @@
+import json
 import test_tabs { css, wait }
 import ../rules/club { Club }
 import ../rules/days { day_of }
-import ./fixtures { choir, open_choir, open_club }
+import ./fixtures {
+  choir, maybe_outnumbered, old_club, open_choir, open_club, unknown_leavings, years_and_months,
+}
 
 with test_tabs
 
@@ -41,4 +44,55 @@ test "playing lingers on a marked day, and then goes on" {
   expect tab.texts(css(".occasion")) == ["Founders become a minority"]
   wait(2s)
   expect tab.count(css(".occasion")) == 0 and tab.is_visible("Pause")
+}
+
+test "a day that the records don't fix is given by its years, and nothing under it is a guess" {
+  set_time_limit(3m)
+  tab = open_choir()
+  for (lines, founding, minority, last_founder) in [
+    (
+      years_and_months,
+      "In 1980 2 founders begin the club.",
+      "In 1985 The records don't give the day.",
+      "In 1990 Farewell to Bo.",
+    ),
+    (
+      unknown_leavings,
+      "January 1, 2000 3 founders begin the club.",
+      "Between 2003 and 2009 The records don't give the day.",
+      "Between 2009 and 2027 The records don't say who it was.",
+    ),
+    (
+      maybe_outnumbered,
+      "January 1, 2000 2 founders begin the club.",
+      "Not before 2005 The records don't settle whether it has happened.",
+      "Not so far Still here: Ann.",
+    ),
+    (
+      "Ann,2000-01-01,2004-06-01\nBo,2001,\nCy,2004-06-01,?\nDi,2004-06-01,\nEd,2005,",
+      "January 1, 2000 1 founder begins the club.",
+      "June 1, 2004 0 founders to 3 later arrivals.",
+      "June 1, 2004 Farewell to Ann.",
+    ),
+    (
+      "Ann,2000-01-01,2004\nAl,2000-01-01,2004-12-31\nBo,2004-06-01,\nCy,2004-06-01,\nDi,2004-06-01,",
+      "January 1, 2000 2 founders begin the club.",
+      "June 1, 2004 The records don't give that day's numbers.",
+      "December 31, 2004 The records don't say who it was.",
+    ),
+  ] {
+    tab.store(:local, "club", json.encode(old_club(lines)))
+    expect tab.texts(css(".milestones li"))[..3] == [
+      "The first layer is laid {founding}",
+      "Founders become a minority {minority}",
+      "The last founder leaves {last_founder}",
+    ]
+  }
+}
+
+test "a rough day's mark is on its counted day, which isn't passed off as the real one" {
+  tab = open_club(old_club(years_and_months))
+  tab.click(css("#go-to-last_founder"))
+  expect tab.texts(css(".caption h2")) == ["July 1, 1990"]
+  expect tab.texts(css(".occasion")) == ["The last founder leaves · In 1990"]
 }
