@@ -6,11 +6,12 @@ import extra/undo
 import widgets/dialog
 import ./rules/club { Club, Details }
 import ./rules/days { Day }
-import ./rules/entry { Dates }
+import ./rules/entry
 import ./rules/history { History }
 import ./rules/person { Person }
 import ./rules/sample { sample_club }
 import ./rules/spreadsheet { read_sheet }
+import ./rules/when { Dates }
 import ./rules/written_date { DateOrder }
 
 pub var today = local_day()

@@ -70,12 +70,23 @@ pub fn advice(mistake: Mistake) -> Text {
   match mistake {
     :no_name => "A name is needed."
     :no_joining_date => "A joining date is needed."
+    :unknown_joining => "A joining can't be unknown. Give at least its year."
+    :not_a_date(text) => not_a_date(text)
     :short_year => "Write the year in full, such as 1987."
     :joins_in_future => "The joining date is in the future."
     :leaves_too_soon => "The leaving date has to be after the joining date."
+    :rough_leaving_not_over =>
+      "The leaving's year or month isn't over. Give its day, or a month that is."
+    :unknown_leaving_too_soon => {
+      "A leaving can't be unknown for someone who joined this year. Give its day or its month."
+    }
     :overlap(clash) => "{clash.name} is already down as a member {spell_dates(clash.existing)}."
     :changed_meanwhile => "This has been changed in another tab. Cancel, and open it again."
   }
+}
+
+pub fn not_a_date(text: Str) -> Text {
+  "“{text}” can't be read. Write a day, a month or a year, such as 1987-04-03, May 1987 or 1987."
 }
 
 pub fn rejoining(known_name: Str) -> Text {

@@ -13,6 +13,15 @@ pub fn counted(given: [Dates], today: Day) -> List<Spell>? {
   settled(in_order(given, today), today)
 }
 
+// This is how someone's only spell would count.
+pub fn counted_alone(dates: Dates, today: Day) -> Spell? {
+  claim if result is some(spell) { spell.dates() == dates }
+
+  leeway = dates.leeway(today)
+  if dates.joined is :blank | :unknown or not leeway.has_room() { return none }
+  spell_within(dates, leeway, far_off, today)
+}
+
 pub spec fn are_in_order(spells: [Spell]) -> Bool {
   every later in 0..spells.size {
     every earlier in 0..later { spells[earlier].has_ended_by(spells[later].joined) }

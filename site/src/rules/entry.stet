@@ -1,71 +1,95 @@
 // Checks what a secretary types before it goes on the roll.
-import time { Date }
-import ./days { Day }
+import ./counting { counted_alone }
+import ./days { Day, day_of, year_of }
 import ./person { Overlap, Person, Spell }
 import ./roll { Roll, key_of, tidy }
+import ./when { Dates, When }
+import ./written_date { DateOrder, read_when }
 
 // Any earlier year is a short one, such as 87, that was meant as 1987.
-const earliest_year = 1000
-
-pub data Dates { joined: Date? = none, left: Date? = none }
+const earliest_day = day_of(1000)
 
 pub type Mistake =
   | no_name
   | no_joining_date
+  | unknown_joining
+  | not_a_date(Text)
   | short_year
   | joins_in_future
   | leaves_too_soon
+  | rough_leaving_not_over
+  | unknown_leaving_too_soon
   | overlap(Overlap)
   | changed_meanwhile
 
-// The spell that some dates stand for, if they stand for one.
-pub spec fn Dates.spell(self) -> Spell? {
-  (joined, left) = (try @joined?.day_number(), @left?.day_number())
-  if left is some(day) and day <= joined { none } else { Spell { joined, left } }
+pub data TypedDates { joined: Text = "", left: Text = "" }
+
+pub fn TypedDates.read(self, order: DateOrder) -> Dates {
+  Dates { joined: when_typed(@joined, order), left: when_typed(@left, order) }
 }
 
-// Years have four digits. A leaving date may be in the future, for someone who has given notice.
-spec fn Dates.are_valid(self, today: Day) -> Bool {
-  @spell() is not none
-    and (@joined is some(joined) and joined.year >= 1000 and joined.day_number() <= today)
-    and not (@left is some(left) and left.year < 1000)
+fn when_typed(text: Str, order: DateOrder) -> When {
+  read_when(text, order) else fail Mistake.not_a_date(text.trim())
 }
 
-spec fn Dates.overlap(self, other: Spell?) -> Bool {
-  @spell() is some(given) and other is some(existing) and existing.overlaps(given)
+// Years have four digits. A full leaving date may be in the future, for someone who has given
+// notice.
+spec fn are_valid(dates: Dates, today: Day) -> Bool {
+  dates.joined is not :blank | :unknown
+    and earliest_day <= dates.joined.first() <= today
+    and match dates.left {
+      :blank => true
+      :unknown => dates.joined.first() < day_of(year_of(today))
+      :day(left) => dates.joined.first() < left
+      else =>
+        earliest_day <= dates.left.first() and dates.joined.first() < dates.left.last() < today
+    }
 }
+
+// Whether two spells with full dates share a day.
+spec fn overlap(a: Dates, b: Dates) -> Bool {
+  a.joined.first() < b.left.first() and b.joined.first() < a.left.first()
+}
+
+spec fn are_full(spells: [Dates]) -> Bool { spells.all(dates => not dates.are_rough()) }
 
 fn spell_from(dates: Dates, today: Day) -> Spell {
-  claim succeeds == dates.are_valid(today)
-  claim if succeeds { dates.spell() == result }
+  claim succeeds == are_valid(dates, today)
+  claim if succeeds { result.dates() == dates }
 
-  joined = dates.joined else fail Mistake.no_joining_date
-  if min(joined.year, dates.left?.year else earliest_year) < earliest_year {
+  (joined, left) = (dates.joined, dates.left)
+  if joined == :blank { fail Mistake.no_joining_date }
+  if joined == :unknown { fail Mistake.unknown_joining }
+  if joined.first() < earliest_day or (left != :unknown and left.first() < earliest_day) {
     fail Mistake.short_year
   }
 
-  first_day = joined.day_number()
-  if first_day > today { fail Mistake.joins_in_future }
-  left = dates.left?.day_number() else return Spell { joined: first_day }
-  if left <= first_day { fail Mistake.leaves_too_soon }
-  Spell { joined: first_day, left }
+  if joined.first() > today { fail Mistake.joins_in_future }
+  if left == :unknown {
+    if joined.first() >= day_of(year_of(today)) { fail Mistake.unknown_leaving_too_soon }
+  } else if left.is_rough() and left.last() >= today {
+    fail Mistake.rough_leaving_not_over
+  }
+
+  counted_alone(dates, today) else fail Mistake.leaves_too_soon
 }
 
 pub fn enter(edit members: Roll, name: Str, dates: Dates, today: Day) {
   spec their_key = key_of(tidy(name))
-  spec earlier = (old members).spells_under(their_key)
+  spec earlier = (old members).dates_under(their_key)
+  spec is_valid = not tidy(name).is_empty() and are_valid(dates, today)
   claim if fails { members == old members }
 
-  // Only a mistake is refused.
-  claim succeeds
-    == (not tidy(name).is_empty()
-      and dates.are_valid(today)
-      and earlier.all(other => not dates.overlap(other)))
+  // Only a mistake is refused, and the same dates are never entered twice.
+  claim if succeeds { is_valid and not earlier.has(dates) }
+  claim if is_valid and earlier.is_empty() { succeeds }
+  claim if is_valid and are_full(earlier) and not dates.are_rough() {
+    succeeds == earlier.all(other => not overlap(dates, other))
+  }
 
   // The person has just the dates that were given, along with any that they had.
   claim if succeeds {
-    dates.spell() is some(given)
-      and is_permutation(members.spells_under(their_key), earlier + [given])
+    is_permutation(members.dates_under(their_key), earlier + [dates])
   }
 
   // Nobody else is changed, lost or added.
@@ -75,7 +99,7 @@ pub fn enter(edit members: Roll, name: Str, dates: Dates, today: Day) {
 
   if tidy(name).is_empty() { fail Mistake.no_name }
   spell = spell_from(dates, today)
-  members.add(tidy(name), spell) catch overlap { fail Mistake.overlap(overlap) }
+  members.fit_in(tidy(name), spell, today) catch clash { fail Mistake.overlap(clash) }
 }
 
 // Replaces all that's known of a person. If they're given someone else's name, the two become one.
@@ -83,22 +107,22 @@ pub fn enter(edit members: Roll, name: Str, dates: Dates, today: Day) {
 pub fn correct(edit members: Roll, seen: Person, name: Str, spells: [Dates], today: Day) {
   spec old_key = key_of(seen.name)
   spec new_key = key_of(tidy(name))
-  spec merged = if new_key == old_key { [] } else { (old members).spells_under(new_key) }
+  spec merged = if new_key == old_key { [] } else { (old members).dates_under(new_key) }
+  spec is_valid = (old members).people.get(old_key) == seen
+    and not tidy(name).is_empty()
+    and not spells.is_empty()
+    and spells.all(dates => are_valid(dates, today))
   claim if fails { members == old members }
 
   // Only a mistake is refused, or a correction that would replace what the secretary hasn't seen.
-  claim succeeds
-    == ((old members).people.get(old_key) == seen
-      and not tidy(name).is_empty()
-      and not spells.is_empty()
-      and all_fit(spells, merged, today))
+  claim if succeeds { is_valid }
+  claim if is_valid and are_full(merged) and are_full(spells) {
+    succeeds == all_fit(spells, merged)
+  }
 
   // The person has just the dates that were given, along with those of anyone they're merged with.
   claim if succeeds {
-    is_permutation(
-      members.spells_under(new_key),
-      merged + spells.filter_map(dates => dates.spell()),
-    )
+    is_permutation(members.dates_under(new_key), merged + spells)
   }
 
   // They aren't also left under their old name, and nobody else is changed, lost or added.
@@ -111,17 +135,15 @@ pub fn correct(edit members: Roll, seen: Person, name: Str, spells: [Dates], tod
   erase(edit corrected, seen)
   if spells.is_empty() { fail Mistake.no_joining_date }
   for at, dates in spells {
-    spec so_far = corrected.spells_under(new_key)
+    spec so_far = corrected.dates_under(new_key)
 
     invariant at == 0 or not tidy(name).is_empty()
-    invariant all_fit(spells[..at], merged, today)
-    invariant is_permutation(so_far, merged + spells[..at].filter_map(it => it.spell()))
-    invariant every spell in so_far {
-      merged.has(spell) or spells[..at].any(it => it.spell() == spell)
-    }
-
-    invariant every spell in merged { so_far.has(spell) }
-    invariant every done in spells[..at] { done.spell() is some(spell) and so_far.has(spell) }
+    invariant spells[..at].all(it => are_valid(it, today))
+    invariant if are_full(merged) and are_full(spells) { all_fit(spells[..at], merged) }
+    invariant is_permutation(so_far, merged + spells[..at])
+    invariant every known in so_far { merged.has(known) or spells[..at].has(known) }
+    invariant every known in merged { so_far.has(known) }
+    invariant every done in spells[..at] { so_far.has(done) }
 
     enter(edit corrected, name, dates, today)
   }
@@ -141,11 +163,10 @@ pub fn erase(edit members: Roll, seen: Person) {
   members.remove(seen.name)
 }
 
-// Whether each of the spells is valid, and clear of the others and of those that are `kept`.
-spec fn all_fit(spells: [Dates], kept: [Spell], today: Day) -> Bool {
+// Whether each of the spells is clear of the others, and of those that are `kept`.
+spec fn all_fit(spells: [Dates], kept: [Dates]) -> Bool {
   every at, dates in spells {
-    dates.are_valid(today)
-      and kept.all(other => not dates.overlap(other))
-      and every earlier in 0..at { not dates.overlap(spells[earlier].spell()) }
+    kept.all(other => not overlap(dates, other))
+      and every earlier in 0..at { not overlap(dates, spells[earlier]) }
   }
 }

@@ -1,10 +1,8 @@
-import ./days { day_of }
+import ./helpers { Truth, one_life }
 
 const now = day_of(2020, 6, 1)
 
-fn between(joined: Str, left: Str = "") -> Dates {
-  Dates { joined: Date.parse(joined), left: Date.parse(left) }
-}
+fn between(joined: Str, left: Str = "") -> Dates { TypedDates { joined, left }.read(:day_first) }
 
 fn enter_alone(name: Str, dates: Dates) {
   var members = Roll()
@@ -19,6 +17,59 @@ test "each mistake is named" {
   expect enter_alone("Ann", between("2020-06-02")) fails :joins_in_future
   expect enter_alone("Ann", between("2000-01-01", "2000-01-01")) fails :leaves_too_soon
   enter_alone("Ann", between("2020-06-01", "2020-06-02"))
+}
+
+test "each mistake in a rough date is named" {
+  expect between("2004-05") fails :not_a_date("2004-05")
+  expect enter_alone("Al", between("?", "1990")) fails :unknown_joining
+  expect enter_alone("Al", between("0087")) fails :short_year
+  expect enter_alone("Al", between("1980", "May 0987")) fails :short_year
+  expect enter_alone("Al", between(each("2021", "July 2020"))) fails :joins_in_future
+  expect enter_alone("Al", between("1990", "1989")) fails :leaves_too_soon
+  expect enter_alone("Al", between("1990-12-31", "1990")) fails :leaves_too_soon
+  expect enter_alone("Al", between("1990", "2020")) fails :rough_leaving_not_over
+  expect enter_alone("Al", between("1990", "June 2020")) fails :rough_leaving_not_over
+  expect enter_alone("Al", between("2020-01-01", "?")) fails :unknown_leaving_too_soon
+  enter_alone("Al", between("2019-12-31", "?"))
+  enter_alone("Al", between("June 2020"))
+}
+
+test "a month is over the day after its last" {
+  var members = Roll()
+  dates = between("1990", "May 2020")
+  expect enter(edit members, "Al", dates, day_of(2020, 5, 31)) fails :rough_leaving_not_over
+  enter(edit members, "Al", dates, day_of(2020, 6, 1))
+}
+
+test "an overlap names the spell that's in the way, and the same rough dates aren't a return" {
+  var members = Roll()
+  given = [between("1970", "1970"), between("1975", "1980"), between("1980-02-01", "1990")]
+  for dates in given { enter(edit members, "Al", dates, now) }
+
+  (refused, in_the_way) =
+    each((between("1985"), 2), (between("1970", "1970"), 0), (between("1977", "?"), 1))
+  enter(edit members, "Al", refused, now) catch mistake {
+    expect mistake is :overlap(clash) and clash.existing.dates() == given[in_the_way]
+    return
+  }
+
+  expect false
+}
+
+test "what really happened is accepted however roughly it's told, and in any order" (
+  truths: List<Truth>,
+) {
+  given = one_life(truths).map(truth => truth.dates())
+  var forward = Roll(), backward = Roll()
+  for at, dates in given {
+    enter(edit forward, "Al", dates, now)
+    enter(edit backward, "Al", given[given.size - 1 - at], now)
+  }
+
+  expect forward == backward
+  seen = copy (forward.find("Al") else return)
+  correct(edit forward, seen, "Al", seen.dates(), now)
+  expect forward == backward
 }
 
 test "correcting a misspelled name joins two records into one person" {

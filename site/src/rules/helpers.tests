@@ -1,6 +1,6 @@
 // Ways to make people for the rules' tests.
-import ./counting { counted }
 import ./days { Day, date_of, day_of }
+import ./entry { enter }
 import ./person { Person, Spell }
 import ./roll { Roll }
 import ./when { Dates, When }
@@ -52,8 +52,9 @@ pub fn roll_from(lines: Str, today: Day = day_of(2027, 3, 1)) -> Roll {
   var made = Roll()
   for line in lines.lines() {
     [name, joined, left] = line.split(',').list() else panic("a line has three cells")
-    alone = counted([dates_of(joined, left: left)], today) else panic("the dates don't fit")
-    made.fit_in(name, alone[0], today) catch _ { panic("the spells overlap") }
+    enter(edit made, name, dates_of(joined, left: left), today) catch _ {
+      panic("a line is refused")
+    }
   }
 
   made

@@ -3,6 +3,7 @@ import json { Json }
 import unicode
 import ./days { Day }
 import ./person { Person, Spell }
+import ./when { Dates }
 
 // Two names are the same person's if they differ only in capitals, spacing, invisible marks, or the
 // kind of apostrophe or dash. The keys are saved, so a change here needs a new version of Roll.
@@ -36,6 +37,10 @@ pub fn Roll.find(self, name: Str) -> read Person? { @people.get(key_of(name)) }
 // Someone who isn't on the roll has no spells.
 pub spec fn Roll.spells_under(self, key: Str) -> [Spell] {
   if @people.get(key) is some(person) { person.spells } else { [] }
+}
+
+pub spec fn Roll.dates_under(self, key: Str) -> [Dates] {
+  @spells_under(key).map(spell => spell.dates())
 }
 
 // Records a spell. If the name is already on the roll, it's that person who has rejoined.
@@ -99,13 +104,13 @@ pub fn Roll.rejoined_since(self, earlier: Roll) -> List<Text> {
   claim every key, person in @people {
     result.has(person.name)
       == (person.spells.size > 1
-        and person.spells.any(spell => not earlier.spells_under(key).has(spell)))
+        and person.spells.any(spell => not earlier.dates_under(key).has(spell.dates())))
   }
 
   var names = List<Text>()
   for key, person in @people {
-    known: [Spell] = if earlier.people.get(key) is some(was) { was.spells } else { [] }
-    if person.spells.size > 1 and person.spells.any(spell => not known.has(spell)) {
+    known = earlier.people.get(key)?.dates() else []
+    if person.spells.size > 1 and person.spells.any(spell => not known.has(spell.dates())) {
       names.push(person.name)
     }
   }

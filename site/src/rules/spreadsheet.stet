@@ -4,10 +4,10 @@ import time { Date }
 import unicode
 import ./club { Club, Details }
 import ./days { Day, date_of }
-import ./entry { Dates, Mistake, enter }
-import ./person { Spell }
+import ./entry { Mistake, enter }
 import ./roll { Roll, key_of, tidy }
-import ./written_date { DateOrder, read_date }
+import ./when { Dates, When }
+import ./written_date { DateOrder, read_date, write_when }
 
 // The words that the columns' titles are made of.
 const name_words = "name names full first last surname member members member's person who"
@@ -38,7 +38,8 @@ pub fn sheet_of(whole: Club) -> Text {
   out.write_row(["", Detail.founders_by.label, date_cell(whole.founders_by)])
   for member in whole.roll.by_seniority() {
     for spell in member.spells {
-      out.write_row([member.name, date_cell(spell.joined), date_cell(spell.left)])
+      dates = spell.dates()
+      out.write_row([member.name, write_when(dates.joined), write_when(dates.left)])
     }
   }
 
@@ -176,7 +177,7 @@ fn read_rows(sheet: Sheet, order: DateOrder, onto: Roll, today: Day) -> Reading 
           and not row.is_on(onto, order)
           and other.is_on(result.roll, order) {
         key_of(tidy(row.name)) != key_of(tidy(other.name))
-          or row.spell(order) == other.spell(order)
+          or row.given(order) == other.given(order)
           or (result.roll.people.get(key_of(tidy(row.name))) is some(person)
             and result.rejoining.has(person.name))
       }
@@ -187,7 +188,7 @@ fn read_rows(sheet: Sheet, order: DateOrder, onto: Roll, today: Day) -> Reading 
   claim every key, person in result.roll.people {
     result.rejoining.has(person.name)
       == (person.spells.size > 1
-        and person.spells.any(spell => not onto.spells_under(key).has(spell)))
+        and person.spells.any(spell => not onto.dates_under(key).has(spell.dates())))
   }
 
   // Every spell that was on the roll still is.
@@ -226,12 +227,12 @@ fn read_rows(sheet: Sheet, order: DateOrder, onto: Roll, today: Day) -> Reading 
   reading
 }
 
-spec fn Row.spell(self, order: DateOrder) -> Spell? {
-  if @dates(order) returns dates { dates.spell() } else { none }
+spec fn Row.given(self, order: DateOrder) -> Dates? {
+  if @dates(order) returns dates { dates } else { none }
 }
 
 spec fn Row.is_on(self, members: Roll, order: DateOrder) -> Bool {
-  @spell(order) is some(spell) and members.spells_under(key_of(tidy(@name))).has(spell)
+  @given(order) is some(dates) and members.dates_under(key_of(tidy(@name))).has(dates)
 }
 
 spec fn Row.agrees_with(self, details: Details, order: DateOrder) -> Bool {
@@ -252,7 +253,7 @@ spec fn Row.agrees_with(self, details: Details, order: DateOrder) -> Bool {
 
 spec fn keeps_spells(earlier: Roll, later: Roll) -> Bool {
   every key, person in earlier.people {
-    every spell in person.spells { later.spells_under(key).has(spell) }
+    every spell in person.spells { later.dates_under(key).has(spell.dates()) }
   }
 }
 
@@ -363,7 +364,7 @@ fn Reading.add_row(edit self, row: Row, order: DateOrder, today: Day) {
   if row.has_titles() and row.misplaced_column() is some(fault) { fail fault }
   dates = row.dates(order)
   enter(edit @roll, row.name, dates, today) catch mistake {
-    if not (mistake is :overlap(clash) and is_same(clash.existing, dates)) {
+    if not (mistake is :overlap(clash) and clash.existing.dates() == dates) {
       fail Fault.refused(mistake)
     }
 
@@ -375,15 +376,15 @@ fn Reading.add_row(edit self, row: Row, order: DateOrder, today: Day) {
 }
 
 fn Row.dates(self, order: DateOrder) -> Dates {
-  Dates { joined: date_in(@joined, order), left: date_in(@left, order) }
+  Dates { joined: when_in(@joined, order), left: when_in(@left, order) }
+}
+
+fn when_in(cell: Str, order: DateOrder) -> When {
+  :day(date_in(cell, order)?.day_number() else return :blank)
 }
 
 fn date_in(cell: Str, order: DateOrder) -> Date? {
   if cell.is_empty() { return none }
   date = read_date(cell, order) else fail Fault.not_a_date(cell)
   date
-}
-
-fn is_same(spell: Spell, dates: Dates) -> Bool {
-  dates.joined?.day_number() == spell.joined and dates.left?.day_number() == spell.left
 }

@@ -1,5 +1,6 @@
 import ./days { day_of }
 import ./helpers { Entry, roll_of }
+import ./person { Spell }
 
 const now = day_of(2020)
 
@@ -12,7 +13,7 @@ test "a club reads back from its sheet" (
   founders_by: Day?,
 ) {
   var members = roll_of(entries)
-  enter(edit members, odd_name, Dates { joined: date_of(0) }, now) catch _ { return }
+  enter(edit members, odd_name, Dates { joined: :day(0) }, now) catch _ { return }
   original = Club { name: tidy(club_name), founders_by, roll: members }
   reading = read_sheet(sheet_of(original), each(:day_first, :month_first), Roll(), now)
   expect reading.problems.is_empty() and reading.applied_to(Club {}) == original
@@ -298,7 +299,7 @@ test "names that are mostly punctuation survive the trip" (
 ) {
   var original = Club { name: punctuated(name) }
   for member in members {
-    enter(edit original.roll, punctuated(member), Dates { joined: date_of(0) }, now) catch _ {
+    enter(edit original.roll, punctuated(member), Dates { joined: :day(0) }, now) catch _ {
       continue
     }
   }

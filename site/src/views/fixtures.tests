@@ -57,9 +57,10 @@ pub const maybe_outnumbered = """
 pub fn old_club(lines: Str) -> Club { Club { roll: roll_from(lines) } }
 
 // The frames are few, since each one is painted in software.
-pub fn open_club(saved: Club, zone: Str = "UTC") -> BrowserTab {
+pub fn open_club(saved: Club, zone: Str = "UTC", language: Str = "en-US") -> BrowserTab {
   tab = open_blank_tab()
   tab.set_time_zone(zone)
+  tab.set_language(language)
   tab.set_frame_rate(4)
   tab.store(:local, "club", json.encode(saved))
   tab.visit("/")
@@ -81,3 +82,11 @@ pub fn saved_club(tab: BrowserTab) -> Club? {
 }
 
 pub fn table_rows(tab: BrowserTab) -> List<Text> { tab.texts(css("tbody tr")) }
+
+// This goes back to the roll afterwards.
+pub fn marked_days(tab: BrowserTab) -> List<Text> {
+  tab.click("Island")
+  days = tab.texts(css(".milestones .when"))
+  tab.click("Members")
+  days[..3]
+}

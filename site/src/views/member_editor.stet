@@ -3,23 +3,22 @@ import icons { Icon }
 import widgets/dialog { AlertDialog }
 import widgets/toasts
 import ../records
-import ../rules/days { date_of }
-import ../rules/entry { Dates, Mistake }
+import ../rules/entry { Mistake, TypedDates }
 import ../rules/person { Person }
 import ../rules/roll { key_of }
+import ../rules/written_date { write_when }
 import ../words
+import ./date_entry { DateEntry, DateHints, local_order }
 
 pub view MemberEditor(person: Person, on.close) {
   var name = person.name
-  var spells = person.spells.map(spell => Dates {
-    joined: date_of(spell.joined),
-    left: spell.left.map(day => date_of(day)),
-  })
+  var spells = person.dates()
+    .map(dates => TypedDates { joined: write_when(dates.joined), left: write_when(dates.left) })
 
   var mistake: Mistake? = none
 
   fn save() {
-    records.correct_member(person, @name, @spells) catch refusal {
+    records.correct_member(person, @name, @spells.map(it => it.read(local_order()))) catch refusal {
       @mistake = refusal
       return
     }
@@ -46,11 +45,12 @@ pub view MemberEditor(person: Person, on.close) {
       }
       for i in 0..@spells.size {
         <div class="spell">
-          <label>
-            if i == 0 { "Joined on" } else { "Rejoined on" }
-            <input type="date" id="joined-{i}" value={edit @spells[i].joined}/>
-          </label>
-          <label>"Left on" <input type="date" id="left-{i}" value={edit @spells[i].left}/></label>
+          <DateEntry
+            id="joined-{i}"
+            label={if i == 0 { "Joined on" } else { "Rejoined on" }}
+            text={edit @spells[i].joined}
+          />
+          <DateEntry id="left-{i}" label="Left on" text={edit @spells[i].left}/>
           <button
             type="button"
             class="ghost icon"
@@ -62,8 +62,9 @@ pub view MemberEditor(person: Person, on.close) {
           </button>
         </div>
       }
+      <DateHints spells={@spells}/>
       <div>
-        <button type="button" class="link" on.click={@spells.push(Dates {})}>
+        <button type="button" class="link" on.click={@spells.push(TypedDates {})}>
           "They came back"
         </button>
       </div>

@@ -7,7 +7,7 @@
 
 .fields {
   display: grid;
-  grid-template-columns: minmax(0, 1fr) repeat(3, 10.5rem);
+  grid-template-columns: minmax(0, 1fr) repeat(2, 12rem) 10.5rem;
   align-items: end;
   gap: 0.75rem;
 }

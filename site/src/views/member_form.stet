@@ -1,13 +1,14 @@
 // The form for entering people one after another.
 import widgets/toasts
 import ../records
-import ../rules/entry { Dates, Mistake }
+import ../rules/entry { Mistake, TypedDates }
 import ../rules/roll { tidy }
 import ../words
+import ./date_entry { DateEntry, DateHints, local_order }
 
 // These are outside the view, so that a look at the island doesn't wipe a half-filled form.
 var name = ""
-var dates = Dates {}
+var dates = TypedDates {}
 
 pub view MemberForm() {
   var mistake: Mistake? = none
@@ -15,12 +16,12 @@ pub view MemberForm() {
 
   fn add() {
     done = if @known_name is some(known) { "{known} has rejoined." } else { "Added {tidy(@name)}." }
-    records.add_member(@name, @dates) catch refusal {
+    records.add_member(@name, @dates.read(local_order())) catch refusal {
       @mistake = refusal
       return
     }
 
-    (@name, @dates, @mistake) = ("", Dates {}, none)
+    (@name, @dates, @mistake) = ("", TypedDates {}, none)
     toasts.show(done)
     Window.focus("new-name")
   }
@@ -30,12 +31,13 @@ pub view MemberForm() {
       <label class="name">
         "Name" <input id="new-name" autocomplete="off" value={edit @name}/>
       </label>
-      <label>"Joined" <input type="date" value={edit @dates.joined}/></label>
-      <label>"Left, if they have" <input type="date" value={edit @dates.left}/></label>
+      <DateEntry id="new-joined" label="Joined" text={edit @dates.joined}/>
+      <DateEntry id="new-left" label="Left, if they have" text={edit @dates.left}/>
       <button class="primary">
         if @known_name is none { "Add member" } else { "Add their return" }
       </button>
     </div>
+    <DateHints spells={[@dates]}/>
     if @mistake is some(refusal) {
       <p class="alert danger" role="alert">{words.advice(refusal)}</p>
     }

@@ -1,6 +1,7 @@
 import test_tabs { BrowserTab, css, open_tab, role, wait }
 import ../rules/club { Club }
-import ./fixtures { choir, open_choir, open_club }
+import ../rules/helpers { dates_of }
+import ./fixtures { choir, open_choir, open_club, saved_club }
 
 with test_tabs
 
@@ -76,4 +77,30 @@ test "a joining date is in the future until it has come where the secretary is" 
   wait(61m)
   tab.click("Add member")
   expect tab.texts(css("tbody tr")).last() == "Hal 2027 Mar 1, 2027 Still here 0.0"
+}
+
+test "a rough date and an unknown leaving can be typed, and one that can't be read is explained" {
+  tab = open_choir()
+  fill_in(tab, "Hal", "2014-15", left: "Died")
+  tab.click("Add member")
+  expect tab.texts(css("form .alert")) == [
+    "“2014-15” can't be read. Write a day, a month or a year, such as 1987-04-03, May 1987 or 1987.",
+  ]
+  tab.type("Joined", "9/2025")
+  tab.click("Add member")
+  expect tab.texts(css("tbody tr")).last() == "Hal 2025 September 2025 Unknown Not known"
+}
+
+test "a full date can be picked from a calendar, or typed in the secretary's own order" {
+  (language, meaning, left) =
+    each(("en-US", "March 4, 2026", "2026-03-04"), ("en-GB", "3 April 2026", "2026-04-03"))
+  tab = open_club(Club {}, language: language)
+  fill_in(tab, "Hal", "", left: "3/4/2026")
+  expect tab.texts(css(".date-hints strong")) == ["3/4/2026 means {meaning}."]
+  tab.type("Calendar for “Joined”", "2025-02-01")
+  expect tab.value("Joined") == "2025-02-01"
+  tab.press_in("Joined", "tab")
+  expect tab.is_focused("Left, if they have")
+  tab.click("Add member")
+  expect saved_club(tab)?.roll.find("Hal")?.dates() == [dates_of("2025-02-01", left: left)]
 }

@@ -5,7 +5,7 @@ import ../rules/days { day_of }
 import ../rules/person { Spell }
 import ../rules/roll { Roll }
 import ../rules/sample { sample_club }
-import ./fixtures { oars, open_roll, saved_club, table_rows }
+import ./fixtures { marked_days, oars, open_roll, saved_club, table_rows }
 
 with test_tabs
 
@@ -21,13 +21,6 @@ fn import_file(tab: BrowserTab, file: TestFile) {
   tab.click(css("dialog .primary"))
 }
 
-fn marked_days(tab: BrowserTab) -> List<Text> {
-  tab.click("Island")
-  days = tab.texts(css(".milestones .when"))
-  tab.click("Members")
-  days[1..3]
-}
-
 test "a restored club has its name and its founders' days, and one Undo takes it all back" {
   tab = open_roll(oars())
   file = download(tab)
@@ -35,7 +28,7 @@ test "a restored club has its name and its founders' days, and one Undo takes it
   tab.click("Start a new club")
   tab.click("Replace it")
   import_file(tab, file)
-  expect marked_days(tab) == ["January 1, 2004", "January 1, 2010"]
+  expect marked_days(tab)[1..] == ["January 1, 2004", "January 1, 2010"]
   expect tab.is_visible("Oars, Old & New") and table_rows(tab).size == 4
   tab.click("Undo")
   expect saved_club(tab) == Club {}
@@ -50,7 +43,7 @@ test "a club with members keeps its own name and founders" {
   expect tab.is_visible("The Choir") and table_rows(tab).size == 5
   expect table_rows(tab).filter(row => row.contains("Founders"))
     == ["Eve Founders Jan 1, 1999 Still here 28.2"]
-  expect marked_days(tab)[0] == "February 1, 2000"
+  expect marked_days(tab)[1] == "February 1, 2000"
 }
 
 // The rules' tests draw the names, dates and people.

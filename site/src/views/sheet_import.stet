@@ -8,6 +8,7 @@ import ../rules/club { Club, Details }
 import ../rules/spreadsheet { Heading, Problem, read_sheet }
 import ../rules/written_date { DateOrder }
 import ../words
+import ./date_entry { local_order }
 
 const most_problems_shown = 4
 
@@ -15,7 +16,7 @@ const most_problems_shown = 4
 var text = ""
 
 pub view SheetImport(on.close) {
-  var order = if locale.is_month_first() { DateOrder.month_first } else { DateOrder.day_first }
+  var order = local_order()
 
   // Real people are never mixed in with the made-up ones.
   live base = if records.club.is_sample { Club {} } else { records.club }

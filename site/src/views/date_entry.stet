@@ -1,0 +1,58 @@
+// A field for a joining or a leaving, which can be typed roughly or picked from a calendar.
+import browser
+import icons { Icon }
+import locale
+import ../rules/entry { TypedDates }
+import ../rules/written_date { DateOrder, read_date }
+
+pub fn local_order() -> DateOrder {
+  if locale.is_month_first() { :month_first } else { :day_first }
+}
+
+pub view DateEntry(id: HtmlName, label: Str, edit text: Text) {
+  live full_date = read_date(@text, local_order())
+
+  fn open_calendar() {
+    if document.element("#{id}-calendar").as<HTMLInputElement>() is some(field) {
+      field.show_picker()
+    }
+  }
+
+  <div class="date-entry">
+    <label>
+      {label}
+      <input
+        id={id}
+        autocomplete="off"
+        placeholder={if local_order() == :month_first { "mm/dd/yyyy" } else { "dd/mm/yyyy" }}
+        value={edit @text}
+      />
+    </label>
+    // The keyboard types the date, so it needn't stop here on its way to the next field.
+    <span class="calendar">
+      <Icon name={icons.calendar}/>
+      <input
+        type="date"
+        id="{id}-calendar"
+        tabindex="-1"
+        aria-label="Calendar for “{label}”"
+        value={@full_date}
+        on.click={open_calendar()}
+        on.input={@text = value.map(date => "{date}") else ""}
+      />
+    </span>
+  </div>
+}
+
+// Says what can be typed, and how any date that could mean two days will be read.
+pub view DateHints(spells: [TypedDates]) {
+  <p class="muted date-hints" aria-live="polite">
+    "A date can also be a month or a year, such as May 1981 or 1980, and a leaving can be “unknown”."
+    for i, text in spells.flat_map(it => [copy it.joined, copy it.left]) key i {
+      date = read_date(text, local_order()) else continue
+      if read_date(text, :day_first) != read_date(text, :month_first) {
+        " " <strong>"{text.trim()} means {locale.date(date, :long)}."</strong>
+      }
+    }
+  </p>
+}
