@@ -7,7 +7,7 @@ import ./days { Day, date_of }
 import ./entry { Mistake, enter }
 import ./roll { Roll, key_of, tidy }
 import ./when { Dates, When }
-import ./written_date { DateOrder, read_date, write_when }
+import ./written_date { DateOrder, read_date, read_when, write_when }
 
 // The words that the columns' titles are made of.
 const name_words = "name names full first last surname member members member's person who"
@@ -54,6 +54,7 @@ pub type Fault =
   | not_for_leaving(title: Text)
   | unread_dates(title: Text)
   | not_a_date(Text)
+  | not_a_full_date(Text)
   | two_names(first: Text, second: Text)
   | two_founders_dates(first: Day, second: Day)
   | refused(Mistake)
@@ -147,9 +148,9 @@ fn lines_of(text: Str) -> List<Text> {
   text.replace("\r", "\n").split('\n').list().map(line => Text(line))
 }
 
-// A bare year counts, since its row has to be reported.
+// Any number counts, since a row with a short year has to be reported.
 fn is_dated(cell: Str) -> Bool {
-  read_date(cell, :day_first) is not none
+  read_when(cell, :day_first) is some(:day(_) | :month(_, _) | :year(_))
     or read_date(cell, :month_first) is not none
     or cell.trim().to_int() is not none
 }
@@ -380,11 +381,11 @@ fn Row.dates(self, order: DateOrder) -> Dates {
 }
 
 fn when_in(cell: Str, order: DateOrder) -> When {
-  :day(date_in(cell, order)?.day_number() else return :blank)
+  read_when(cell, order) else fail Fault.not_a_date(cell)
 }
 
 fn date_in(cell: Str, order: DateOrder) -> Date? {
   if cell.is_empty() { return none }
-  date = read_date(cell, order) else fail Fault.not_a_date(cell)
+  date = read_date(cell, order) else fail Fault.not_a_full_date(cell)
   date
 }

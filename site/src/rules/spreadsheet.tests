@@ -1,5 +1,5 @@
 import ./days { day_of }
-import ./helpers { Entry, roll_of }
+import ./helpers { Entry, Truth, one_life, roll_kept_of, roll_of }
 import ./person { Spell }
 
 const now = day_of(2020)
@@ -17,6 +17,34 @@ test "a club reads back from its sheet" (
   original = Club { name: tidy(club_name), founders_by, roll: members }
   reading = read_sheet(sheet_of(original), each(:day_first, :month_first), Roll(), now)
   expect reading.problems.is_empty() and reading.applied_to(Club {}) == original
+}
+
+test "a club with rough dates reads back from its sheet, and then adds nothing to itself" (
+  drawn: List<List<Truth>>,
+  order: DateOrder,
+) {
+  members = roll_kept_of(drawn.map(truths => one_life(truths)))
+  text = sheet_of(Club { roll: members })
+  expect read_sheet(text, order, Roll(), now).roll == members
+  again = read_sheet(text, order, members, now)
+  expect again.roll == members and again.problems.is_empty() and again.rejoining.is_empty()
+  expect again.repeated == members.people.values().sum(member => member.spells.size)
+}
+
+test "a row that repeats the same dates is skipped, however they're spelled" {
+  reading = read_afresh("Al,May 1981,?\nAl,5/1981,died\nBo,1980,1980\nBo,1980,1980")
+  expect (reading.added, reading.repeated) == (2, 2) and reading.rejoining.is_empty()
+}
+
+test "a counted day isn't taken for a repeat of the rough date" {
+  reading = read_afresh("Al,1980,1990\nAl,1980-07-01,1990-07-01")
+  expect reading.repeated == 0 and reading.problems.size == 1
+}
+
+test "the founders' date has to be a full one" {
+  cell = each("1980", "May 1980", "?")
+  expect read_afresh(",Founders joined by,{cell}").problems.map(it => it.fault)
+    == [Fault.not_a_full_date(cell)]
 }
 
 test "awkward names survive the trip" {
@@ -91,11 +119,11 @@ test "pasted cells need no heading, and may have commas, blank rows and more col
 }
 
 test "each bad row is reported, and an unreadable leaving date isn't taken as staying" {
-  reading = read_afresh("Ann,unknown\nBo,1990-01-01,1995\n\nCy\nDi,1990-01-01\n\"Ed,1990-01-01")
+  reading = read_afresh("Ann,unknown\nBo,1990-01-01,1995-96\n\nCy\nDi,1990-01-01\n\"Ed,1990-01-01")
   expect reading.added == 1
   expect reading.problems == [
-    Problem { line: 1, name: "Ann", fault: :not_a_date("unknown") },
-    Problem { line: 2, name: "Bo", fault: :not_a_date("1995") },
+    Problem { line: 1, name: "Ann", fault: :refused(:unknown_joining) },
+    Problem { line: 2, name: "Bo", fault: :not_a_date("1995-96") },
     Problem { line: 4, name: "Cy", fault: :refused(:no_joining_date) },
     Problem { line: 6, name: "", fault: :broken_quotes },
   ]
@@ -234,13 +262,14 @@ data TypedRow { name: Typing, note: Typing, has_note: Bool, is_vague: Bool }
 
 test "stray quotes never lose a line without a word" (rows: List<TypedRow>) {
   (separator, ending) = (each(",", ";", "\t"), each("\n", "\r\n", "\r"))
+  vague = each("1990", "May 1990", "90")
   var text = "Name{separator}Joined{separator}Left{separator}Notes{ending}"
   for at, row in rows {
     // With no note, a lone quote is a ditto mark.
     note = if row.has_note { "Alto" } else { "" }
     cells: List<Text> = [
       "{row.name.before}Member {at}{row.name.after}",
-      if row.is_vague { "1990" } else { "1990-01-01" },
+      if row.is_vague { vague } else { "1990-01-01" },
       "",
       "{row.note.before}{note}{row.note.after}",
     ]
@@ -249,6 +278,12 @@ test "stray quotes never lose a line without a word" (rows: List<TypedRow>) {
 
   reading = read_afresh(text)
   expect reading.added == rows.size or not reading.problems.is_empty()
+}
+
+test "stray quotes don't hide a row whose date is rough" {
+  joined = each("1991", "May 1991", "5/1991")
+  reading = read_afresh("Ann,1990,,\"Alto\nBo,{joined},,Bass\"\nCy,1992")
+  expect reading.problems == [Problem { line: 1, name: "", fault: :broken_quotes }]
 }
 
 test "a cell may still have several lines" {

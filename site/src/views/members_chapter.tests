@@ -5,7 +5,10 @@ import ../rules/days { day_of }
 import ../rules/person { Spell }
 import ../rules/roll { Roll }
 import ../rules/sample { sample_club }
-import ./fixtures { marked_days, oars, open_roll, saved_club, table_rows }
+import ./fixtures {
+  marked_days, oars, tight_dates, unknown_leavings, years_and_months, open_roll, saved_club,
+  table_rows,
+}
 
 with test_tabs
 
@@ -64,4 +67,41 @@ test "a club comes back whole, in place of the sample or of a club with no membe
     import_file(tab, file)
     expect saved_club(tab) == original
   }
+}
+
+// The roll, the marked days and the staying table.
+fn all_that_it_says(tab: BrowserTab) -> List<Text> {
+  tab.click("Island")
+  days = tab.texts(css(".milestones li"))
+  tab.click("How long they stayed")
+  layers = table_rows(tab)
+  tab.click("Members")
+  table_rows(tab) + days + layers
+}
+
+test "an old club reads the same after a reload or a download, which has no day that's a guess" {
+  set_time_limit(3m)
+  (lines, written) = each(
+    (years_and_months, years_and_months.replace("5/1982", "May 1982")),
+    (tight_dates, tight_dates),
+    (unknown_leavings, unknown_leavings.replace("?", "Unknown").replace("Deceased", "Unknown")),
+  )
+  tab = open_roll(Club {})
+  tab.click("Import")
+  tab.paste("Rows", lines)
+  tab.click(css("dialog .primary"))
+  said = all_that_it_says(tab)
+  tab.reload()
+  expect all_that_it_says(tab) == said
+
+  file = download(tab)
+  expect file.text().lines()[3..] == written.lines()
+  tab.store(:local, "club", json.encode(Club {}))
+  import_file(tab, file)
+  expect all_that_it_says(tab) == said
+
+  tab.click("Import")
+  tab.paste("Rows", file.text())
+  expect tab.is_visible("Skipping {lines.lines().size} rows already entered.")
+  expect tab.is_disabled("Add rows") and tab.count(css(".problems, .rejoiners")) == 0
 }

@@ -62,14 +62,15 @@ pub view SheetImport(on.close) {
       <h2 id="import-title">"Import a spreadsheet"</h2>
       <p class="muted">
         "Paste three columns: name, joined and left. Leave the last blank for a current member, and "
-        "give someone who rejoined a row for each time."
+        "give someone who rejoined a row for each time. A date can be a month or a year, and a "
+        "leaving can be “unknown”."
         if records.club.is_sample { " These will replace the sample club." }
       </p>
       <DropZone class="stack" on.files={open_files(value)}>
         <textarea
           aria-label="Rows"
           wrap="off"
-          placeholder="Ann Lee, 1987-04-03, 2001-09-30\nBo Marsh, 12 May 1990,"
+          placeholder="Ann Lee, 1987-04-03, 2001-09-30\nBo Marsh, 12 May 1990,\nCy Hale, 1980, unknown"
           value={edit @text}
         ></textarea>
         <FileButton accept=".csv,.tsv,.txt" multiple={false} on.files={open_files(value)}>
@@ -153,10 +154,15 @@ fn explanation(problem: Problem) -> Text {
     :unread_dates(title) => {
       "“{title}” wouldn't be read. Put leaving dates third, and give each return its own row."
     }
-    :not_a_date(cell) => "“{cell}” isn't a full date, such as 1987-04-03."
+    :not_a_date(cell) => words.not_a_date(cell)
+    :not_a_full_date(cell) => "“{cell}” isn't a full date, such as 1987-04-03."
     :two_names(first, second) => "The club is called both “{first}” and “{second}”. Keep one."
     :two_founders_dates(first, second) => {
       "The founders' date is both {words.short_date(first)} and {words.short_date(second)}. Keep one."
+    }
+    :refused(:joins_in_future) => "{words.advice(:joins_in_future)} Correct it, or remove the row."
+    :refused(:overlap(clash)) => {
+      "{words.advice(:overlap(clash))} Correct the overlap, or add an initial if it's someone else."
     }
     :refused(mistake) => words.advice(mistake)
   }

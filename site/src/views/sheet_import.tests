@@ -2,16 +2,20 @@ import test_tabs { becomes_true, css, role }
 import ../rules/days { day_of }
 import ../rules/person { Spell }
 import ../rules/sample { sample_club }
-import ./fixtures { open_choir_roll, open_club, open_roll, saved_club, table_rows }
+import ./fixtures {
+  old_club, open_choir_roll, tight_dates, open_club, open_roll, saved_club, table_rows,
+}
 
 with test_tabs
+
+const unreadable =
+  "can't be read. Write a day, a month or a year, such as 1987-04-03, May 1987 or 1987."
 
 test "nothing is added until every row can be read" {
   tab = open_choir_roll()
   tab.click("Import")
   tab.paste("Rows", "Hal\t1/2/2025\nIda\t13/2/2025\t1/3/2026\nDi\t2011-07-01")
-  expect tab.texts(css(".problems li"))
-    == ["Line 2, Ida: “13/2/2025” isn't a full date, such as 1987-04-03."]
+  expect tab.texts(css(".problems li")) == ["Line 2, Ida: “13/2/2025” {unreadable}"]
   expect tab.is_disabled("Add rows")
   tab.type("3/4/1987 means", "3 April 1987")
   expect tab.is_visible("Skipping 1 row already entered.")
@@ -87,7 +91,7 @@ test "members who joined from the start hold up the import, and each is shown or
   vague = ["Ida", "Jo", "Kit", "Lou", "Mo", "Ned"].map(name => "{name},from the start,1999-05-01")
   tab.paste("Rows", "Name,Joined,Left\nHal,2025-02-01,\n" + vague.join("\n"))
   shown = tab.texts(css(".problems li"))
-  expect shown[0] == "Line 3, Ida: “from the start” isn't a full date, such as 1987-04-03."
+  expect shown[0] == "Line 3, Ida: “from the start” {unreadable}"
   expect shown[4..] == ["And 2 more."]
   expect tab.is_disabled("Add rows")
 }
@@ -207,4 +211,62 @@ test "all the dropped files are read, or one is named as unreadable and none is"
       expect tab.is_visible("Add {dropped.size.with_noun("row", "rows")}")
     }
   }
+}
+
+test "rough dates that don't fit are reported with their line and what to do" {
+  set_time_limit(3m)
+  tab = open_roll(Club {})
+  tab.click("Import")
+  too_soon = "The leaving date has to be after the joining date."
+  not_over = "The leaving's year or month isn't over. Give its day, or a month that is."
+  for (row, advice) in [
+    ("Al,1990,1989", too_soon),
+    ("Al,1990-12-31,1990", too_soon),
+    ("Al,?,1990", "A joining can't be unknown. Give at least its year."),
+    ("Al,2004-05,", "“2004-05” {unreadable}"),
+    ("Al,2028,", "The joining date is in the future. Correct it, or remove the row."),
+    ("Al,1990,2027", not_over),
+    ("Al,1990,March 2027", not_over),
+    (
+      "Al,2027-01-10,?",
+      "A leaving can't be unknown for someone who joined this year. Give its day or its month.",
+    ),
+  ] {
+    tab.type("Rows", "Bo,1980,\n{row}")
+    expect tab.texts(css(".problems li")) == ["Line 2, Al: {advice}"]
+      and tab.is_disabled("Add rows")
+  }
+
+  tab.type("Rows", "Al,1980,1990\nAl,1985,")
+  expect tab.is_disabled("Add rows")
+    and tab.texts(css(".problems li")) == [
+      "Line 2, Al: Al is already down as a member from 1980 to 1990. Correct the overlap, or add an initial if it's someone else.",
+    ]
+  tab.type("Rows", "Al,1990,Feb 2027")
+  tab.click("Add 1 row")
+  expect saved_club(tab)?.roll.find("Al")?.spells[0].left == day_of(2027, 2, 15)
+}
+
+test "rough dates make room for each other, in whatever order they're imported" {
+  tab = open_roll(Club {})
+  tab.click("Import")
+  tab.paste("Rows", each(tight_dates.lines(), tight_dates.lines().reversed()).join("\n"))
+  expect tab.texts(css(".rejoiners li")) == ["Cy"]
+  tab.click("Add 5 rows")
+  imported = saved_club(tab) else panic("the club is saved")
+  expect imported == old_club(tight_dates)
+  expect imported.roll.by_seniority().map(it => it.spells.map(spell => (spell.joined, spell.left)))
+    == [
+      [(day_of(1980, 7, 1), day_of(1980, 12, 31))],
+      [(day_of(1981), day_of(1981, 3, 1))],
+      [(day_of(1982, 7, 1), day_of(1985, 3, 1)), (day_of(1985, 3, 1), none)],
+      [(day_of(2027), none)],
+    ]
+  tab.click("How long they stayed")
+  expect table_rows(tab) == [
+    "Founders 1 0 All left All left All left 183 days 183 days",
+    "1981 1 0 All left All left All left 59 days 59 days",
+    "1982 1 1 100% 100% 100% Not yet 44.7 years",
+    "2027 1 1 Too soon Too soon Too soon Not yet 59 days",
+  ]
 }
