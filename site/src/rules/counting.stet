@@ -1,5 +1,6 @@
 // Which days a person's dates count as.
-import ./days { Day, day_of, year_of }
+import time
+import ./days { Day, date_of }
 import ./person { Spell }
 import ./when { Dates, Leeway, When, far_off, long_ago }
 
@@ -8,6 +9,9 @@ pub fn counted(given: [Dates], today: Day) -> List<Spell>? {
   claim if result is some(spells) {
     is_permutation(spells.map(spell => spell.dates()), given) and are_in_order(spells)
   }
+
+  // Nobody is still here in a spell whose leaving is unknown, once the day of joining is past.
+  claim if result is some(spells) { spells.all(spell => is_over_if_unknown(spell, today)) }
 
   if given.any(dates => dates.joined is :blank | :unknown) { return none }
   settled(in_order(given, today), today)
@@ -28,6 +32,12 @@ pub spec fn are_in_order(spells: [Spell]) -> Bool {
   }
 }
 
+pub spec fn is_over_if_unknown(spell: Spell, today: Day) -> Bool {
+  spell.dates().left != :unknown
+    or spell.dates().joined.first() >= today
+    or spell.has_ended_by(today)
+}
+
 // The days of joining and leaving that dates count as, unless another spell is in the way.
 fn usual_days(dates: Dates, today: Day) -> (Int, Int) {
   var joined = dates.joined.middle(), left = dates.left.middle()
@@ -37,7 +47,7 @@ fn usual_days(dates: Dates, today: Day) -> (Int, Int) {
   (joined, left)
 }
 
-fn joining_year(dates: Dates) -> Int { year_of(Day(dates.joined.first())) }
+fn joining_year(dates: Dates) -> time.Year { date_of(Day(dates.joined.first())).year }
 
 // Ties are broken by the dates themselves, so the order that they were entered in never matters.
 fn usual_place(dates: Dates, today: Day) -> (Int, Int, Int, Int) {
@@ -89,8 +99,23 @@ fn shortest_start(leeway: Leeway) -> Int { min(leeway.last_joining, leeway.first
 // Returns the leeway that each spell has if it leaves room for those after it, or none if one has
 // no room.
 fn leeways_in_turn(order: [Dates], today: Day) -> List<Leeway>? {
+  claim if result is some(found) {
+    found.size == order.size
+      and (every at, dates in order { is_room_for(found[at], dates, today) })
+      and (every at in 1..found.size { found[at - 1].last_leaving <= found[at].last_joining })
+  }
+
   var leeways = order.map(dates => dates.leeway(today)), next_joining = far_off
-  for at in reverse 0..leeways.size {
+  for at in reverse 0..order.size {
+    invariant leeways.size == order.size
+    invariant every waiting in 0..at { leeways[waiting] == order[waiting].leeway(today) }
+    invariant every done in at..order.size { is_room_for(leeways[done], order[done], today) }
+    invariant every done in at + 1..order.size {
+      leeways[done - 1].last_leaving <= leeways[done].last_joining
+    }
+
+    invariant at == order.size or next_joining == leeways[at].last_joining
+
     leeways[at] = leeways[at].between(long_ago, next_joining)
     if not leeways[at].has_room() { return none }
     next_joining = leeways[at].last_joining
@@ -99,15 +124,31 @@ fn leeways_in_turn(order: [Dates], today: Day) -> List<Leeway>? {
   leeways
 }
 
+// Whether a spell can have the dates and keep within the leeway.
+spec fn is_room_for(leeway: Leeway, dates: Dates, today: Day) -> Bool {
+  dates.joined.first() <= leeway.first_joining <= leeway.last_joining <= dates.joined.last()
+    and dates.left.first() <= leeway.first_leaving <= leeway.last_leaving <= dates.left.last()
+    and leeway.last_joining < leeway.last_leaving
+    and (dates.left != :unknown or dates.joined.first() >= today or leeway.last_leaving <= today)
+}
+
 fn settled(order: [Dates], today: Day) -> List<Spell>? {
   claim if result is some(spells) {
-    spells.map(spell => spell.dates()) == order and are_in_order(spells)
+    spells.map(spell => spell.dates()) == order
+      and are_in_order(spells)
+      and spells.all(spell => is_over_if_unknown(spell, today))
   }
 
   leeways = try leeways_in_turn(order, today)
   var spells = List<Spell>(), free_from = long_ago
   for at, dates in order {
-    next_joining = order.get(at + 1).map(next => usual_days(next, today).0) else far_off
+    invariant spells.size == at and every done in 0..at { spells[done].dates() == order[done] }
+    invariant are_in_order(spells)
+    invariant spells.all(spell => is_over_if_unknown(spell, today))
+    invariant at == order.size or free_from <= leeways[at].last_joining
+    invariant at == order.size or spells.all(spell => spell.has_ended_by(free_from))
+
+    next_joining = if order.get(at + 1) is some(next) { usual_days(next, today).0 } else { far_off }
     spell = spell_within(dates, leeways[at].between(free_from, far_off), next_joining, today)
     free_from = spell.left else far_off
     spells.push(spell)
@@ -118,6 +159,10 @@ fn settled(order: [Dates], today: Day) -> List<Spell>? {
 
 // `next_joining` is the day that the person's return usually counts as.
 fn spell_within(dates: Dates, leeway: Leeway, next_joining: Int, today: Day) -> Spell {
+  proved require is_room_for(leeway, dates, today)
+  claim result.dates() == dates and is_over_if_unknown(result, today)
+  claim leeway.first_joining <= result.joined and (result.left else far_off) <= leeway.last_leaving
+
   var (joined, left) = usual_days(dates, today)
   if not (leeway.first_joining <= joined <= leeway.last_joining) { joined = leeway.first_joining }
   if left <= joined { left = leeway.last_leaving }
@@ -128,9 +173,11 @@ fn spell_within(dates: Dates, leeway: Leeway, next_joining: Int, today: Day) -> 
     left = min(left, max(next_joining, soonest))
   }
 
+  left = min(left, leeway.last_leaving)
+  prove joined < left and dates.left.first() <= left
   Spell {
     joined,
-    left: if dates.left == :blank { none } else { min(left, leeway.last_leaving) },
+    left: if dates.left == :blank { none } else { left },
     rough: if dates.are_rough() { dates } else { none },
   }
 }

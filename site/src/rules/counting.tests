@@ -1,4 +1,4 @@
-import ./days { date_of }
+import ./days { day_of }
 import ./helpers { Truth, dates_of, one_life }
 
 const now = day_of(2027, 3, 1)

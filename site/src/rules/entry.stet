@@ -1,6 +1,6 @@
 // Checks what a secretary types before it goes on the roll.
 import ./counting { counted_alone }
-import ./days { Day, day_of, year_of }
+import ./days { Day, date_of, day_of }
 import ./person { Overlap, Person, Spell }
 import ./roll { Roll, key_of, tidy }
 import ./when { Dates, When }
@@ -39,12 +39,14 @@ spec fn are_valid(dates: Dates, today: Day) -> Bool {
     and earliest_day <= dates.joined.first() <= today
     and match dates.left {
       :blank => true
-      :unknown => dates.joined.first() < day_of(year_of(today))
+      :unknown => dates.joined.first() < new_years_day(today)
       :day(left) => dates.joined.first() < left
       else =>
         earliest_day <= dates.left.first() and dates.joined.first() < dates.left.last() < today
     }
 }
+
+fn new_years_day(today: Day) -> Int { When.year(date_of(today).year).first() }
 
 // Whether two spells with full dates share a day.
 spec fn overlap(a: Dates, b: Dates) -> Bool {
@@ -66,7 +68,7 @@ fn spell_from(dates: Dates, today: Day) -> Spell {
 
   if joined.first() > today { fail Mistake.joins_in_future }
   if left == :unknown {
-    if joined.first() >= day_of(year_of(today)) { fail Mistake.unknown_leaving_too_soon }
+    if joined.first() >= new_years_day(today) { fail Mistake.unknown_leaving_too_soon }
   } else if left.is_rough() and left.last() >= today {
     fail Mistake.rough_leaving_not_over
   }
@@ -145,6 +147,9 @@ pub fn correct(edit members: Roll, seen: Person, name: Str, spells: [Dates], tod
     invariant every known in merged { so_far.has(known) }
     invariant every done in spells[..at] { so_far.has(done) }
 
+    prove if are_full(merged) and are_full(spells) { are_full(so_far) and not dates.are_rough() }
+    prove if all_fit(spells, merged) { so_far.all(other => not overlap(dates, other)) }
+    prove if is_valid { are_valid(dates, today) and not tidy(name).is_empty() }
     enter(edit corrected, name, dates, today)
   }
 

@@ -64,7 +64,7 @@ pub fn Person.add(edit self, spell: Spell) {
 
 pub fn Person.dates(self) -> List<Dates> { @spells.map(spell => spell.dates()) }
 
-pub fn Person.has_rough_dates(self) -> Bool { @spells.any(spell => spell.rough is not none) }
+pub fn Person.has_rough_dates(self) -> Bool { @spells.any(spell => spell.dates().are_rough()) }
 
 pub fn Person.has_unknown_leaving(self) -> Bool {
   @spells.any(spell => spell.dates().left == :unknown)

@@ -74,8 +74,15 @@ pub fn Roll.add(edit self, name: Str, spell: Spell) {
 
 // This is `add` for a spell that a secretary has entered, whose dates may be rough.
 pub fn Roll.fit_in(edit self, name: Str, spell: Spell, today: Day) {
+  claim if succeeds {
+    is_permutation(
+      @dates_under(key_of(name)),
+      (old self).dates_under(key_of(name)) + [spell.dates()],
+    )
+  }
+
   if edit @people.get(key_of(name)) is some(person)
-      and (person.has_rough_dates() or spell.rough is not none) {
+      and (person.has_rough_dates() or spell.dates().are_rough()) {
     person.fit_in(spell, today)
   } else {
     @add(name, spell)

@@ -1,7 +1,7 @@
 // Dates as they were written down, which may be rough.
 import json { Json }
-import time { Date }
-import ./days { Day, day_of }
+import time { Date, YearMonth }
+import ./days { Day }
 
 // A leaving is `blank` if there hasn't been one, and `unknown` if nobody knows when it was.
 pub type When =
@@ -23,16 +23,16 @@ pub fn When.first(self) -> Bound {
   match self {
     :blank => far_off
     :unknown => long_ago
-    :year(year) => day_of(year)
-    :month(year, month) => day_of(year, month)
+    :year(year) => Date { year, month: 1, day: 1 }.day_number()
+    :month(year, month) => Date { year, month, day: 1 }.day_number()
     :day(day) => day
   }
 }
 
 pub fn When.last(self) -> Bound {
   match self {
-    :year(year) => day_of(year, 12, 31)
-    :month(year, month) => day_of(year, month, time.days_in_month(year, month))
+    :year(year) => Date { year, month: 12, day: 31 }.day_number()
+    :month(year, month) => YearMonth { year, month }.last_day().day_number()
     :day(day) => day
     :blank | :unknown => far_off
   }
@@ -41,8 +41,8 @@ pub fn When.last(self) -> Bound {
 // The day that it usually counts as.
 pub fn When.middle(self) -> Bound {
   match self {
-    :year(year) => day_of(year, 7, 1)
-    :month(year, month) => day_of(year, month, 15)
+    :year(year) => Date { year, month: 7, day: 1 }.day_number()
+    :month(year, month) => Date { year, month, day: 15 }.day_number()
     else => @last()
   }
 }
