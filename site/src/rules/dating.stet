@@ -1,8 +1,8 @@
 // When each marked day could really have been, taking the founders to have joined before anyone
 // else.
 import ./days { Day }
-import ./doubt { Evidence }
-import ./when { far_off, long_ago }
+import ./doubt { Evidence, Life, end_of, membership_is_bounded }
+import ./when { Leeway, far_off, long_ago }
 
 // The day is no sooner than `first` and no later than `last`. If `last` is after today, then it
 // may not have come, and if `first` is too, it hasn't.
@@ -11,6 +11,15 @@ pub data Dating { first: Int, last: Int }
 pub fn Dating.is_fixed(self) -> Bool { @first == @last }
 
 pub fn founding_dating(people: [Evidence], today: Day) -> Dating {
+  claim every person in people {
+    not person.is_founder or person.spells.all(spell => result.first <= spell.first_joining)
+  }
+
+  claim result.last == today
+    or people.any(
+      it => it.spells.any(spell => spell.last_joining - Int(not it.is_founder) == result.last)
+    )
+
   var first: Int = today, last: Int = today
   for person in people {
     for spell in person.spells {
@@ -23,22 +32,33 @@ pub fn founding_dating(people: [Evidence], today: Day) -> Dating {
 }
 
 pub fn minority_dating(people: [Evidence], today: Day) -> Dating {
-  // Nobody else is a member until every founder has joined.
-  var start = long_ago
-  for person in people {
-    if person.is_founder { start = max(start, person.first_joining() + 1) }
-  }
-
+  start = first_day_for_others(people)
   first = first_possible_minority(people, start, today)
   Dating { first, last: first_sure_minority(people, start, first, today) }
 }
 
+// Nobody else is a member until every founder has joined.
+fn first_day_for_others(people: [Evidence]) -> Int {
+  people.filter(it => it.is_founder).map(it => it.first_joining() + 1).max() else long_ago
+}
+
+// By how many the others could outnumber the founders, all of whom have joined by then.
+fn greatest_lead(people: [Evidence], day: Int) -> Int {
+  Int(people.count(it => not it.is_founder and it.is_possible_on(day)))
+    - people.count(it => it.is_founder and (day < it.first_leaving() or it.is_sure_on(day)))
+}
+
+fn least_lead(people: [Evidence], day: Int) -> Int {
+  Int(people.count(it => not it.is_founder and it.is_sure_on(day)))
+    - people.count(it => it.is_founder and it.is_possible_on(day))
+}
+
 fn first_possible_minority(people: [Evidence], start: Int, today: Day) -> Int {
+  claim every earlier in start..min(result, today + 1) { greatest_lead(people, earlier) <= 0 }
+
   var day = start
   while day <= today {
-    founders =
-      people.count(it => it.is_founder and (day < it.first_leaving() or it.is_sure_on(day)))
-    if people.count(it => not it.is_founder and it.is_possible_on(day)) > founders { return day }
+    if greatest_lead(people, day) > 0 { return day }
     day = next_change(people, day)
   }
 
@@ -46,30 +66,49 @@ fn first_possible_minority(people: [Evidence], start: Int, today: Day) -> Int {
 }
 
 fn first_sure_minority(people: [Evidence], start: Int, from: Int, today: Day) -> Int {
+  claim result > today
+    or least_lead(people, result) > 0
+    or people.any(
+      it => not it.is_founder and it.spells.any(spell => tips(spell, people, start, result))
+    )
+
   // A tie that has lasted since `start` leaves no earlier day to have come and gone on.
   var day = from, tied_since = if from == start { long_ago } else { from }
   while day <= today {
-    founders = people.count(it => it.is_founder and it.is_possible_on(day))
-    others = people.count(it => not it.is_founder and it.is_sure_on(day))
-    if others > founders { return day }
+    invariant every level in max(tied_since, start)..day { least_lead(people, level) >= 0 }
+
+    lead = least_lead(people, day)
+    if lead > 0 { return day }
 
     // Someone who came and went within a year isn't sure to be there on any one day. But if the
     // rest were level on each day that it could have been, they tipped the balance.
-    if others == founders
-        and people.any(it => not it.is_founder and it.came_between(tied_since, day)) {
+    if lead == 0 and people.any(it => not it.is_founder and it.came_between(tied_since, day)) {
       return day
     }
 
     day = next_change(people, day)
-    if others < founders { tied_since = day }
+    if lead < 0 { tied_since = day }
   }
 
   far_off
 }
 
+spec fn tips(spell: Leeway, people: [Evidence], start: Int, day: Int) -> Bool {
+  spell.first_leaving <= spell.last_joining <= day
+    and every level in max(spell.first_leaving - 1, start)..=day { least_lead(people, level) >= 0 }
+}
+
 // Returns the first day after `day` on which anyone's membership may become possible or sure, or
 // cease to be.
 fn next_change(people: [Evidence], day: Int) -> Int {
+  claim every person in people {
+    every between in day..result {
+      person.is_sure_on(between) == person.is_sure_on(day)
+        and person.is_possible_on(between) == person.is_possible_on(day)
+        and (between < person.first_leaving()) == (day < person.first_leaving())
+    }
+  }
+
   var next = far_off
   for person in people {
     for spell in person.spells {
@@ -85,27 +124,233 @@ fn next_change(people: [Evidence], day: Int) -> Int {
 
 // No rough leaving is still to come, so it's never in doubt whether a founder is here today.
 pub fn last_founder_dating(people: [Evidence], today: Day) -> Dating {
-  leavings = founders_leavings(people, today)
+  claim people.any(
+    it => it.is_founder and it.spells.any(spell => spell.first_leaving == result.first)
+  ) or people.all(it => not it.is_founder or it.spells.all(spell => spell.first_joining > today))
+  claim every person in people {
+    every spell in person.spells {
+      if person.is_founder and spell.first_joining <= today { spell.last_leaving <= result.last }
+    }
+  }
+
+  spells = people.flat_map(person => founder_spells(person, today))
   Dating {
-    first: leavings.map(leaving => leaving.first).max() else far_off,
-    last: leavings.map(leaving => leaving.last).max() else far_off,
+    first: spells.map(spell => spell.first_leaving).max() else far_off,
+    last: spells.map(spell => spell.last_leaving).max() else far_off,
   }
 }
 
-// Whether the records settle which of the founders left last.
-pub fn is_last_founder_known(people: [Evidence], today: Day) -> Bool {
-  first = last_founder_dating(people, today).first
-  rivals = founders_leavings(people, today).filter(leaving => leaving.last >= first)
-  rivals.size == 1 or rivals.all(leaving => leaving.is_fixed())
+fn founder_spells(person: Evidence, today: Day) -> List<Leeway> {
+  person.spells.filter(spell => person.is_founder and spell.first_joining <= today)
 }
 
-// When each founder who has joined last left, or will.
-fn founders_leavings(people: [Evidence], today: Day) -> List<Dating> {
-  people.filter(person => person.is_founder).filter_map(person => {
-    begun = person.spells.filter(spell => spell.first_joining <= today)
-    Dating {
-      first: try begun.map(spell => spell.first_leaving).max(),
-      last: try begun.map(spell => spell.last_leaving).max(),
+// Whether the records settle who left last: only one could have, or all who could did on that day.
+pub fn is_last_founder_known(people: [Evidence], today: Day) -> Bool {
+  first = last_founder_dating(people, today).first
+  rivals = people
+    .map(person => founder_spells(person, today).filter(spell => spell.last_leaving >= first))
+    .filter(spells => not spells.is_empty())
+  rivals.size == 1
+    or rivals.all(spells => spells.all(spell => spell.first_leaving == spell.last_leaving))
+}
+
+// The rest of this file proves that each day is in its range, whatever the real dates were.
+
+spec fn founders_came_first(club: [Life]) -> Bool {
+  every founder in club {
+    every other in club {
+      not founder.known.is_founder
+        or other.known.is_founder
+        or every later in other.real { founder.real.any(spell => spell.joined < later.joined) }
     }
-  })
+  }
+}
+
+spec fn is_possible(club: [Life], people: [Evidence]) -> Bool {
+  people == club.map(life => life.known)
+    and club.all(life => life.is_possible() and not life.real.is_empty())
+    and founders_came_first(club)
+}
+
+pub proof fn founding_is_in_range(club: [Life], people: [Evidence], today: Day, range: Dating) {
+  require is_possible(club, people) and have_all_joined(club, today)
+
+  require founding_dating(people, today) == range
+  claim club.all(life => life.real.all(spell => range.first <= spell.joined))
+  claim club.any(
+    life => life.known.is_founder and life.real.any(spell => spell.joined <= range.last)
+  )
+
+  prove every life in club { people.has(life.known) }
+  prove every life in club {
+    not life.known.is_founder or every at, spell in life.real {
+      range.first <= life.known.spells[at].first_joining <= spell.joined
+    }
+  }
+
+  prove range.last == today
+    or club.any(
+      life => life.known.spells.any(
+        spell => spell.last_joining - Int(not life.known.is_founder) == range.last
+      )
+    )
+  prove range.last == today
+    or club.any(
+      life => life.real.any(spell => spell.joined - Int(not life.known.is_founder) <= range.last)
+    )
+}
+
+pub proof fn last_leaving_is_in_range(club: [Life], people: [Evidence], today: Day, range: Dating) {
+  require is_possible(club, people) and have_all_joined(club, today)
+
+  require last_founder_dating(people, today) == range
+  claim club.any(
+    life => life.known.is_founder and life.real.any(spell => range.first <= end_of(spell))
+  )
+  claim club.all(
+    life => not life.known.is_founder or life.real.all(spell => end_of(spell) <= range.last)
+  )
+
+  prove every life in club { people.has(life.known) }
+  prove every life in club {
+    life.known.spells.size > 0 and life.known.spells[0].first_joining <= today
+  }
+
+  prove club.any(
+    life => life.known.is_founder
+      and life.known.spells.any(spell => spell.first_leaving == range.first)
+  )
+  prove every life in club {
+    not life.known.is_founder or every at, spell in life.real {
+      end_of(spell) <= life.known.spells[at].last_leaving <= range.last
+    }
+  }
+}
+
+spec fn have_all_joined(club: [Life], today: Day) -> Bool {
+  club.any(life => life.known.is_founder)
+    and club.all(life => life.real.all(spell => spell.joined <= today))
+}
+
+spec fn are_outnumbered(club: [Life], day: Day) -> Bool {
+  club.count(life => life.known.is_founder and life.is_member_on(day))
+    < club.count(life => not life.known.is_founder and life.is_member_on(day))
+}
+
+pub proof fn minority_is_no_sooner(club: [Life], people: [Evidence], today: Day, day: Day) {
+  require is_possible(club, people) and day <= today and are_outnumbered(club, day)
+  claim minority_dating(people, today).first <= day
+
+  prove every life in club {
+    (not life.known.is_sure_on(day) or life.is_member_on(day))
+      and (not life.is_member_on(day) or life.known.is_possible_on(day))
+  } by {
+    membership_is_bounded(life, day)
+  }
+
+  prove club.any(life => not life.known.is_founder and life.is_member_on(day))
+  prove every life in club {
+    not life.known.is_founder or life.real.any(spell => spell.joined < day)
+  }
+
+  prove every life in club {
+    not life.known.is_founder or life.known.first_joining() < day
+  }
+
+  prove every life in club {
+    not life.known.is_founder or day >= life.known.first_leaving() or life.is_member_on(day)
+  }
+
+  prove club.count(
+    life => life.known.is_founder
+      and (day < life.known.first_leaving() or life.known.is_sure_on(day))
+  ) <= club.count(life => life.known.is_founder and life.is_member_on(day))
+  prove club.count(life => not life.known.is_founder and life.known.is_possible_on(day))
+    >= club.count(life => not life.known.is_founder and life.is_member_on(day))
+  prove greatest_lead(people, day) > 0
+  prove first_day_for_others(people) <= day
+}
+
+pub proof fn minority_is_no_later(club: [Life], people: [Evidence], today: Day, last: Day) {
+  require is_possible(club, people) and club.any(life => life.known.is_founder)
+  require minority_dating(people, today).last == last and last <= today
+  claim were_outnumbered_by(club, last)
+
+  start = first_day_for_others(people)
+  if least_lead(people, last) > 0 {
+    lead_is_no_less(club, people, last)
+  } else {
+    prove club.any(
+      life => not life.known.is_founder
+        and life.known.spells.any(spell => tips(spell, people, start, last))
+    )
+    prove every life in club {
+      every at, spell in life.known.spells {
+        life.known.is_founder
+          or not tips(spell, people, start, last)
+          or were_outnumbered_by(club, last)
+      }
+    } by {
+      visitor_tips(club, people, life, at, start, last)
+    }
+  }
+}
+
+spec fn were_outnumbered_by(club: [Life], last: Day) -> Bool {
+  any day: Day { day <= last and are_outnumbered(club, day) }
+}
+
+proof fn visitor_tips(
+  club: [Life],
+  people: [Evidence],
+  visitor: Life,
+  at: Size,
+  start: Int,
+  last: Day,
+) {
+  require is_possible(club, people) and club.has(visitor) and at < visitor.known.spells.size
+  require start == first_day_for_others(people)
+  claim visitor.known.is_founder
+    or not tips(visitor.known.spells[at], people, start, last)
+    or were_outnumbered_by(club, last)
+
+  if visitor.known.is_founder or not tips(visitor.known.spells[at], people, start, last) { return }
+  (known, real) = (visitor.known.spells[at], visitor.real[at])
+  day = max(real.joined, known.first_leaving - 1)
+  prove every life in club {
+    not life.known.is_founder or life.real.any(spell => spell.joined < real.joined)
+  }
+
+  prove every life in club {
+    not life.known.is_founder or life.known.first_joining() < real.joined
+  }
+
+  prove start <= day <= last and real.covers(day)
+  prove visitor.is_member_on(day) and not visitor.known.is_sure_on(day)
+  lead_is_no_less(club, people, day)
+  prove are_outnumbered(club, day)
+}
+
+proof fn lead_is_no_less(club: [Life], people: [Evidence], day: Day) {
+  spec has_visitor = club.any(
+    life => not life.known.is_founder and life.is_member_on(day) and not life.known.is_sure_on(day)
+  )
+
+  require is_possible(club, people)
+  require least_lead(people, day) > 0 or (least_lead(people, day) == 0 and has_visitor)
+
+  claim are_outnumbered(club, day)
+
+  prove every life in club {
+    (not life.known.is_sure_on(day) or life.is_member_on(day))
+      and (not life.is_member_on(day) or life.known.is_possible_on(day))
+  } by {
+    membership_is_bounded(life, day)
+  }
+
+  prove club.count(life => life.known.is_founder and life.is_member_on(day))
+    <= club.count(life => life.known.is_founder and life.known.is_possible_on(day))
+  prove club.count(life => not life.known.is_founder and life.is_member_on(day))
+    >= club.count(life => not life.known.is_founder and life.known.is_sure_on(day))
+      + Int(has_visitor)
 }

@@ -1,33 +1,92 @@
 // What the records settle about who was a member, whatever the real dates were.
 import ./days { Day }
 import ./history { History }
-import ./person { Person }
+import ./person { Person, Spell }
 import ./when { Leeway, far_off, long_ago }
 
 // All that one person's dates say, with none of the days that they count as.
 pub data Evidence { is_founder: Bool, spells: List<Leeway> }
 
 pub fn evidence_in(history: History) -> List<Evidence> {
+  claim result.size == history.people.size
+
+  // It allows for whatever each person's real spells were.
+  claim every who, person in history.people {
+    result[who].is_founder == history.is_founder(person) and every real: List<Spell> {
+      if could_be(real, person, history.today) { allow(result[who].spells, real) }
+    }
+  }
+
   history.people.map(person => Evidence {
     is_founder: history.is_founder(person),
     spells: leeways_of(person, history.today),
   })
 }
 
-// Spells don't overlap, so one that can't come after another has to end by the time that begins.
+// Whether these could be the real days of each of a person's spells, in whatever order they came.
+spec fn could_be(real: [Spell], person: Person, today: Day) -> Bool {
+  real.size == person.spells.size and are_apart(real) and every at, spell in real {
+    dates = person.spells[at].dates()
+    dates.could_mean(spell.joined, spell.left)
+      and spell.joined <= today
+      and (dates.left != :unknown or spell.has_ended_by(today))
+  }
+}
+
+pub spec fn are_apart(real: [Spell]) -> Bool {
+  every at, spell in real {
+    every other_at, other in real {
+      at == other_at or end_of(spell) <= other.joined or end_of(other) <= spell.joined
+    }
+  }
+}
+
+pub spec fn end_of(spell: Spell) -> Int { spell.left else far_off }
+
+pub spec fn allows(leeway: Leeway, real: Spell) -> Bool {
+  leeway.first_joining <= real.joined <= leeway.last_joining
+    and leeway.first_leaving <= end_of(real) <= leeway.last_leaving
+}
+
+pub spec fn allow(leeways: [Leeway], real: [Spell]) -> Bool {
+  real.size == leeways.size
+    and are_apart(real)
+    and every at, leeway in leeways { allows(leeway, real[at]) }
+}
+
 fn leeways_of(person: Person, today: Day) -> List<Leeway> {
+  claim every real: List<Spell> {
+    if could_be(real, person, today) { allow(result, real) }
+  }
+
   alone = person.spells.map(spell => spell.dates().leeway(today))
+  prove every real: List<Spell> {
+    if could_be(real, person, today) { allow(alone, real) }
+  }
+
   if not person.has_rough_dates() { return alone }
-  List.filled_by(alone.size, at => {
-    var from = long_ago, to = far_off
-    for other_at, other in alone {
-      if other_at == at { continue }
-      if not alone[at].may_precede(other) { from = max(from, other.first_leaving) }
-      if not other.may_precede(alone[at]) { to = min(to, other.last_joining) }
+  List.filled_by(alone.size, at => among_the_others(alone, at))
+}
+
+// Spells don't overlap, so one that can't come after another has to end by the time that begins.
+fn among_the_others(alone: [Leeway], at: Size) -> Leeway {
+  require at < alone.size
+  claim every real: List<Spell> {
+    if allow(alone, real) { allows(result, real[at]) }
+  }
+
+  var from = long_ago, to = far_off
+  for other_at, other in alone {
+    invariant every real: List<Spell> {
+      if allow(alone, real) { from <= real[at].joined and end_of(real[at]) <= to }
     }
 
-    alone[at].between(from, to)
-  })
+    if other_at == at { continue }
+    if not alone[at].may_precede(other) { from = max(from, other.first_leaving) }
+    if not other.may_precede(alone[at]) { to = min(to, other.last_joining) }
+  }
+
+  alone[at].between(from, to)
 }
 
 pub fn Evidence.first_joining(self) -> Int {
@@ -53,4 +112,17 @@ pub fn Evidence.is_possible_on(self, day: Int) -> Bool {
 
 pub fn is_in_doubt(people: [Evidence], day: Int) -> Bool {
   people.any(person => person.is_possible_on(day) and not person.is_sure_on(day))
+}
+
+// What's known of a person, beside the spells that they could really have had.
+pub spec data Life { known: Evidence, real: List<Spell> }
+
+pub spec fn Life.is_possible(self) -> Bool { allow(@known.spells, @real) }
+
+pub spec fn Life.is_member_on(self, day: Day) -> Bool { @real.any(spell => spell.covers(day)) }
+
+pub proof fn membership_is_bounded(life: Life, day: Day) {
+  require life.is_possible()
+  claim if life.known.is_sure_on(day) { life.is_member_on(day) }
+  claim if life.is_member_on(day) { life.known.is_possible_on(day) }
 }
