@@ -81,10 +81,6 @@ pub fn cohorts_of(history: History) -> List<Cohort> {
       history.people[..at].any(it => history.intake_of(it) == known)
     }
 
-    invariant every done in history.people[..at] {
-      done.first_joined() > history.today or cohorts.any(it => it.intake == history.intake_of(done))
-    }
-
     invariant every cohort in cohorts {
       seen.has(cohort.intake)
         and history.people[..at].any(

@@ -107,8 +107,6 @@ fn leeways_in_turn(order: [Dates], today: Day) -> List<Leeway>? {
 
   var leeways = order.map(dates => dates.leeway(today)), next_joining = far_off
   for at in reverse 0..order.size {
-    invariant leeways.size == order.size
-    invariant every waiting in 0..at { leeways[waiting] == order[waiting].leeway(today) }
     invariant every done in at..order.size { is_room_for(leeways[done], order[done], today) }
     invariant every done in at + 1..order.size {
       leeways[done - 1].last_leaving <= leeways[done].last_joining
@@ -143,8 +141,6 @@ fn settled(order: [Dates], today: Day) -> List<Spell>? {
   var spells = List<Spell>(), free_from = long_ago
   for at, dates in order {
     invariant spells.size == at and every done in 0..at { spells[done].dates() == order[done] }
-    invariant are_in_order(spells)
-    invariant spells.all(spell => is_over_if_unknown(spell, today))
     invariant at == order.size or free_from <= leeways[at].last_joining
     invariant at == order.size or spells.all(spell => spell.has_ended_by(free_from))
 
@@ -174,6 +170,8 @@ fn spell_within(dates: Dates, leeway: Leeway, next_joining: Int, today: Day) -> 
   }
 
   left = min(left, leeway.last_leaving)
+
+  // With the leeway's own bounds, this keeps each day within its year or month.
   prove joined < left and dates.left.first() <= left
   Spell {
     joined,

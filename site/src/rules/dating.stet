@@ -180,24 +180,6 @@ pub proof fn founding_is_in_range(club: [Life], people: [Evidence], today: Day, 
   claim club.any(
     life => life.known.is_founder and life.real.any(spell => spell.joined <= range.last)
   )
-
-  prove every life in club { people.has(life.known) }
-  prove every life in club {
-    not life.known.is_founder or every at, spell in life.real {
-      range.first <= life.known.spells[at].first_joining <= spell.joined
-    }
-  }
-
-  prove range.last == today
-    or club.any(
-      life => life.known.spells.any(
-        spell => spell.last_joining - Int(not life.known.is_founder) == range.last
-      )
-    )
-  prove range.last == today
-    or club.any(
-      life => life.real.any(spell => spell.joined - Int(not life.known.is_founder) <= range.last)
-    )
 }
 
 pub proof fn last_leaving_is_in_range(club: [Life], people: [Evidence], today: Day, range: Dating) {
@@ -211,7 +193,6 @@ pub proof fn last_leaving_is_in_range(club: [Life], people: [Evidence], today: D
     life => not life.known.is_founder or life.real.all(spell => end_of(spell) <= range.last)
   )
 
-  prove every life in club { people.has(life.known) }
   prove every life in club {
     life.known.spells.size > 0 and life.known.spells[0].first_joining <= today
   }
@@ -220,11 +201,6 @@ pub proof fn last_leaving_is_in_range(club: [Life], people: [Evidence], today: D
     life => life.known.is_founder
       and life.known.spells.any(spell => spell.first_leaving == range.first)
   )
-  prove every life in club {
-    not life.known.is_founder or every at, spell in life.real {
-      end_of(spell) <= life.known.spells[at].last_leaving <= range.last
-    }
-  }
 }
 
 spec fn have_all_joined(club: [Life], today: Day) -> Bool {
@@ -280,10 +256,6 @@ pub proof fn minority_is_no_later(club: [Life], people: [Evidence], today: Day, 
   if least_lead(people, last) > 0 {
     lead_is_no_less(club, people, last)
   } else {
-    prove club.any(
-      life => not life.known.is_founder
-        and life.known.spells.any(spell => tips(spell, people, start, last))
-    )
     prove every life in club {
       every at, spell in life.known.spells {
         life.known.is_founder
@@ -326,9 +298,10 @@ proof fn visitor_tips(
   }
 
   prove start <= day <= last and real.covers(day)
+
+  // So on that day there's one more than those who were sure to be there.
   prove visitor.is_member_on(day) and not visitor.known.is_sure_on(day)
   lead_is_no_less(club, people, day)
-  prove are_outnumbered(club, day)
 }
 
 proof fn lead_is_no_less(club: [Life], people: [Evidence], day: Day) {
@@ -344,12 +317,8 @@ proof fn lead_is_no_less(club: [Life], people: [Evidence], day: Day) {
   prove every life in club {
     (not life.known.is_sure_on(day) or life.is_member_on(day))
       and (not life.is_member_on(day) or life.known.is_possible_on(day))
-  } by {
-    membership_is_bounded(life, day)
   }
 
-  prove club.count(life => life.known.is_founder and life.is_member_on(day))
-    <= club.count(life => life.known.is_founder and life.known.is_possible_on(day))
   prove club.count(life => not life.known.is_founder and life.is_member_on(day))
     >= club.count(life => not life.known.is_founder and life.known.is_sure_on(day))
       + Int(has_visitor)

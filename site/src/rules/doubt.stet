@@ -60,9 +60,6 @@ fn leeways_of(person: Person, today: Day) -> List<Leeway> {
   }
 
   alone = person.spells.map(spell => spell.dates().leeway(today))
-  prove every real: List<Spell> {
-    if could_be(real, person, today) { allow(alone, real) }
-  }
 
   if not person.has_rough_dates() { return alone }
   List.filled_by(alone.size, at => among_the_others(alone, at))
@@ -77,10 +74,6 @@ fn among_the_others(alone: [Leeway], at: Size) -> Leeway {
 
   var from = long_ago, to = far_off
   for other_at, other in alone {
-    invariant every real: List<Spell> {
-      if allow(alone, real) { from <= real[at].joined and end_of(real[at]) <= to }
-    }
-
     if other_at == at { continue }
     if not alone[at].may_precede(other) { from = max(from, other.first_leaving) }
     if not other.may_precede(alone[at]) { to = min(to, other.last_joining) }
