@@ -4,7 +4,7 @@ import ./days { Day, date_of, day_of }
 import ./person { Overlap, Person, Spell }
 import ./roll { Roll, key_of, tidy }
 import ./when { Dates, When }
-import ./written_date { DateOrder, read_when }
+import ./written_date { DateOrder, read_typed }
 
 // Any earlier year is a short one, such as 87, that was meant as 1987.
 const earliest_day = day_of(1000)
@@ -29,7 +29,7 @@ pub fn TypedDates.read(self, order: DateOrder) -> Dates {
 }
 
 fn when_typed(text: Str, order: DateOrder) -> When {
-  read_when(text, order) else fail Mistake.not_a_date(text.trim())
+  read_typed(text, order) else fail Mistake.not_a_date(text.trim())
 }
 
 // Years have four digits. A full leaving date may be in the future, for someone who has given

@@ -29,6 +29,16 @@ pub fn read_when(text: Str, order: DateOrder) -> When? {
   :month(try year_in(year), try time.Month.of(month))
 }
 
+// A browser's own date field takes 03041987 with no separators, so the form and the editor do too.
+pub fn read_typed(text: Str, order: DateOrder) -> When? {
+  digits = text.trim()
+  if digits.size != 8 or not digits.bytes.all(byte => byte.is_digit()) {
+    return read_when(text, order)
+  }
+
+  read_when("{digits[..2]}/{digits[2..4]}/{digits[4..]}", order)
+}
+
 // This is in English whatever the reader's language, as `read_when` is.
 pub fn write_when(when: When) -> Text {
   match when {
@@ -128,6 +138,12 @@ test "a season, a span of years or a short year is not a rough date" {
   ] {
     expect read_when(text, :day_first) is none
   }
+}
+
+test "a full date can be typed as eight digits, though a spreadsheet's number isn't one" {
+  expect read_typed("03041987", :day_first) == read_when("1987-04-03", :day_first)
+  expect read_typed("03041987", :month_first) == read_when("1987-03-04", :day_first)
+  expect read_typed("19870403", :day_first) is none and read_when("03041987", :day_first) is none
 }
 
 test "any date reads back as it was written" (when: When, order: DateOrder) {

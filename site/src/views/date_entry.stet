@@ -2,15 +2,17 @@
 import browser
 import icons { Icon }
 import locale
+import ../rules/days { date_of }
 import ../rules/entry { TypedDates }
-import ../rules/written_date { DateOrder, read_date }
+import ../rules/written_date { DateOrder, read_typed }
+import ../words
 
 pub fn local_order() -> DateOrder {
   if locale.is_month_first() { :month_first } else { :day_first }
 }
 
 pub view DateEntry(id: HtmlName, label: Str, edit text: Text) {
-  live full_date = read_date(@text, local_order())
+  live full_date = if read_typed(@text, local_order()) is some(:day(day)) { date_of(day) } else { none }
 
   fn open_calendar() {
     if document.element("#{id}-calendar").as<HTMLInputElement>() is some(field) {
@@ -49,9 +51,9 @@ pub view DateHints(spells: [TypedDates]) {
   <p class="muted date-hints" aria-live="polite">
     "A date can also be a month or a year, such as May 1981 or 1980, and a leaving can be “unknown”."
     for i, text in spells.flat_map(it => [copy it.joined, copy it.left]) key i {
-      date = read_date(text, local_order()) else continue
-      if read_date(text, :day_first) != read_date(text, :month_first) {
-        " " <strong>"{text.trim()} means {locale.date(date, :long)}."</strong>
+      some(:day(day)) = read_typed(text, local_order()) else continue
+      if read_typed(text, :day_first) != read_typed(text, :month_first) {
+        " " <strong>"{text.trim()} means {words.long_date(day)}."</strong>
       }
     }
   </p>

@@ -97,6 +97,8 @@ test "a full date can be picked from a calendar, or typed in the secretary's own
   tab = open_club(Club {}, language: language)
   fill_in(tab, "Hal", "", left: "3/4/2026")
   expect tab.texts(css(".date-hints strong")) == ["3/4/2026 means {meaning}."]
+  tab.type("Left, if they have", "03042026")
+  expect tab.texts(css(".date-hints strong")) == ["03042026 means {meaning}."]
   tab.type("Calendar for “Joined”", "2025-02-01")
   expect tab.value("Joined") == "2025-02-01"
   tab.press_in("Joined", "tab")
