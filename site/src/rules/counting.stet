@@ -64,6 +64,7 @@ fn in_order(given: [Dates], today: Day) -> List<Dates> {
 
   starts = packed_starts(usual, today)
   var order = usual.sorted_by(dates => starts.get(dates) else panic("every spell is packed"))
+  if leeways_in_turn(order, today) is none { return order }
   for year in Set.of(usual.map(dates => joining_year(dates))) {
     trial = order.sorted_by(
       dates => (

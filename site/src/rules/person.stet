@@ -81,23 +81,20 @@ pub fn Person.fit_in(edit self, spell: Spell, today: Day) {
   claim if (old self).dates().has(spell.dates()) { fails }
   claim @name == old @name
 
-  if @spells.first_where(other => other.dates() == spell.dates()) is some(existing) {
-    fail Overlap { name: @name, existing }
-  }
+  existing = @spells.first_where(other => other.dates() == spell.dates())
+    else @spells.first_where(other => must_overlap(other, spell, today))
+  if existing is some(clash) { fail Overlap { name: @name, existing: clash } }
 
-  @spells = counted(@dates() + [spell.dates()], today)
-    else fail Overlap { name: @name, existing: @most_in_the_way(spell, today) }
+  // No one spell need be to blame, since several may leave no room between them.
+  @spells = counted(@dates() + [spell.dates()], today) else fail Overlap {
+    name: @name,
+    existing: @spells.first_where(it => it.overlaps(spell)) else @spells[0],
+  }
 }
 
-// No one spell need be to blame, since several may leave no room between them.
-fn Person.most_in_the_way(self, spell: Spell, today: Day) -> Spell {
-  leeway = spell.dates().leeway(today)
-  worst = @spells.min_by(other => {
-    theirs = other.dates().leeway(today)
-    (leeway.may_precede(theirs) or theirs.may_precede(leeway), not other.overlaps(spell))
-  })
-
-  worst else panic("everyone has a spell")
+fn must_overlap(a: Spell, b: Spell, today: Day) -> Bool {
+  (first, second) = (a.dates().leeway(today), b.dates().leeway(today))
+  not first.may_precede(second) and not second.may_precede(first)
 }
 
 // The day that a rough joining counts as depends on today. Dates that once fitted always will,

@@ -12,7 +12,11 @@ pub fn local_order() -> DateOrder {
 }
 
 pub view DateEntry(id: HtmlName, label: Str, edit text: Text) {
-  live full_date = if read_typed(@text, local_order()) is some(:day(day)) { date_of(day) } else { none }
+  live full_date = if read_typed(@text, local_order()) is some(:day(day)) {
+    date_of(day)
+  } else {
+    none
+  }
 
   fn open_calendar() {
     if document.element("#{id}-calendar").as<HTMLInputElement>() is some(field) {
