@@ -1,3 +1,4 @@
+import json
 import test_tabs { css, open_tab, role, wait }
 import ./rules/club { Club }
 import ./rules/days { day_of }
@@ -79,8 +80,16 @@ test "a saved club in which someone is doubled is refused" {
   expect tab.texts(css(".club-name")) == ["Heron Reach Rowing Club"]
 }
 
+test "a saved club is refused if a counted day is outside its year" {
+  saved = json.encode(old_club("Ann,1980,"))
+  for (day, is_read) in [(day_of(1980, 12, 31), true), (day_of(1981), false)] {
+    moved = saved.replace("{day_of(1980, 7, 1)}", "{day}")
+    expect (json.try_decode<Club>(moved) is not none) == is_read
+  }
+}
+
 test "every chapter fits a phone" {
-  tab = open_choir()
+  tab = open_club(each(choir(), old_club(unknown_leavings)))
   tab.resize(360, 740)
   for chapter in Chapter.all {
     tab.click(chapter.label)

@@ -89,3 +89,10 @@ test "someone is found by the name that they were entered under" (name: Text) {
   enter(edit members, typed, between("2000-01-01", "2005-02-03"), now)
   expect members.find(typed)?.spells == [Spell { joined: day_of(2000), left: day_of(2005, 2, 3) }]
 }
+
+test "someone whose leaving is unknown isn't here again if the clock goes back over New Year" {
+  var members = Roll()
+  enter(edit members, "Al", between("2019", "?"), day_of(2020))
+  eve = day_of(2019, 12, 31)
+  expect members.find("Al")?.as_of(eve).is_member_on(eve) == false
+}

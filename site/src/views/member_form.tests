@@ -1,7 +1,7 @@
 import test_tabs { BrowserTab, css, open_tab, role, wait }
 import ../rules/club { Club }
 import ../rules/helpers { dates_of }
-import ./fixtures { choir, open_choir, open_club, saved_club }
+import ./fixtures { choir, maybe_outnumbered, old_club, open_choir, open_club, saved_club }
 
 with test_tabs
 
@@ -105,4 +105,13 @@ test "a full date can be picked from a calendar, or typed in the secretary's own
   expect tab.is_focused("Left, if they have")
   tab.click("Add member")
   expect saved_club(tab)?.roll.find("Hal")?.dates() == [dates_of("2025-02-01", left: left)]
+}
+
+test "a founder who comes back after an unknown leaving is one reed again" {
+  tab = open_club(old_club(maybe_outnumbered))
+  fill_in(tab, "Bo", "2010")
+  tab.click("Add their return")
+  tab.click("Island")
+  expect tab.texts(css(".headcount")) == ["2 members, all of them founders"]
+  expect tab.name_of(css("#island")) == "An island of 2 reeds in 1 layer, with 0 drifting away"
 }
