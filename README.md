@@ -11,7 +11,7 @@ The page opens on a made-up rowing club. Choose **Start your own** to enter your
 
 - **Island.** Play the years, or pick any date. The day when the founders became a minority and the day the last one left are marked. Pick a reed or find a name to follow one person, and save a picture for the invitation.
 - **How long they stayed.** Slide the layers to a common beginning, overlay their staying curves, and compare any two.
-- **Members.** Type people in, or import three columns from a spreadsheet: name, joined and left. Enter a name again to record a return.
+- **Members.** Type people in, or import three columns from a spreadsheet: name, joined and left. A date can be a year or a month, and a leaving can be unknown. Enter a name again to record a return.
 
 The club is kept in your browser and sent nowhere, so download it for a lasting copy. That file has the people and their dates, the club's name and any chosen founders' date.
 
@@ -47,6 +47,16 @@ The import, the form and the editor take dates as an old club's books have them.
 - **The headcount** begins with "About" on a day when anyone's membership is in doubt.
 - **A marked day** is given in full if the records fix it, taking the founders to have joined before anyone else. Otherwise it reads "In 1990", "Between 1985 and 1991", or "Not before 1985" if it may not have happened. The words under it state no guess, and its mark on the timeline is on the counted day.
 
+**A range is never too narrow, but can be too wide in two rare cases.** Someone who joined and left within one year or month, or who has a rough joining and an unknown leaving, isn't sure to have been there on any one day. Such people are weighed one at a time, so if it takes two of them together to make the minority certain, its range ends late or reads "Not before". And if one person has several spells that began in the same year, each is only weighed against one other at a time, which can widen a range or add an "About".
+
+These are our own choices:
+
+- **If a leaving and a return are both rough,** the leaving moves if that's enough, and otherwise the return does. If the leaving has to come before its own joining's usual day, a rough joining counts as its first. So one person's spells are refused only if no real days could fit them, or if they repeat the same dates.
+- **Counted days follow today.** A joining of this year counts as January 1 until July 1 has come, and as July 1 from then on.
+- **"Years in all"** reads "Not known" for someone with an unknown leaving, and a layer with no curve has no row in the chart.
+- **A marked day's label on the island** gives its years too, unless the day is fixed. An empty island that's in doubt has "About 0 members".
+- **The form and the editor** have a calendar beside each date. They read 3/4/1987 or 03041987 in the browser's own order, and say which day that is.
+
 ## The rules, and how they're checked
 
 The proofs go from the dates that are entered to the calls that paint each reed and bud. They stop there: no proof covers the pixels, the words, or which values a view passes to the rules. The claims about painting rely on Stet's experimental model of a page, and no claim says that a call can't panic.
@@ -57,15 +67,17 @@ The proofs go from the dates that are entered to the calls that paint each reed 
 | Someone who rejoins is never doubled | The roll has one record for each name, a person's spells never overlap, and nobody has two reeds, whether on the island or adrift. Someone who rejoins keeps their earlier spells | Which spellings count as one name |
 | Current members never count as departures | No member drifts away, and everyone who has lately left does. A curve counts each of its people once, as a departure just if they aren't a member today, and drops just where someone left. As many buds are sent to be painted on the layers as there are unfinished stays | That today is the date in the secretary's time zone, each bud's place and pixels, and the buds of a compared curve |
 | A staying curve ends where its observations end | A curve is as long as its longest stay, and gives a share up to there and none beyond. Its line's last point is at that length | The chart's scale, and the line's pixels |
-| Each layer's figures are its own | Each intake has one curve, made of its own people, and they're listed from the oldest. A stay is the number of days spent as a member. Each drop is the Kaplan–Meier step, rounded down to a billionth. The share at a length is what the latest drop left, and is 100% just until someone leaves. "Half gone" is given just when at least half of the layer's people have left, and is the first length with a half or less | That those steps agree with a published example and with a second method, turning years into days, rounding to a whole percent, and the wording |
-| What's typed is what's recorded | An entry or a correction is refused just for a blank name, or for dates that are missing, invalid or overlapping, and then changes nothing. A correction or an erasure is also refused if the person's record is no longer the one that was shown. An entry adds exactly the dates given. A correction replaces a person's dates with them, and keeps those of anyone they're merged with. Nobody else is changed, lost or added | The forms, which mistake is named, saving, Undo, and asking before a club is replaced |
+| Each layer's figures are its own | Each intake counts all who joined and who are still here. It has one curve, made of just those of its people who have no unknown leaving, and they're listed from the oldest. A stay is the number of days spent as a member. Each drop is the Kaplan–Meier step, rounded down to a billionth. The share at a length is what the latest drop left, and is 100% just until someone leaves. "Half gone" is "Not yet" just while more than half of the layer's people are here. Otherwise it's the curve's first length with a half or less, and there always is one if nobody is left out | That those steps agree with a published example and with a second method, turning years into days, rounding to a whole percent, and the wording |
+| What's typed is what's recorded | An entry or a correction with a blank name, or with dates that are missing or invalid, is refused, and a refusal changes nothing. If all of the person's dates are full, the only other mistake is an overlap. A correction or an erasure is also refused if the person's record is no longer the one that was shown. An entry adds exactly the dates given. A correction replaces a person's dates with them, and keeps those of anyone they're merged with. Nobody else is changed, lost or added | That a person's rough dates are refused only if no real days fit them, the forms, which mistake is named, saving, Undo, and asking before a club is replaced |
 | An import loses no row | Each row but a heading or a blank is counted once, as added, repeated, about the club or reported. One that isn't blank, reported or listed as a heading is on the roll with its dates, unless it's about the club, and the roll that it's added to loses no spell. A row with a digit in a date column is never a heading | Splitting the text into rows, reading a date, what's blank, which other rows are headings, that a good row isn't reported, telling a repeat from a new row, and that nothing else is added |
 | An import never makes one person of two rows without saying so | If two rows have one name and different dates, and the roll didn't already have both, that person is named. Of those on the roll, just those are named who gain a spell and then have more than one | Showing the names, the count of repeated rows, and the notices in the form and the editor |
 | A download brings the club back | A row about the club never changes the roll. Unless it's reported or its value is blank, it agrees with the name or founders' date that's read. A club takes those just if it has no members and such a row was counted | Writing the file, that any club reads back the same, which rows are about the club, and that one Undo takes an import back |
-| The founders' days are right | The founders are those who joined first, or by the chosen date. The minority day is the first day, up to today, on which they were outnumbered. A founder was a member the day before the last one left, and none has been since. Each is found whenever there is one | Showing the days |
+| The founders' days are right | By the counted days, the founders are those who joined first, or by the chosen date. The minority day is the first day, up to today, on which they were outnumbered. A founder was a member the day before the last one left, and none has been since. Each is found whenever there is one | Showing the days |
+| A rough date counts as a day within it | Each counted day is within its date's bounds, and counting neither changes nor loses the dates as given. A spell whose leaving is unknown is counted as over by today, unless the clock has since been put back | Which days a year or a month has, which of them is chosen, that the order of entry doesn't matter, and that only the dates as given are shown, searched and downloaded |
+| A marked day is true whatever the real dates were | Given who the founders are, and that they joined first, the real founding, minority day and last founder's leaving are each within the range that's worked out. Someone who's taken to be surely there, or surely not, really was | That a range is no wider than it has to be, in clubs of two and in worked examples, that full dates fix each day, turning a range into words, the words under it, and showing "About" |
 | The saved picture is of the day shown | Nothing but the painting that it shares with the page | The reeds in the PNG are counted, and it's the same when saved a day later. The caption's name, day and headcount are read as they're sent to be painted. Its pixels are only checked to change with the date, and to keep a long name inside the margins |
 
-A saved club is checked at run time, as it's read. It's refused if someone is on it twice, or has spells that overlap. A club from an earlier version is filed afresh instead, and that it keeps all its spells is only tested. An earlier release can't read a club that this one has saved.
+A saved club is checked at run time, as it's read. It's refused if someone is on it twice, has spells that overlap, or has a counted day outside its year or month. A club from the first two versions is filed afresh instead. That an earlier version's club keeps all its spells is only tested. An earlier release can't read a club that this one has saved.
 
 Page tests read back the figures, the tables and the pixels of each canvas for a small club that was worked out by hand. They count its painted reeds and buds, and look at every reed of a club on each side of the size where painting gets simpler. They also cover the forms, importing, Undo, two tabs at once, full storage, a phone's width and a club of 5,000. With 1,000 members on the island at once, it played at about 13 frames a second without a GPU.
 
@@ -77,5 +89,6 @@ The page uses Stet's look, icons, tabs, menus, dialogs, toasts, combobox, upload
 
 - Tooltips attach to elements, and a reed is only paint, so a name tag shows beside the island.
 - extra/zoomable isn't needed, since the island is always fitted to the window and the finder picks out even a thin reed.
+- extra/typed_date isn't in this copy of Stet, so typed dates are read by the import's own rules.
 - The data table's grid edits one cell at a time, but a person may have several spells that have to be checked together.
 - There are no shortcuts, since each action is an ordinary control that the keyboard reaches.
