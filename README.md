@@ -73,7 +73,7 @@ The proofs go from the dates that are entered to the calls that paint each reed 
 | An import never makes one person of two rows without saying so | If two rows have one name and different dates, and the roll didn't already have both, that person is named. Of those on the roll, just those are named who gain a spell and then have more than one | Showing the names, the count of repeated rows, and the notices in the form and the editor |
 | A download brings the club back | A row about the club never changes the roll. Unless it's reported or its value is blank, it agrees with the name or founders' date that's read. A club takes those just if it has no members and such a row was counted | Writing the file, that any club reads back the same, which rows are about the club, and that one Undo takes an import back |
 | The founders' days are right | By the counted days, the founders are those who joined first, or by the chosen date. The minority day is the first day, up to today, on which they were outnumbered. A founder was a member the day before the last one left, and none has been since. Each is found whenever there is one | Showing the days |
-| A rough date counts as a day within it | Each counted day is within its date's bounds, and counting neither changes nor loses the dates as given. A spell whose leaving is unknown is counted as over by today, unless the clock has since been put back | Which days a year or a month has, which of them is chosen, that the order of entry doesn't matter, and that only the dates as given are shown, searched and downloaded |
+| A rough date counts as a day within it | Each counted day is within its date's bounds, and counting neither changes nor loses the dates as given. A spell whose leaving is unknown is counted as over by today, unless the clock has since been put back | Which days a year or a month has, which of them is chosen, counting them afresh as today changes, that the order of entry doesn't matter, and that only the dates as given are shown, searched and downloaded |
 | A marked day is true whatever the real dates were | Given who the founders are, and that they joined first, the real founding, minority day and last founder's leaving are each within the range that's worked out. Someone who's taken to be surely there, or surely not, really was | That a range is no wider than it has to be, in clubs of two and in worked examples, that full dates fix each day, turning a range into words, the words under it, and showing "About" |
 | The saved picture is of the day shown | Nothing but the painting that it shares with the page | The reeds in the PNG are counted, and it's the same when saved a day later. The caption's name, day and headcount are read as they're sent to be painted. Its pixels are only checked to change with the date, and to keep a long name inside the margins |
 
