@@ -10,7 +10,7 @@ A web page that draws a club as a floating island of reeds, to show how it lasts
 The page opens on a made-up rowing club. Choose **Start your own** to enter yours.
 
 - **Island.** Play the years, or pick any date. The day when the founders became a minority and the day the last one left are marked. Pick a reed or find a name to follow one person, and save a picture for the invitation.
-- **How long they stayed.** Slide the layers to a common beginning, overlay their staying curves, and compare any two.
+- **How long they stayed.** Slide the layers to a common beginning, overlay their staying curves, and compare any two, by year or by decade.
 - **Members.** Type people in, or import three columns from a spreadsheet: name, joined and left. A date can be a year or a month, and a leaving can be unknown. Enter a name again to record a return.
 
 The club is kept in your browser and sent nowhere, so download it for a lasting copy. That file has the people and their dates, the club's name and any chosen founders' date.
@@ -38,7 +38,7 @@ The owner has confirmed these answers. How a download holds the club's details, 
 
 ## Rough dates and unknown leavings
 
-The import, the form and the editor take dates as an old club's books have them. They're shown and downloaded as roughly as they were given: "1980", "May 1981" or "Unknown". The founders' date has to be a full one.
+The import, the form and the editor take dates as an old club's books have them. They're shown and downloaded as roughly as they were given: "1980", "May 1981" or "Unknown", which within a sentence is "an unknown day". The founders' date has to be a full one.
 
 - **A rough date** is a year, or a month such as `May 1981` or `5/1981`. `2004-05` is refused, since it may be a season, and so is a rough leaving whose year or month isn't over.
 - **It counts as** July 1 or the 15th, and the reeds, layers, founders, stays and sorting go by that day. If the leaving then wouldn't follow the joining, a rough leaving counts as its last day. If that isn't enough, a rough joining counts as its first, as does one that would be after today. If a leaving and the next return would overlap, a rough one moves just far enough, in whatever order they were entered. Dates that still don't fit are refused.
@@ -49,13 +49,29 @@ The import, the form and the editor take dates as an old club's books have them.
 
 **A range is never too narrow, but can be too wide in two rare cases.** Someone who joined and left within one year or month, or who has a rough joining and an unknown leaving, isn't sure to have been there on any one day. Such people are weighed one at a time, so if it takes two of them together to make the minority certain, its range ends late or reads "Not before". And if one person has several spells that began in the same year, each is only weighed against one other at a time, which can widen a range or add an "About".
 
-These are our own choices:
+The owner has confirmed these choices:
 
 - **If a leaving and a return are both rough,** the leaving moves if that's enough, and otherwise the return does. If the leaving has to come before its own joining's usual day, a rough joining counts as its first. So one person's spells are refused only if no real days could fit them, or if they repeat the same dates.
 - **Counted days follow today.** A joining of this year counts as January 1 until July 1 has come, and as July 1 from then on.
 - **"Years in all"** reads "Not known" for someone with an unknown leaving, and a layer with no curve has no row in the chart.
 - **A marked day's label on the island** gives its years too, unless the day is fixed. An empty island that's in doubt has "About 0 members".
 - **The form and the editor** have a calendar beside each date. They read 3/4/1987 or 03041987 in the browser's own order, and say which day that is.
+
+## By year or by decade
+
+The choice in "How long they stayed" governs its chart, both comparison lists and its table, and changes only the grouping. The founders' figures, "Everyone", the island, the roll and the download are the same either way.
+
+- **A decade** such as "1980s" takes in everyone who first joined from 1980 to 1989, by their counted days. Its figures and curve come from their stays, just as a year's do. A decade with nobody in it has no row.
+- **The founders** keep their own row, before the oldest decade, and are in no other.
+- **On switching,** a compared year becomes its decade, and a compared decade becomes its earliest year that has a layer. "Founders", "Everyone", the arrangement and the years at which the curves are read all stay.
+- **The page opens by year,** and keeps the choice until it's reloaded. The choice isn't saved with the club, and Undo ignores it.
+
+These are our own choices:
+
+- **Someone who rejoins** is only in the decade that they first joined in, as they're only in their first layer.
+- **As they were laid,** a decade's row starts on the day that the first of its people joined, as a year's does.
+- **A decade's earliest year** may be one that has no curve, since it still has a layer.
+- **If a compared layer has been edited away,** "Everyone" stands in for it, and so stays on switching.
 
 ## The rules, and how they're checked
 
