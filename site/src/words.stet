@@ -45,8 +45,12 @@ pub fn span(length: Int) -> Text {
 }
 
 pub fn spell_dates(spell: Spell) -> Text {
-  (joined, left) = (as_given(spell.dates().joined), as_given(spell.dates().left))
-  if spell.left is none { "since {joined}" } else { "from {joined} to {left}" }
+  joined = as_given(spell.dates().joined)
+  match spell.dates().left {
+    :blank => "since {joined}"
+    :unknown => "from {joined} to an unknown day"
+    left => "from {joined} to {as_given(left)}"
+  }
 }
 
 // Tells of the dates that come between a person's first joining and last leaving, or are yet to
@@ -55,7 +59,8 @@ pub fn remarks(person: Person, today: Day) -> Text {
   var sentences = List<Text>()
   for i, spell in person.spells {
     day = spell.left else continue
-    left = as_given(spell.dates().left)
+    given = spell.dates().left
+    left = if given == :unknown { "on an unknown day" } else { as_given(given) }
     if person.spells.get(i + 1) is some(next) {
       sentences.push("Left {left}, rejoined {as_given(next.dates().joined)}.")
     } else if day > today {

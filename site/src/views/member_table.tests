@@ -27,13 +27,13 @@ test "no length of stay is given for someone with an unknown leaving" {
   tab = open_roll(old_club("Ann,2000-01-01,died\nBo,2000-01-01,?\nBo,June 2010,"))
   expect table_rows(tab) == [
     "Ann Founders Jan 1, 2000 Unknown Not known",
-    "Bo Founders Jan 1, 2000 Still here Not known Left Unknown, rejoined June 2010.",
+    "Bo Founders Jan 1, 2000 Still here Not known Left on an unknown day, rejoined June 2010.",
   ]
   tab.click("Island")
   tab.type("Find a member", "Bo")
   tab.press("enter")
   expect tab.texts(css(".name-tag"))
-    == ["Bo, a founder from Jan 1, 2000 to Unknown since June 2010"]
+    == ["Bo, a founder from Jan 1, 2000 to an unknown day since June 2010"]
 }
 
 test "the roll is sorted by the counted days, and searched by the dates as they were given" {
