@@ -24,6 +24,7 @@
   --destructive: #ffa39a;
   --input: #7298a2;
   --primary: #e3c26b;
+  --primary-hover: #f2d78f;
   --primary-foreground: var(--deep);
   --ring: #e3c26b;
   --primary-text: #e3c26b;

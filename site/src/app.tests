@@ -1,4 +1,6 @@
+import colors { Color }
 import json
+import palette
 import test_tabs { css, open_tab, role, wait }
 import ./rules/club { Club }
 import ./rules/days { day_of }
@@ -95,6 +97,22 @@ test "every chapter fits a phone" {
     tab.click(chapter.label)
     expect not tab.overflows_horizontally(css("html"))
   }
+}
+
+const style_sheet: Str = embed "../style.css"
+
+fn styled_color(variable: Str) -> Color {
+  rest = style_sheet.cut_text("{variable}: ").1 else panic("the style sheet doesn't set that")
+  colors.parse(rest.cut(';').0) else panic("that's not a color")
+}
+
+// A page test can read only a canvas's colors, so this goes by the style sheet.
+test "a yellow button's words are as easy to read under the pointer as away from it" {
+  expect style_sheet.contains("--primary-foreground: var(--deep);")
+  [away, under] = ["--primary", "--primary-hover"].map(
+    fill => palette.contrast(styled_color(fill), styled_color("--deep"))
+  ) else panic("there are two fills")
+  expect under >= away >= 7.0
 }
 
 test "playing waits while another chapter is open" {
