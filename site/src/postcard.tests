@@ -3,8 +3,10 @@ import ./picture/png_reader { read_png }
 import ./rules/club { Club }
 import ./rules/days { day_of }
 import ./rules/person { Spell }
-import ./views/fixtures { choir, oars, old_club, open_choir, open_club, years_and_months }
-import ./views/paints { stacked_reeds }
+import ./views/fixtures {
+  choir, oars, old_club, open_choir, open_club, three_decades, years_and_months,
+}
+import ./views/paints { stacked_reeds, waterline_marks }
 
 with test_tabs
 
@@ -31,6 +33,17 @@ test "the picture has the reeds of the day shown" {
     at => picture.color_at((at.x * 2.0).to_int_clamped(), (at.y * 2.0).to_int_clamped()),
   )
   expect painted == (founders, others)
+}
+
+test "the picture's waterline doesn't cross the four digits of a label" {
+  set_time_limit(3m)
+  picture = read_png(picture_of(open_club(old_club(three_decades)), "2027-03-01").body)
+  marks = waterline_marks(
+    card,
+    3,
+    at => picture.color_at((at.x * 2.0).to_int_clamped(), (at.y * 2.0).to_int_clamped()),
+  )
+  expect marks == (4, 1)
 }
 
 // Hal leaves at midnight, so today's date, headcount and island are all different the second time.

@@ -1,6 +1,7 @@
 // All lengths in a picture are in CSS pixels, and y grows downward.
 pub data Point { x: F64, y: F64 }
 pub data Extent { width: F64, height: F64 }
+pub data Area { left: F64, right: F64, top: F64, bottom: F64 }
 
 pub fn xy(x: F64, y: F64) -> Point { Point { x, y } }
 

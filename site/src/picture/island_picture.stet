@@ -1,7 +1,7 @@
 // Paints the island from its weave.
 import browser
 import ../rules/days { Day }
-import ./geometry { Extent, scatter, xy }
+import ./geometry { Area, Extent, mix, scatter, xy }
 import ./inks { Dye, dye_of }
 import ./pen { Pen, line, write }
 import ./scenery
@@ -29,8 +29,9 @@ pub fn paint_island(pen: Pen, stage: Extent, day: Day, woven: Weave, seconds: F6
   }
 
   pen.restore()
-  scenery.paint_surface(pen, stage, seconds)
-  paint_labels(pen, woven.bands)
+  labels = labels_of(pen, woven.bands)
+  scenery.paint_surface(pen, stage, seconds, labels.map(label => label.area))
+  paint_labels(pen, labels)
 }
 
 // Paints one person's reed again, in front and glowing.
@@ -98,19 +99,39 @@ fn trace_sheaf(pen: Pen, reach: F64, top: F64, bottom: F64) {
   pen.bezier_curve_to(shoulder, bottom / 0.75, -shoulder, bottom / 0.75, -reach, 0)
 }
 
+// `area` takes in the words, and the dash that points from them to their layer.
+data Label { text: Text, area: Area }
+
 // The oldest layer is always named, and each one above it is if there's room.
-fn paint_labels(pen: Pen, bands: [Band]) {
-  var last_y = F64.infinity()
+fn labels_of(pen: Pen, bands: [Band]) -> List<Label> {
+  var labels = List<Label>(), last_y = F64.infinity()
+  for band in bands {
+    text = band.intake.label()
+    width = pen.measure_text(text).width + 13.0
+    (right, y) = (max(band.edge.x - 13.0, width + 2.0), band.edge.y)
+    if last_y - y < label_gap { continue }
+    area = Area {
+      left: right - width,
+      right,
+      top: y - label_gap / 2.0,
+      bottom: y + label_gap / 2.0,
+    }
+
+    labels.push(Label { text, area })
+    last_y = y
+  }
+
+  labels
+}
+
+fn paint_labels(pen: Pen, labels: [Label]) {
   pen.save()
   pen.shadow_color = inks.deep
   pen.shadow_blur = 4
-  for band in bands {
-    label = band.intake.label()
-    (x, y) = (max(band.edge.x, pen.measure_text(label).width + 28.0), band.edge.y)
-    if last_y - y < label_gap { continue }
-    line(pen, [xy(x - 22.0, y), xy(x - 13.0, y)], inks.muted)
-    write(pen, label, xy(x - 26.0, y), inks.ink, align: :right)
-    last_y = y
+  for label in labels {
+    (x, y) = (label.area.right, mix(label.area.top, label.area.bottom, 0.5))
+    line(pen, [xy(x - 9.0, y), xy(x, y)], inks.muted)
+    write(pen, label.text, xy(x - 13.0, y), inks.ink, align: :right)
   }
 
   pen.restore()

@@ -1,6 +1,6 @@
 // The lake, and what stands on the island. None of it is drawn as a reed, since reeds are people.
 import browser
-import ./geometry { Extent, Point, scatter, xy }
+import ./geometry { Area, Extent, Point, scatter, xy }
 import ./hull { Hull, waterline }
 import ./inks
 import ./pen { Pen, disc, line, shape }
@@ -65,8 +65,9 @@ fn paint_sunbeams(pen: Pen, stage: Extent, seconds: F64) {
   }
 }
 
-// This goes over the island, so that its lower layers look to be under water.
-pub fn paint_surface(pen: Pen, stage: Extent, seconds: F64) {
+// This goes over the island, so that its lower layers look to be under water. The waterline
+// breaks off around any of the `labels` that it would strike through.
+pub fn paint_surface(pen: Pen, stage: Extent, seconds: F64, labels: [Area]) {
   surface = waterline(stage)
   wash(pen, stage, surface, stage.height, ["rgb(20 110 125 / 0.22)", "rgb(10 34 44 / 0)"])
   ripple = List.filled_by(161, i => {
@@ -74,7 +75,12 @@ pub fn paint_surface(pen: Pen, stage: Extent, seconds: F64) {
     xy(x, surface + 0.8 * (x / 27.0 - seconds * 1.3).sin() + 0.5 * (x / 11.0 + seconds).sin())
   })
 
-  line(pen, ripple, "rgb(255 240 210 / 0.75)", width: 1.5)
+  struck = labels.filter(label => label.top < surface < label.bottom)
+  from = struck.min_by(label => label.left)?.left else F64.infinity()
+  to = struck.max_by(label => label.right)?.right else F64.infinity()
+  for part in [ripple.filter(it => it.x < from - 3.0), ripple.filter(it => it.x > to)] {
+    line(pen, part, "rgb(255 240 210 / 0.75)", width: 1.5)
+  }
 }
 
 // The clubhouse stands for as long as there's anyone to hold it up.

@@ -54,6 +54,17 @@ pub const maybe_outnumbered = """
   Di,2005-06-01,2007-01-01
   """
 
+// Bo joins on the last day of a decade, Cy on the first of the next, and Flo on its last.
+pub const three_decades = """
+  Ann,1978-01-01,1998-01-01
+  Bo,1979-12-31,1981-12-31
+  Cy,1980-01-01,1983-01-01
+  Di,1984-01-01,1992-01-01
+  Ed,1984-06-01,1984-12-01
+  Flo,1989-12-31,2001-12-31
+  Gus,2000-01-01,
+  """
+
 pub fn old_club(lines: Str) -> Club { Club { roll: roll_from(lines) } }
 
 // The frames are few, since each one is painted in software.

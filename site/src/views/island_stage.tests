@@ -5,8 +5,8 @@ import ../rules/club { Club }
 import ../rules/days { Day, day_of }
 import ../rules/history { History }
 import ../rules/person { Spell }
-import ./fixtures { choir, open_choir, open_club }
-import ./paints { Paint, paint_of, stacked_reeds }
+import ./fixtures { choir, old_club, open_choir, open_club, three_decades }
+import ./paints { Paint, paint_of, stacked_reeds, waterline_marks }
 
 with test_tabs
 
@@ -98,6 +98,16 @@ test "as many reeds are painted as there are founders and others" {
     painted = stacked_reeds(size_of_stage(tab), at => tab.color_at(css("#island"), at.x, at.y))
     expect painted == (founders, others)
   }
+}
+
+test "the waterline doesn't cross the four digits of a label" {
+  set_time_limit(3m)
+  tab = open_club(old_club(three_decades))
+  tab.resize(each(1280, 360), 800, pixel_ratio: 2.0)
+  wait(1500ms)
+  expect tab.name_of(css("#island")) == "An island of 1 reed in 1 layer, with 0 drifting away"
+  marks = waterline_marks(size_of_stage(tab), 3, at => tab.color_at(css("#island"), at.x, at.y))
+  expect marks == (4, 1)
 }
 
 // This only says where to look. `most` is the largest that the club has been.

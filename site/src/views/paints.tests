@@ -1,6 +1,7 @@
 // Reads a picture of the island back from its pixels, whether it's on the page or in a file.
 import test_tabs { TestColor }
 import ../picture/geometry { Extent, Point, xy }
+import ../picture/hull { Hull, waterline }
 
 // The founders are orange, and the others are anything from straw to green.
 pub type Paint = founder | other | scenery
@@ -35,4 +36,20 @@ fn keel_in(column: [Paint]) -> Size {
 
 fn reeds_in(column: [Paint], paint: Paint) -> Int {
   (F64(column.count(it => it == paint)) / row_height).round().to_int_clamped()
+}
+
+// Counts the separate pale marks along the waterline, first across the label of a lone reed and
+// then on the open water beside it. A line is one mark, and joins up any digits that it crosses.
+// `most` is the largest that the club has been.
+pub fn waterline_marks(size: Extent, most: Size, color_at: fn(Point) -> TestColor) -> (Int, Int) {
+  label_end = Hull(size, 1, most).at(-1.0, 0.5).x - 26.0
+  is_pale = List.filled_by(62, i => {
+    [-1.5, -0.5, 0.5, 1.5].any(dy => color_at(xy(label_end - F64(i), waterline(size) + dy)).r > 110)
+  })
+
+  (runs_in(is_pale[..31]), runs_in(is_pale[47..]))
+}
+
+fn runs_in(row: [Bool]) -> Int {
+  List.filled_by(row.size, i => row[i] and (i == 0 or not row[i - 1])).count(it => it)
 }
