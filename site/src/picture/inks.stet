@@ -17,14 +17,19 @@ pub fn Dye.color(self, lighter: F64 = 0.0, opacity: F64 = 1.0) -> Text {
 }
 
 // A layer is laid green, and as of `day` it has dried toward straw and then brown. Every other year
-// is darker, so that neighbors can be told apart. The founders are always orange.
+// or decade is darker, so that neighbors can be told apart. The founders are always orange.
 pub fn dye_of(intake: Intake, day: Day) -> Dye {
-  :year(year) = intake else return Dye { hue: 20.0, saturation: 100.0, lightness: 66.0 }
-  age = max(F64(Int(day) - day_of(year)) / days_per_year, 0.0)
+  (laid, place) = match intake {
+    :founders => return Dye { hue: 20.0, saturation: 100.0, lightness: 66.0 }
+    :year(year) => (day_of(year), year)
+    :decade(first) => (day_of(first + 5), first / 10)
+  }
+
+  age = max(F64(Int(day) - laid) / days_per_year, 0.0)
   (green, bright) = ((-age / 5.0).exp(), (-age / 25.0).exp())
   Dye {
     hue: mix(34.0, 104.0, green),
     saturation: mix(30.0, 68.0, bright) - 22.0 * green,
-    lightness: mix(44.0, 62.0, bright) + (if year % 2 == 0 { 5.0 } else { -7.0 }),
+    lightness: mix(44.0, 62.0, bright) + (if place % 2 == 0 { 5.0 } else { -7.0 }),
   }
 }

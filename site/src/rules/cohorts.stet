@@ -1,7 +1,7 @@
 // Each layer's staying curve, as it's known today.
 import ./curve { Curve, curve_of }
 import ./days { Day }
-import ./history { History, Intake }
+import ./history { Grouping, History, Intake }
 import ./stays { people_of, stay_of, stays_of }
 
 // How long a group stayed. Those with an unknown leaving are `left_out` of its curve, though they
@@ -58,11 +58,11 @@ pub fn Staying.half_gone(self) -> HalfGone {
 }
 
 // Returns the layers from the oldest up.
-pub fn cohorts_of(history: History) -> List<Cohort> {
+pub fn cohorts_of(history: History, grouping: Grouping = :by_year) -> List<Cohort> {
   // Everyone who has joined has a layer, and no layer comes twice.
   claim every person in history.people {
     person.first_joined() > history.today
-      or result.any(cohort => cohort.intake == history.intake_of(person))
+      or result.any(cohort => cohort.intake == history.intake_of(person, grouping: grouping))
   }
 
   claim every later in 0..result.size {
@@ -78,17 +78,18 @@ pub fn cohorts_of(history: History) -> List<Cohort> {
   var cohorts = List<Cohort>(), seen = Set<Intake>()
   for at, person in history.people {
     invariant every known in seen {
-      history.people[..at].any(it => history.intake_of(it) == known)
+      history.people[..at].any(it => history.intake_of(it, grouping: grouping) == known)
     }
 
     invariant every cohort in cohorts {
       seen.has(cohort.intake)
         and history.people[..at].any(
-          it => history.intake_of(it) == cohort.intake and it.first_joined() == cohort.began
+          it => history.intake_of(it, grouping: grouping) == cohort.intake
+            and it.first_joined() == cohort.began
         )
     }
 
-    intake = history.intake_of(person)
+    intake = history.intake_of(person, grouping: grouping)
     if seen.add(intake) and person.first_joined() <= history.today {
       began = person.first_joined()
       cohorts.push(Cohort { intake, began, staying: staying_of(history, intake) })
@@ -99,8 +100,8 @@ pub fn cohorts_of(history: History) -> List<Cohort> {
 }
 
 spec fn begins_on(history: History, intake: Intake, day: Day) -> Bool {
-  history.people.any(person => history.intake_of(person) == intake and person.first_joined() == day)
+  history.people.any(person => history.is_in(person, intake) and person.first_joined() == day)
     and history.people.all(
-      person => history.intake_of(person) != intake or day <= person.first_joined()
+      person => not history.is_in(person, intake) or day <= person.first_joined()
     )
 }

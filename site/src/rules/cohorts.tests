@@ -1,5 +1,7 @@
 import ./days { day_of }
 import ./helpers { Entry, Season, roll_from, roll_of, season_days }
+import ./person { Spell }
+import ./roll { Roll }
 
 fn curve_in(cohort: Cohort) -> Curve { cohort.staying.curve else panic("nobody is left out") }
 
@@ -29,4 +31,61 @@ test "whether a layer is half gone goes by all of its people, and when, by its c
   )
   history = History(roll_from("Al,2000-07-01,2003-07-02\n{others}"), none, day_of(2027, 3, 1))
   expect staying_of(history, :founders).half_gone() == half_gone
+}
+
+// A season is a year and a half here, so that the entries run from 1978 into four decades.
+fn long_history(entries: [Entry], founders_by: Season?, now: Season) -> History {
+  var members = Roll()
+  for entry in entries {
+    (joined, left) = (entry.spell().joined, entry.spell().left)
+    spell = Spell { joined: stretched(joined), left: left.map(day => stretched(day)) }
+    members.add(entry.name(), spell) catch _ { continue }
+  }
+
+  History(members, founders_by.map(it => stretched(it * season_days)), stretched(now * season_days))
+}
+
+fn stretched(day: Int) -> Day { day_of(1978) + day * 6 }
+
+// This goes by the labels, in which a year and its decade have the same first three digits.
+test "a decade is its years put together" (
+  entries: List<Entry>,
+  founders_by: Season?,
+  now: Season,
+) {
+  history = long_history(entries, founders_by, now)
+  years = cohorts_of(history)
+  var expected = Map<Text, List<Cohort>>()
+  for year in years {
+    label = year.intake.label()
+    expected.get_or_insert(if label == "Founders" { label } else { "{label[..3]}0s" }, [])
+      .push(year)
+  }
+
+  decades = cohorts_of(history, grouping: :by_decade)
+  expect decades.map(it => it.intake.label()) == expected.keys()
+  expect decades.first() == years.first()
+  expect decades.sum(it => it.staying.joined) == staying_of(history, none).joined
+  for i, parts in expected.values() {
+    expect decades[i].began == parts[0].began
+    expect decades[i].staying == Staying {
+      joined: parts.sum(it => it.staying.joined),
+      here: parts.sum(it => it.staying.here),
+      left_out: 0,
+      curve: curve_of(parts.flat_map(it => curve_in(it).stays)),
+    }
+  }
+}
+
+test "a decade goes by the first joining's counted day" {
+  (lines, label) = each(
+    ("Bo,1979-12-31,", "1970s"),
+    ("Bo,1980-01-01,", "1980s"),
+    ("Bo,Dec 1989,", "1980s"),
+    ("Bo,1990,", "1990s"),
+    ("Bo,1999,2001\nBo,2010,", "1990s"),
+  )
+  history = History(roll_from("Al,1970-01-01,\n{lines}"), none, day_of(2027, 3, 1))
+  expect cohorts_of(history, grouping: :by_decade).map(it => it.intake.label())
+    == ["Founders", label]
 }

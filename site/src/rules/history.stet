@@ -3,13 +3,20 @@ import ./days { Day, year_of }
 import ./person { Person }
 import ./roll { Roll, in_order_of_joining }
 
-// The founders are a layer of their own, under any others who joined in the same year.
-pub type Intake = founders | year(Int)
+// A decade is known by its first year.
+pub type Decade = Int where it % 10 == 0
+
+// The founders are a layer of their own, under any others who joined in the same year or decade.
+pub type Intake = founders | year(Int) | decade(Decade)
+
+// The island is always laid by year, but its staying curves can be compared by either.
+pub type Grouping = by_year | by_decade
 
 pub fn Intake.label(self) -> Text {
   match self {
     :founders => "Founders"
     :year(year) => "{year}"
+    :decade(first) => "{first}s"
   }
 }
 
@@ -51,6 +58,19 @@ pub fn History.first_day(self) -> Day {
 pub fn History.is_founder(self, person: Person) -> Bool { person.first_joined() <= @founders_by }
 
 // Only a first joining counts, so someone who rejoins goes back to their old layer.
-pub fn History.intake_of(self, person: Person) -> Intake {
-  if @is_founder(person) { :founders } else { :year(year_of(person.first_joined())) }
+pub fn History.intake_of(self, person: Person, grouping: Grouping = :by_year) -> Intake {
+  if @is_founder(person) { :founders } else { grouping.intake_on(person.first_joined()) }
+}
+
+pub fn History.is_in(self, person: Person, intake: Intake) -> Bool {
+  @intake_of(person, grouping: if intake is :decade(_) { :by_decade } else { :by_year }) == intake
+}
+
+// Returns the intake of anyone but a founder who first joined on `day`.
+pub fn Grouping.intake_on(self, day: Day) -> Intake {
+  year = year_of(day)
+  match self {
+    :by_year => :year(year)
+    :by_decade => :decade(year.floor_div(10) * 10)
+  }
 }

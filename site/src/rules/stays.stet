@@ -37,7 +37,7 @@ proof fn spells_add_up(person: Person, day: Day) {
 // Returns those of an intake who have joined by today, or with no intake, all who have.
 pub fn people_of(history: History, intake: Intake?) -> List<Person> {
   claim every person: Person {
-    spec belongs = if intake is some(wanted) { history.intake_of(person) == wanted } else { true }
+    spec belongs = if intake is some(wanted) { history.is_in(person, wanted) } else { true }
     result.count_of(person)
       == if belongs and person.first_joined() <= history.today {
         history.people.count_of(person)
@@ -48,7 +48,7 @@ pub fn people_of(history: History, intake: Intake?) -> List<Person> {
 
   history.people.filter(person => {
     person.first_joined() <= history.today
-      and (intake is none or intake == history.intake_of(person))
+      and if intake is some(wanted) { history.is_in(person, wanted) } else { true }
   })
 }
 
