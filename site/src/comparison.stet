@@ -2,8 +2,8 @@
 import ./frames
 import ./picture/geometry { mix }
 import ./records
-import ./rules/cohorts { Staying, cohorts_of, staying_of }
-import ./rules/history { Intake }
+import ./rules/cohorts { Cohort, Staying, cohorts_of, staying_of }
+import ./rules/history { Grouping, Intake }
 
 const seconds_per_stop = 1.3
 const everyone_label = "Everyone"
@@ -19,10 +19,11 @@ pub table Arrangement | stop: F64 | label: Str {
 
 // How far the layers have moved, on the scale of the arrangements' stops.
 pub var progress = 0.0
+pub var grouping = Grouping.by_year
 var picked: List<Text> = [Intake.founders.label(), everyone_label]
 var wanted_years = 5
 
-pub live layers = cohorts_of(records.history)
+pub live layers = cohorts_of(records.history, grouping: @grouping)
 pub live arrangement = Arrangement.all[@progress.round().to_int_clamped(0, 2)]
 
 live everyone = staying_of(records.history, none)
@@ -32,14 +33,20 @@ pub live groups = @picked.map(label => group_called(label))
 pub live most_years = max((Int(records.today) - records.history.first_day()) / 366, 1)
 pub live years = min(@wanted_years, @most_years)
 
+fn layer_called(label: Str) -> Cohort? { @layers.first_where(it => it.intake.label() == label) }
+
 // A layer that was picked may since have been edited away, and then everyone stands in for it.
 fn group_called(label: Str) -> Group {
-  layer = @layers.first_where(it => it.intake.label() == label)
-    else return Group { label: everyone_label, staying: @everyone }
+  layer = layer_called(label) else return Group { label: everyone_label, staying: @everyone }
   Group { label, staying: layer.staying }
 }
 
 pub fn pick(side: Size, label: Str) { @picked[side] = label }
+
+pub fn regroup(chosen: Grouping) {
+  @picked = @picked.map(label => layer_called(label)?.regrouped(chosen).label() else everyone_label)
+  @grouping = chosen
+}
 
 pub fn read_at(anniversary: Int) { @wanted_years = anniversary }
 

@@ -11,6 +11,11 @@ pub data Staying { joined: Size, here: Size, left_out: Size, curve: Curve? }
 // `began` is the day that the first of them joined.
 pub data Cohort { intake: Intake, began: Day, staying: Staying }
 
+// It follows its first joiner, so a year becomes its decade, and a decade its earliest year.
+pub fn Cohort.regrouped(self, grouping: Grouping) -> Intake {
+  if @intake == :founders { :founders } else { grouping.intake_on(@began) }
+}
+
 // Returns the figures of one intake, or with no intake, of everyone.
 pub fn staying_of(history: History, intake: Intake?) -> Staying {
   spec everyone = people_of(history, intake)

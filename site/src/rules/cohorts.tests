@@ -68,6 +68,8 @@ test "a decade is its years put together" (
   expect decades.sum(it => it.staying.joined) == staying_of(history, none).joined
   for i, parts in expected.values() {
     expect decades[i].began == parts[0].began
+    expect decades[i].regrouped(:by_year) == parts[0].intake
+    expect parts.all(year => year.regrouped(:by_decade) == decades[i].intake)
     expect decades[i].staying == Staying {
       joined: parts.sum(it => it.staying.joined),
       here: parts.sum(it => it.staying.here),

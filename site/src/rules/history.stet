@@ -10,7 +10,10 @@ pub type Decade = Int where it % 10 == 0
 pub type Intake = founders | year(Int) | decade(Decade)
 
 // The island is always laid by year, but its staying curves can be compared by either.
-pub type Grouping = by_year | by_decade
+pub table Grouping | label: Str {
+  by_year | "By year"
+  by_decade | "By decade"
+}
 
 pub fn Intake.label(self) -> Text {
   match self {

@@ -1,3 +1,4 @@
+header { justify-content: space-between; }
 .comparing { display: grid; grid-template-columns: minmax(0, 1fr) 17rem; gap: 1.5rem 2rem; }
 
 @media (max-width: 900px) {

@@ -1,11 +1,24 @@
 import ../comparison
+import ../rules/history { Grouping }
 import ./comparison_panel { ComparisonPanel }
 import ./staying_table { StayingTable }
 import ./strata_chart { StrataChart }
 
 pub view StayingChapter() {
   <section class="sheet">
-    <h2>"How long each intake stayed"</h2>
+    <header class="row">
+      <h2>"How long each intake stayed"</h2>
+      <div class="segmented" role="group" aria-label="Group the intakes">
+        for choice in Grouping.all {
+          <button
+            aria-pressed={choice == comparison.grouping}
+            on.click={comparison.regroup(choice)}
+          >
+            {choice.label}
+          </button>
+        }
+      </div>
+    </header>
     <div class="comparing">
       <StrataChart/>
       <ComparisonPanel/>

@@ -2,8 +2,10 @@ import test_tabs { BrowserTab, css, wait }
 import ../rules/club { Club }
 import ../rules/days { day_of }
 import ../rules/person { Spell }
+import ../rules/sample { sample_club }
 import ./fixtures {
-  choir, maybe_outnumbered, old_club, open_club, table_rows, unknown_leavings, years_and_months,
+  choir, maybe_outnumbered, old_club, open_club, table_rows, three_decades, unknown_leavings,
+  years_and_months,
 }
 
 with test_tabs
@@ -238,4 +240,190 @@ test "a compared curve keeps its buds when the layers are overlaid" {
   (early, late) = (6.0 / 7.0, 3.0 / 14.0)
   expect has_bud(tab, 2.83, early) and has_bud(tab, 4.41, early) and has_bud(tab, 15.67, late)
   expect buds_along(tab, 2.6, 4.9, early) == 2 and buds_along(tab, 9.2, 17.2, late) == 1
+}
+
+fn layer_names(tab: BrowserTab) -> List<Text> { tab.texts(css("tbody strong")) }
+
+fn compared(tab: BrowserTab) -> List<Text> { [tab.value("Compare"), tab.value("With")] }
+
+test "by decade, the table and both lists have the founders and each decade that anyone joined in" {
+  tab = open_staying(shown: old_club(three_decades))
+  expect layer_names(tab) == ["Founders", "1979", "1980", "1984", "1989", "2000"]
+  (founders, cards) = (table_rows(tab)[0], tab.texts(css(".group p")))
+  expect cards[2..] == ["57% stay over 5 years.", "7 joined, 6 left, 1 still here."]
+  tab.click("By decade")
+  expect table_rows(tab) == [
+    founders,
+    "1970s 1 0 100% All left All left 2.0 years 2.0 years",
+    "1980s 4 0 75% 50% 25% 3.0 years 12.0 years",
+    "2000s 1 1 100% 100% 100% Not yet 27.2 years",
+  ]
+  expect compared(tab) == ["Founders", "Everyone"] and tab.texts(css(".group p")) == cards
+  for side in 0..2 {
+    expect tab.texts(css(".side-{side} option"))
+      == ["Everyone", "Founders", "1970s", "1980s", "2000s"]
+  }
+}
+
+test "a compared year becomes its decade, and a decade its earliest year" {
+  tab = open_staying(shown: old_club(three_decades))
+  tab.type("Compare", "1984")
+  tab.click("By year")
+  expect compared(tab) == ["1984", "Everyone"]
+  tab.click("Overlay the curves")
+  wait(3s)
+  tab.click("By decade")
+  expect compared(tab) == ["1980s", "Everyone"]
+  expect tab.texts(css(`.sheet [aria-pressed="true"]`)) == ["By decade", "Overlay the curves"]
+  expect tab.texts(css(".side-0 p"))
+    == ["50% stay over 5 years.", "4 joined, 4 left, 0 still here."]
+  tab.type("With", "1970s")
+  tab.type(css("#years"), "10")
+  tab.click("By year")
+  expect compared(tab) == ["1980", "1979"] and tab.value(css("#years")) == "10"
+}
+
+test "everyone goes on standing in for an erased year, though its decade has others" {
+  tab = open_staying(shown: old_club(three_decades))
+  tab.type("Compare", "1989")
+  tab.click("Members")
+  tab.click("Edit Flo")
+  tab.click("Erase")
+  tab.click("How long they stayed")
+  tab.click("By decade")
+  expect compared(tab) == ["Everyone", "Everyone"]
+}
+
+// Clicks up the chart, and returns the layers that are compared in turn.
+fn rows_from_bottom(tab: BrowserTab) -> List<Text> {
+  wait(500ms)
+  var labels = List<Text>()
+  for i in 0..8 {
+    (x, y) = spot(tab, 8.0, (F64(i) + 0.5) / 8.0)
+    tab.finger_down(css("#strata"), x, y)
+    tab.finger_up()
+    if labels.last() != tab.value("Compare") { labels.push(tab.value("Compare")) }
+  }
+
+  labels
+}
+
+test "the chart has a row for each decade, which a click compares" {
+  set_time_limit(3m)
+  tab = open_staying(shown: old_club(three_decades))
+  tab.click("By decade")
+  tab.type("Slide the layers", each("0", "1"))
+  expect rows_from_bottom(tab) == ["Founders", "1970s", "1980s", "2000s"]
+}
+
+// This chart is 49.2 years wide. Only the 1980s have a curve at 25% after ten years.
+test "overlaid, a decade has its own curve, which a click compares" {
+  tab = open_staying(shown: old_club(three_decades))
+  tab.click("By decade")
+  tab.type("Slide the layers", "2")
+  wait(500ms)
+  scale = 17.0 / 49.16
+  (x, y) = spot(tab, 10.0 * scale, 0.25)
+  tab.finger_down(css("#strata"), x, y)
+  tab.finger_up()
+  wait(500ms)
+  expect tab.value("Compare") == "1980s"
+  expect is_painted(tab, 6.0 * scale, 0.5) and is_painted(tab, 10.0 * scale, 0.25)
+  expect not is_painted(tab, 13.0 * scale, 0.25)
+}
+
+test "the choice lasts until a reload, and is neither saved nor undone" {
+  tab = open_staying(shown: old_club(three_decades))
+  saved = tab.stored(:local, "club")
+  tab.click("By decade")
+  tab.click("Members")
+  expect tab.is_disabled("Undo") and tab.stored(:local, "club") == saved
+  tab.click("Name and founders")
+  tab.type(css("#founders-by"), "1980-01-01")
+  tab.click("Save")
+  tab.click("How long they stayed")
+  expect table_rows(tab) == [
+    "Founders 3 0 100% 33% 33% 3.0 years 20.0 years",
+    "1980s 3 0 67% 67% 33% 8.0 years 12.0 years",
+    "2000s 1 1 100% 100% 100% Not yet 27.2 years",
+  ]
+  tab.click("Members")
+  tab.click("Undo")
+  tab.click("How long they stayed")
+  expect layer_names(tab) == ["Founders", "1970s", "1980s", "2000s"]
+  tab.click("Members")
+  tab.click("Redo")
+  tab.reload()
+  tab.click("How long they stayed")
+  expect layer_names(tab) == ["Founders", "1984", "1989", "2000"]
+}
+
+test "the island, the roll and the download are the same either way" {
+  tab = open_staying(shown: old_club(three_decades))
+  [by_year, by_decade] = ["By year", "By decade"].map(choice => {
+    tab.click("How long they stayed")
+    tab.click(choice)
+    tab.click("Island")
+    island = tab.screen()
+    tab.click("Members")
+    tab.click("Download")
+    (island, table_rows(tab), tab.downloads().last()?.text())
+  }) else panic("there are two choices")
+
+  expect by_year == by_decade and tab.downloads().size == 2
+}
+
+// The 2020s start 10 years in. Di has stayed for 1.16 years, and Cy for 6.16.
+test "a decade that isn't over has a bud for each of its people who's still here" {
+  set_time_limit(3m)
+  lines = "Ann,2010-01-01,\nBo,2020-01-01,2022-01-01\nCy,2021-01-01,\nDi,2026-01-01,"
+  tab = open_staying(shown: old_club("{lines}\nEd,2020-06-01,2026-06-01"))
+  tab.click("By decade")
+  expect layer_names(tab) == ["Founders", "2020s"]
+  expect table_rows(tab)[1] == "2020s 4 2 100% 67% Too soon 6.0 years 6.2 years"
+  wait(500ms)
+  buds = [(1.0, 9.8, 12.0), (2.0 / 3.0, 12.0, 15.8), (1.0 / 3.0, 15.9, 17.2)].map(
+    ((share, from, to)) => buds_along(tab, from, to, (1.0 + share * 0.88) / 2.0)
+  )
+  expect buds == [1, 0, 1]
+  tab.click("Island")
+  expect tab.texts(css(".roll-call dt")) == ["2026", "2021", "Founders"]
+}
+
+test "a decade takes rough dates by their counted days, and leaves out unknown leavings" {
+  set_time_limit(3m)
+  lines = "Ann,1980,\nBo,Dec 1989,1995\nCy,1985,?\nDi,1990,deceased\nEd,1983,1986"
+  tab = open_staying(shown: old_club(lines))
+  tab.click("By decade")
+  expect table_rows(tab)[1..] == [
+    "1980s 3 0 1 100% 50% Not known 3.0 years 5.5 years",
+    "1990s 1 0 1 Not known Not known Not known Not known Not known",
+  ]
+  expect rows_from_bottom(tab) == ["Founders", "1980s"]
+  tab.click("Island")
+  tab.type("Find a member", "Di")
+  tab.press("enter")
+  expect tab.texts(css(".name-tag")) == ["Di from 1990 to an unknown day"]
+  tab.click("Members")
+  tab.click("Download")
+  expect table_rows(tab).has("Di 1990 1990 Unknown Not known")
+  expect tab.downloads()[0].text().contains("Di,1990,Unknown")
+}
+
+test "the decades show from a later page of the years" {
+  tab = open_staying(shown: sample_club())
+  tab.click("Next page")
+  tab.click("By decade")
+  expect layer_names(tab) == ["Founders", "1970s", "1980s", "1990s", "2000s", "2010s", "2020s"]
+}
+
+test "the choice fits a phone" {
+  tab = open_staying(shown: old_club(three_decades))
+  tab.resize(320, 740)
+  for choice in ["By decade", "By year"] {
+    tab.click(choice)
+    box = tab.bounding_box(choice)
+    expect box.x >= 0.0 and box.x + box.width <= 320.0
+    expect not tab.overflows_horizontally(css("html"))
+  }
 }
