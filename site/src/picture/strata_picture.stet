@@ -1,6 +1,7 @@
 // Paints the layers as staying curves.
 import browser
 import ../rules/days { Day }
+import ../rules/history { Grouping }
 import ./axis { Tick }
 import ./geometry { mix, xy }
 import ./inks { dye_of }
@@ -10,12 +11,17 @@ import ./strata { Chart, Stratum, Trace }
 const grid = "rgb(169 195 198 / 0.14)"
 const label_gap = 14.0
 
-pub fn paint_strata(pen: Pen, chart: Chart, layers: [Stratum], today: Day) {
+table calendar_title(grouping: Grouping) -> Str {
+  :by_year => "The year that each layer was laid"
+  :by_decade => "When each decade's first member joined"
+}
+
+pub fn paint_strata(pen: Pen, chart: Chart, layers: [Stratum], grouping: Grouping, today: Day) {
   // Each shoot of every layer gets a bud, and there are no others.
   claim disc.calls.size == layers.sum(layer => layer.trace.shoots.size)
 
   pen.global_alpha = max(1.0 - 2.0 * chart.slide, 0.0)
-  paint_time(pen, chart, chart.time.calendar_ticks(), "The year that each layer was laid")
+  paint_time(pen, chart, chart.time.calendar_ticks(), calendar_title(grouping))
   pen.global_alpha = max(2.0 * chart.slide - 1.0, 0.0)
   paint_time(pen, chart, chart.time.anniversary_ticks(), "Years as a member")
   pen.global_alpha = chart.overlay

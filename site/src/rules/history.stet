@@ -10,9 +10,9 @@ pub type Decade = Int where it % 10 == 0
 pub type Intake = founders | year(Int) | decade(Decade)
 
 // The island is always laid by year, but its staying curves can be compared by either.
-pub table Grouping | label: Str {
-  by_year | "By year"
-  by_decade | "By decade"
+pub table Grouping | label: Str | noun: Str {
+  by_year | "By year" | "layer"
+  by_decade | "By decade" | "decade"
 }
 
 pub fn Intake.label(self) -> Text {

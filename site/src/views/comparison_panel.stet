@@ -20,7 +20,7 @@ pub view ComparisonPanel() {
         />
       </label>
     }
-    <p class="muted">"Click a layer in the picture to compare it."</p>
+    <p class="muted">"Click a {comparison.grouping.noun} in the picture to compare it."</p>
   </div>
 }
 

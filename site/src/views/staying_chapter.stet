@@ -25,12 +25,12 @@ pub view StayingChapter() {
     </div>
   </section>
   <section class="sheet">
-    <h2>"Every layer"</h2>
+    <h2>"Every {comparison.grouping.noun}"</h2>
     <p class="muted prose">
       "The shares are Kaplan–Meier estimates. Someone who's still here counts for as long as they've "
       "stayed so far, and never as a departure. Someone who rejoined counts once, with their spells "
-      "added up. In a small layer, one person makes a large difference."
+      "added up. In a small {comparison.grouping.noun}, one person makes a large difference."
     </p>
-    <StayingTable cohorts={comparison.layers}/>
+    <StayingTable cohorts={comparison.layers} noun={comparison.grouping.noun}/>
   </section>
 }

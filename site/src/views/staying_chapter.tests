@@ -410,6 +410,28 @@ test "a decade takes rough dates by their counted days, and leaves out unknown l
   expect tab.downloads()[0].text().contains("Di,1990,Unknown")
 }
 
+test "the captions suit the choice" {
+  (choice, noun, as_laid, aligned) = each(
+    ("By year", "layer", "Each layer starts in its own year.", "A short layer"),
+    (
+      "By decade",
+      "decade",
+      "Each decade starts when its first member joined.",
+      "A decade with a short row",
+    ),
+  )
+  tab = open_staying(shown: old_club(unknown_leavings))
+  tab.click(choice)
+  expect tab.has_text(css("figcaption"), as_laid)
+  tab.type("Slide the layers", "1")
+  expect tab.has_text(css("figcaption"), aligned)
+  expect tab.is_visible("Click a {noun} in the picture to compare it.")
+  expect tab.texts(css("h2")) == ["How long each intake stayed", "Every {noun}"]
+  expect tab.has_text(css(".alert"), "That can skew their {noun}'s figures")
+  expect tab.screen().contains("In a small {noun}, one person")
+  expect tab.name_of(css("#strata")).starts_with("The {noun}s' staying curves")
+}
+
 test "the decades show from a later page of the years" {
   tab = open_staying(shown: sample_club())
   tab.click("Next page")

@@ -46,7 +46,7 @@ fn LayerRow.share_text(self, share: Int?) -> Text {
 
 fn span_text(length: Int?) -> Text { length.map(days => words.span(days)) else "Not known" }
 
-pub view StayingTable(cohorts: [Cohort]) {
+pub view StayingTable(cohorts: [Cohort], noun: Str) {
   live rows = List.filled_by(cohorts.size, i => row_of(i, cohorts[i]))
   live leaves_some_out = cohorts.any(cohort => cohort.staying.left_out > 0)
   live columns = [
@@ -64,11 +64,11 @@ pub view StayingTable(cohorts: [Cohort]) {
 
   if @leaves_some_out {
     <p class="alert warning prose">
-      "Anyone who left on an unknown day is left out of the curves. That can skew their layer's "
+      "Anyone who left on an unknown day is left out of the curves. That can skew their {noun}'s "
       "figures, since their stays may have been longer or shorter than the rest."
     </p>
   }
-  <data_table.Table table={@table} label="Every layer">
+  <data_table.Table table={@table} label="Every {noun}">
     view cell(row, field) {
       match field {
         "place" => <strong>{row.layer}</strong>

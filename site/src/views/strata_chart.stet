@@ -8,11 +8,16 @@ import ../picture/strata { Chart }
 import ../picture/strata_picture { paint_compared, paint_reading_line, paint_strata }
 import ../records
 import ../rules/days { days_in }
+import ../rules/history { Grouping }
 
-table caption(arrangement: Arrangement) -> Str {
-  :as_laid  => "Each layer starts in its own year. From there it shows lengths of stay, not dates."
-  :aligned  => "Now everyone starts together. A short layer may only be young."
-  :overlaid => "Each curve is the share who stay that long. It ends where its observations end."
+table caption(arrangement: Arrangement, grouping: Grouping) -> Str {
+  :as_laid | :by_year =>
+    "Each layer starts in its own year. From there it shows lengths of stay, not dates."
+  :as_laid | :by_decade =>
+    "Each decade starts when its first member joined. From there it shows lengths of stay, not dates."
+  :aligned | :by_year => "Now everyone starts together. A short layer may only be young."
+  :aligned | :by_decade => "Now everyone starts together. A decade with a short row may only be recent."
+  :overlaid | _ => "Each curve is the share who stay that long. It ends where its observations end."
 }
 
 pub view StrataChart() {
@@ -21,11 +26,11 @@ pub view StrataChart() {
   live layers = @chart.strata(comparison.layers)
 
   task paint {
-    restart on @chart, @layers, comparison.groups, comparison.years
+    restart on @chart, @layers, comparison.grouping, comparison.groups, comparison.years
 
     await next_draw()
     pen = fresh_pen(document.element("canvas#strata")) else return
-    paint_strata(pen, @chart, @layers, records.today)
+    paint_strata(pen, @chart, @layers, comparison.grouping, records.today)
     for side, group in reverse comparison.groups { paint_group(pen, group, inks.sides[side]) }
 
     paint_reading_line(pen, @chart, days_in(comparison.years))
@@ -71,10 +76,12 @@ pub view StrataChart() {
     <canvas
       id="strata"
       role="img"
-      aria-label="The layers' staying curves, whose figures are in the table below"
+      aria-label="The {comparison.grouping.noun}s' staying curves, whose figures are in the table below"
       on.mount={ResizeObserver(_ => @size = extent_of(element)).observe(element)}
       on.click={compare_layer_at(event.x, event.y)}
     ></canvas>
-    <figcaption>"{caption(comparison.arrangement)} A bud is someone who's still here."</figcaption>
+    <figcaption>
+      "{caption(comparison.arrangement, comparison.grouping)} A bud is someone who's still here."
+    </figcaption>
   </figure>
 }
