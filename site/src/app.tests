@@ -178,6 +178,9 @@ test "a club of five thousand over a century" {
   expect tab.name_of(css("#island")).starts_with("An island of 1,000 reeds in 97 layers")
   tab.click("How long they stayed")
   expect tab.is_visible("5000 joined, 4000 left, 1000 still here.")
+  tab.click("By decade")
+  expect tab.is_visible("5000 joined, 4000 left, 1000 still here.")
+  expect table_rows(tab).size == 12 and table_rows(tab)[2].starts_with("1930s 522 104 ")
 }
 
 test "random use breaks nothing" {

@@ -12,7 +12,7 @@ const grid = "rgb(169 195 198 / 0.14)"
 const label_gap = 14.0
 
 table calendar_title(grouping: Grouping) -> Str {
-  :by_year => "The year that each layer was laid"
+  :by_year   => "The year that each layer was laid"
   :by_decade => "When each decade's first member joined"
 }
 

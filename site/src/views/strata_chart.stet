@@ -10,14 +10,17 @@ import ../records
 import ../rules/days { days_in }
 import ../rules/history { Grouping }
 
-table caption(arrangement: Arrangement, grouping: Grouping) -> Str {
-  :as_laid | :by_year =>
+table caption(arrangement: Arrangement, grouping: Grouping) -> Text {
+  :as_laid  | :by_year   =>
     "Each layer starts in its own year. From there it shows lengths of stay, not dates."
-  :as_laid | :by_decade =>
-    "Each decade starts when its first member joined. From there it shows lengths of stay, not dates."
-  :aligned | :by_year => "Now everyone starts together. A short layer may only be young."
-  :aligned | :by_decade => "Now everyone starts together. A decade with a short row may only be recent."
-  :overlaid | _ => "Each curve is the share who stay that long. It ends where its observations end."
+  :as_laid  | :by_decade => {
+    "Each decade starts when its first member joined. "
+      + "From there it shows lengths of stay, not dates."
+  }
+  :aligned  | :by_year   => "Now everyone starts together. A short layer may only be young."
+  :aligned  | :by_decade =>
+    "Now everyone starts together. A decade with a short row may only be recent."
+  :overlaid | _          => "Each curve is the share who stay that long. It ends where its observations end."
 }
 
 pub view StrataChart() {
