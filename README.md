@@ -84,6 +84,7 @@ The proofs go from the dates that are entered to the calls that paint each reed 
 | Current members never count as departures | No member drifts away, and everyone who has lately left does. A curve counts each of its people once, as a departure just if they aren't a member today, and drops just where someone left. As many buds are sent to be painted on the layers as there are unfinished stays | That today is the date in the secretary's time zone, each bud's place and pixels, and the buds of a compared curve |
 | A staying curve ends where its observations end | A curve is as long as its longest stay, and gives a share up to there and none beyond. Its line's last point is at that length | The chart's scale, and the line's pixels |
 | Each layer's figures are its own | Each intake counts all who joined and who are still here. It has one curve, made of just those of its people who have no unknown leaving, and they're listed from the oldest. A stay is the number of days spent as a member. Each drop is the Kaplan–Meier step, rounded down to a billionth. The share at a length is what the latest drop left, and is 100% just until someone leaves. "Half gone" is "Not yet" just while more than half of the layer's people are here. Otherwise it's the curve's first length with a half or less, and there always is one if nobody is left out | That those steps agree with a published example and with a second method, turning years into days, rounding to a whole percent, and the wording |
+| A decade is grouped like a year | The row above holds for decades too. A decade's people are just those, other than founders, who first joined in its ten years. Everyone who has joined is in exactly one row, no row is empty, and the founders' comes first. On switching, a year becomes a decade that has all of its people, and a decade becomes the first year in which any of its people joined | That a decade is its years put together, its label, that the chart, the lists and the table follow the choice, that nothing else changes with it, and that it's neither saved nor undone |
 | What's typed is what's recorded | An entry or a correction with a blank name, or with dates that are missing or invalid, is refused, and a refusal changes nothing. If all of the person's dates are full, the only other mistake is an overlap. A correction or an erasure is also refused if the person's record is no longer the one that was shown. An entry adds exactly the dates given. A correction replaces a person's dates with them, and keeps those of anyone they're merged with. Nobody else is changed, lost or added | That a person's rough dates are refused only if no real days fit them, the forms, which mistake is named, saving, Undo, and asking before a club is replaced |
 | An import loses no row | Each row but a heading or a blank is counted once, as added, repeated, about the club or reported. One that isn't blank, reported or listed as a heading is on the roll with its dates, unless it's about the club, and the roll that it's added to loses no spell. A row with a digit in a date column is never a heading | Splitting the text into rows, reading a date, what's blank, which other rows are headings, that a good row isn't reported, telling a repeat from a new row, and that nothing else is added |
 | An import never makes one person of two rows without saying so | If two rows have one name and different dates, and the roll didn't already have both, that person is named. Of those on the roll, just those are named who gain a spell and then have more than one | Showing the names, the count of repeated rows, and the notices in the form and the editor |
@@ -95,7 +96,7 @@ The proofs go from the dates that are entered to the calls that paint each reed 
 
 A saved club is checked at run time, as it's read. It's refused if someone is on it twice, has spells that overlap, or has a counted day outside its year or month. A club from the first two versions is filed afresh instead. That an earlier version's club keeps all its spells is only tested. An earlier release can't read a club that this one has saved.
 
-Page tests read back the figures, the tables and the pixels of each canvas for a small club that was worked out by hand. They count its painted reeds and buds, and look at every reed of a club on each side of the size where painting gets simpler. They also cover the forms, importing, Undo, two tabs at once, full storage, a phone's width and a club of 5,000. With 1,000 members on the island at once, it played at about 13 frames a second without a GPU.
+Page tests read back the figures, the tables and the pixels of each canvas for a small club that was worked out by hand. They count its painted reeds and buds, and look at every reed of a club on each side of the size where painting gets simpler. They also cover the forms, importing, Undo, two tabs at once, full storage, a phone's width and a club of 5,000. They check that the waterline breaks around a label, on the page and in the saved picture. A yellow button's contrast under the pointer is worked out from the style sheet, since a test can't read a button's pixels. With 1,000 members on the island at once, it played at about 13 frames a second without a GPU.
 
 ## The code
 

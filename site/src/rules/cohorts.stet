@@ -1,6 +1,6 @@
 // Each layer's staying curve, as it's known today.
 import ./curve { Curve, curve_of }
-import ./days { Day }
+import ./days { Day, year_of }
 import ./history { Grouping, History, Intake }
 import ./stays { people_of, stay_of, stays_of }
 
@@ -76,6 +76,26 @@ pub fn cohorts_of(history: History, grouping: Grouping = :by_year) -> List<Cohor
     }
   }
 
+  // Nobody is counted in two of them, and the founders come before any other.
+  claim every person in history.people {
+    every later in 0..result.size {
+      every earlier in 0..later {
+        not (history.is_in(person, result[earlier].intake)
+          and history.is_in(person, result[later].intake))
+      }
+    }
+  }
+
+  claim every i in 1..result.size { result[i].intake != :founders }
+
+  // The others are all years, or all decades, as was asked.
+  claim every cohort in result {
+    cohort.intake == :founders or (cohort.intake is :decade(_)) == (grouping == :by_decade)
+  }
+
+  // None is empty.
+  claim every cohort in result { cohort.began <= history.today and cohort.staying.joined > 0 }
+
   // Each has its own intake's figures, and begins when the first of them joined.
   claim every cohort in result { staying_of(history, cohort.intake) == cohort.staying }
   claim every cohort in result { begins_on(history, cohort.intake, cohort.began) }
@@ -102,6 +122,28 @@ pub fn cohorts_of(history: History, grouping: Grouping = :by_year) -> List<Cohor
   }
 
   cohorts
+}
+
+// Switching keeps a compared layer with its own people: all of a year's are in the decade that it
+// becomes, and none of a decade's joined before the year that it becomes. Either has a layer.
+pub proof fn switching_follows(history: History, cohort: Cohort, grouping: Grouping) {
+  require begins_on(history, cohort.intake, cohort.began) and cohort.began <= history.today
+
+  spec next = cohort.regrouped(grouping)
+  claim if cohorts_of(history, grouping: grouping) returns layers {
+    layers.any(it => it.intake == next)
+  }
+
+  claim every person in history.people {
+    if history.is_in(person, cohort.intake) {
+      match next {
+        :year(year) => year <= year_of(person.first_joined())
+        else => history.is_in(person, next)
+      }
+    }
+  }
+
+  claim history.people.any(it => history.is_in(it, cohort.intake) and history.is_in(it, next))
 }
 
 spec fn begins_on(history: History, intake: Intake, day: Day) -> Bool {

@@ -10,9 +10,9 @@ pub type Decade = Int where it % 10 == 0
 pub type Intake = founders | year(Int) | decade(Decade)
 
 // The island is always laid by year, but its staying curves can be compared by either.
-pub table Grouping | label: Str | noun: Str {
-  by_year | "By year" | "layer"
-  by_decade | "By decade" | "decade"
+pub table Grouping | label: Str  | noun: Str {
+  by_year          | "By year"   | "layer"
+  by_decade        | "By decade" | "decade"
 }
 
 pub fn Intake.label(self) -> Text {
@@ -66,6 +66,14 @@ pub fn History.intake_of(self, person: Person, grouping: Grouping = :by_year) ->
 }
 
 pub fn History.is_in(self, person: Person, intake: Intake) -> Bool {
+  // A decade takes in all who first joined in its ten years, but a founder is only ever a founder.
+  spec joined = year_of(person.first_joined())
+  claim result == match intake {
+    :founders => @is_founder(person)
+    :year(year) => not @is_founder(person) and joined == year
+    :decade(first) => not @is_founder(person) and first <= joined <= first + 9
+  }
+
   @intake_of(person, grouping: if intake is :decade(_) { :by_decade } else { :by_year }) == intake
 }
 
