@@ -47,7 +47,7 @@ The import, the form and the editor take dates as an old club's books have them.
 - **The headcount** begins with "About" on a day when anyone's membership is in doubt.
 - **A marked day** is given in full if the records fix it, taking the founders to have joined before anyone else. Otherwise it reads "In 1990", "Between 1985 and 1991", or "Not before 1985" if it may not have happened. The words under it state no guess, and its mark on the timeline is on the counted day.
 
-**A range is never too narrow, but can be too wide in two rare cases.** Someone who joined and left within one year or month, or who has a rough joining and an unknown leaving, isn't sure to have been there on any one day. Such people are weighed one at a time, so if it takes two of them together to make the minority certain, its range ends late or reads "Not before". And if one person has several spells that began in the same year, each is only weighed against one other at a time, which can widen a range or add an "About".
+**A range is never too narrow if the founders did join first, but can be too wide in two rare cases.** Someone who joined and left within one year or month, or who has a rough joining and an unknown leaving, isn't sure to have been there on any one day. Such people are weighed one at a time, so if it takes two of them together to make the minority certain, its range ends late or reads "Not before". And if one person has several spells that began in the same year, each is only weighed against one other at a time, which can widen a range or add an "About".
 
 The owner has confirmed these choices:
 
@@ -75,23 +75,30 @@ These are our own choices:
 
 ## The rules, and how they're checked
 
-The proofs go from the dates that are entered to the calls that paint each reed and bud. They stop there: no proof covers the pixels, the words, or which values a view passes to the rules. The claims about painting rely on Stet's experimental model of a page, and no claim says that a call can't panic.
+Here, a spell is one unbroken time as a member, and a bud is the chart's mark for someone who's still here. These limits apply to every rule below:
+
+- **The proofs begin once the text has been read.** Which date was meant, including whether its day or its month comes first, is only tested. So is which spellings count as one name.
+- **They end at the calls that paint each reed and bud.** No proof covers the pixels, the words, or that the page hands the right values to the rules. The proofs about painting rely on Stet's experimental model of a page.
+- **A rough date stands for the day that it counts as.** Only the rule about a marked day's range speaks of what really happened.
+- **Nothing proves that the page can't stop with an error.**
+
+REVIEWS.md lists bugs that were found in the parts that are only tested.
 
 | Rule | Proved | Only tested |
 |-|-|-|
 | The reeds on any date equal the members on that date | The island has exactly one reed for each member, in that member's own layer, and none for anyone else, even in mid-movement. Each reed is sent to be painted exactly once, however many there are | That a spell has its first day and not its last, which layer a joining date means, the order of the island's layers, and each reed's place and pixels |
-| Someone who rejoins is never doubled | The roll has one record for each name, a person's spells never overlap, and nobody has two reeds, whether on the island or adrift. Someone who rejoins keeps their earlier spells | Which spellings count as one name |
+| Someone who rejoins is never doubled | The roll has one record for each name, a person's spells never overlap, and nobody has two reeds, whether on the island or adrift. Someone who rejoins keeps their earlier spells | That two records of one name, saved by an earlier version, become one |
 | Current members never count as departures | No member drifts away, and everyone who has lately left does. A curve counts each of its people once, as a departure just if they aren't a member today, and drops just where someone left. As many buds are sent to be painted on the layers as there are unfinished stays | That today is the date in the secretary's time zone, each bud's place and pixels, and the buds of a compared curve |
-| A staying curve ends where its observations end | A curve is as long as its longest stay, and gives a share up to there and none beyond. Its line's last point is at that length | The chart's scale, and the line's pixels |
-| Each layer's figures are its own | Each intake counts all who joined and who are still here. It has one curve, made of just those of its people who have no unknown leaving, and they're listed from the oldest. A stay is the number of days spent as a member. Each drop is the Kaplan–Meier step, rounded down to a billionth. The share at a length is what the latest drop left, and is 100% just until someone leaves. "Half gone" is "Not yet" just while more than half of the layer's people are here. Otherwise it's the curve's first length with a half or less, and there always is one if nobody is left out | That those steps agree with a published example and with a second method, turning years into days, rounding to a whole percent, and the wording |
+| A staying curve ends where its observations end | A curve is as long as its longest stay, and gives a share up to there and none beyond. The line that's worked out for it ends at that length | That the chart paints that line, and its scale |
+| Each layer's figures are its own | The layers are listed from the oldest. Each counts how many joined and how many are still here. Its curve is made of all its people but those with an unknown leaving. A stay is the number of days spent as a member. Each drop is the Kaplan–Meier step, rounded down to a billionth. The share at a length is what the latest drop left, and is 100% just until someone leaves. "Half gone" is "Not yet" just while more than half of the layer's people are here. Otherwise it's the curve's first length with a half or less, and there always is one if nobody is left out | That those steps agree with a published example and with a second method, turning years into days, rounding to a whole percent, and the wording |
 | A decade is grouped like a year | The row above holds for decades too. A decade's people are just those, other than founders, who first joined in its ten years. Everyone who has joined is in exactly one row, no row is empty, and the founders' comes first. On switching, a year becomes a decade that has all of its people, and a decade becomes the first year in which any of its people joined | That a decade is its years put together, its label, that the chart, the lists and the table follow the choice, that nothing else changes with it, and that it's neither saved nor undone |
-| What's typed is what's recorded | An entry or a correction with a blank name, or with dates that are missing or invalid, is refused, and a refusal changes nothing. If all of the person's dates are full, the only other mistake is an overlap. A correction or an erasure is also refused if the person's record is no longer the one that was shown. An entry adds exactly the dates given. A correction replaces a person's dates with them, and keeps those of anyone they're merged with. Nobody else is changed, lost or added | That a person's rough dates are refused only if no real days fit them, the forms, which mistake is named, saving, Undo, and asking before a club is replaced |
-| An import loses no row | Each row but a heading or a blank is counted once, as added, repeated, about the club or reported. One that isn't blank, reported or listed as a heading is on the roll with its dates, unless it's about the club, and the roll that it's added to loses no spell. A row with a digit in a date column is never a heading | Splitting the text into rows, reading a date, what's blank, which other rows are headings, that a good row isn't reported, telling a repeat from a new row, and that nothing else is added |
-| An import never makes one person of two rows without saying so | If two rows have one name and different dates, and the roll didn't already have both, that person is named. Of those on the roll, just those are named who gain a spell and then have more than one | Showing the names, the count of repeated rows, and the notices in the form and the editor |
-| A download brings the club back | A row about the club never changes the roll. Unless it's reported or its value is blank, it agrees with the name or founders' date that's read. A club takes those just if it has no members and such a row was counted | Writing the file, that any club reads back the same, which rows are about the club, and that one Undo takes an import back |
-| The founders' days are right | By the counted days, the founders are those who joined first, or by the chosen date. The minority day is the first day, up to today, on which they were outnumbered. A founder was a member the day before the last one left, and none has been since. Each is found whenever there is one | Showing the days |
-| A rough date counts as a day within it | Each counted day is within its date's bounds, and counting neither changes nor loses the dates as given. A spell whose leaving is unknown is counted as over by today, unless the clock has since been put back | Which days a year or a month has, which of them is chosen, counting them afresh as today changes, that the order of entry doesn't matter, and that only the dates as given are shown, searched and downloaded |
-| A marked day is true whatever the real dates were | Given who the founders are, and that they joined first, the real founding, minority day and last founder's leaving are each within the range that's worked out. Someone who's taken to be surely there, or surely not, really was | That a range is no wider than it has to be, in clubs of two and in worked examples, that full dates fix each day, turning a range into words, the words under it, and showing "About" |
+| What's typed is what's recorded | An entry or a correction with a blank name, or with dates that are missing or invalid, is refused, and a refusal changes nothing. A correction or an erasure is also refused if the person's record has changed since it was shown. Otherwise, someone whose dates are all full is refused just for an overlap. An entry adds exactly the dates that were read. A correction puts them in place of the person's old ones, and keeps those of anyone they're merged with. Nobody else is changed, lost or added | That a person's rough dates are refused only if no real days fit them, the forms, which mistake is named, saving, Undo, and asking before a club is replaced |
+| An import loses no row | Once the text is split into rows, each member's row is reported, or listed as a heading, or is on the roll with the dates in its second and third cells. A row with a digit in either of those is never a heading. The counts of rows add up, and the roll loses no spell that it had | That the third column really has leavings, and that no later one has dates that are needed. Also splitting the text, which rows are blanks or headings, that a good row isn't reported, that a reported row stops the import, telling a repeat from a new row, and that nothing else is added |
+| An import never makes one person of two rows without saying so | Those who are listed as rejoining are just those who gain a spell and then have more than one. So two rows with one name and different dates are always pointed out, unless the roll already had both | That a row with the same name and the same dates is counted as skipped, though it isn't named. Also showing the list, and the notices in the form and the editor |
+| A download brings the club back | The rows for the club's name and founders' date never become members. A name or a date in one is either read or reported. A club with no members takes what was read from such rows, and any other keeps its own | Writing the file, that any club reads back the same, which rows are about the club, and that one Undo takes an import back |
+| The founders' days are right | The founders are those who joined first, or by the chosen date. The minority day is the first day, up to today, on which they were outnumbered. A founder was a member the day before the last one left, and none has been since. Each is found whenever there is one | The headcount of members and founders that the minority day rests on, that a tie isn't a minority, and showing the days |
+| A rough date counts as a day within it | Each counted day is within its year or month, and the dates as given are never changed or lost. An unknown leaving counts as today or earlier, unless the clock has since been put back | Which days a year or a month has, which of them is chosen, counting them afresh as today changes, that the order of entry doesn't matter, and that only the dates as given are shown, searched and downloaded |
+| A marked day's range holds the real day | The real founding, minority day and last founder's leaving are each within their range, provided that those counted as founders really were the first to join. With rough dates, they may not have been. Someone who's taken to be surely a member on a day, or surely not, really was | That a range is no wider than it has to be, in clubs of two and in worked examples, that full dates fix each day, turning a range into words, the words under it, and showing "About" |
 | The saved picture is of the day shown | Nothing but the painting that it shares with the page | The reeds in the PNG are counted, and it's the same when saved a day later. The caption's name, day and headcount are read as they're sent to be painted. Its pixels are only checked to change with the date, and to keep a long name inside the margins |
 
 A saved club is checked at run time, as it's read. It's refused if someone is on it twice, has spells that overlap, or has a counted day outside its year or month. A club from the first two versions is filed afresh instead. That an earlier version's club keeps all its spells is only tested. An earlier release can't read a club that this one has saved.
