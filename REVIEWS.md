@@ -65,3 +65,63 @@ I saw each of these, and don't count them as bugs. README.md already gives the f
 - **The import forgets its date order.** Paste `Ann,1/9/1987,` in en-US, choose "3 April 1987", cancel, and open it again. The row is still there, but the order is back to month first, and Ann joins on January 9.
 - **A stay of a year and a day may not count as over a year.** `Ann,2021-01-01,2022-01-02` doesn't, since a year is taken as 366 days there.
 - **A share of exactly 37.5% can round either way.** With 9 of 24 founders still here, it reads 38% if the rest left on one day, and 37% if they left one by one.
+
+## January 8, 2027, at 1d8bbd6
+
+A second look at the same code, in Chromium, where the first review didn't look. I found four more bugs, none in a proved calculation. They're numbered on from the five above, which I didn't try again.
+
+**Tried, with nothing wrong:**
+
+- 100 random clubs of three or four, with rough dates, unknown leavings and returns. Each marked day's range matched a separate search of the days that could have been the real ones, so none was too narrow or too wide.
+- Clubs saved by builds of the three earlier versions. No spell was lost, and an old tab that was left open didn't overwrite the newer club.
+- A tab that was frozen, or left and come back to, while another changed the club. Also another tab's change while comparing or playing, and storage that's blocked.
+- Eight time zones, dates back to 1582, typing into the timeline's date, removing spells in the editor, double clicks, the finder, searching the roll, sorting the layers' table, a click on each of the sample's 50 chart rows, and a saved picture.
+- Sheets with a row for each member in each year, up to 10,000 rows, and one person with 420 spells. None took over 3 s.
+
+### Bugs, worst first
+
+Each begins in a new club.
+
+**6. Canceling the calendar erases a rough or unknown date.** Import `Ann,1980,1990` and `Bo,1985,`, and edit Ann. Open the calendar beside "Left on", press Page Up to go back a month, and press Escape. Then save.
+
+- **Right:** the field says 1990 again, since no day was chosen. A full date does come back after the same keys.
+- **Seen:** the field is left blank, with no message. Once that's saved, Ann is "Still here", and the last founder's leaving goes from "In 1990" to "Not so far".
+- An arrow key does the same as Page Up. `May 1990` and `Unknown` are erased too, and so is a year that was typed in the form.
+
+**7. An address of two lines stops an import if the next column has a number.**
+
+    Name,Joined,Left,Address,Phone
+    Ann,1980,,"12 High St
+    Leeds",01132345678
+    Bo,1981,1990,,
+
+- **Right:** "Add 2 rows". The file is well formed. README.md says that a quoted cell is reported if it "seems to have swallowed a row", but this one holds only an address. The sheet is accepted if its last two columns are swapped, or if the phone number has spaces.
+- **Seen:** "Line 2: A quotation mark or a line break is out of place", though none is, and nobody can be added.
+- Pasted cells do the same, with a membership number or a date of birth after the address. So does a note that begins with a line break.
+
+**8. One tab character makes a whole CSV file unreadable.** Open this file, with a tab in place of the →.
+
+    Name,Joined,Left,Notes
+    Ann,1980,,"Treasurer→and cox"
+    Bo,1981,1990,
+
+- **Right:** "Add 2 rows". The file is well formed, and the tab is inside quotes, in a column that isn't read.
+- **Seen:** every line is refused, even those with no tab, as in "Line 3, Bo,1981,1990,: A joining date is needed." Nothing points to the tab, which can't be seen.
+- A stray tab at the end of one line does the same.
+
+**9. A name that's only an invisible mark is accepted.** Add a member whose name is a zero-width space (U+200B) and who joined in 1980, by the form or by an import.
+
+- **Right:** "A name is needed." README.md says that invisible marks don't count in a name, and that a blank name is refused.
+- **Seen:** a founder with no name is on the roll. From then on the empty form says " is already on the roll, so this will count as rejoining", and its button reads "Add their return".
+
+### For the owner to decide
+
+I saw each of these, and don't count them as bugs.
+
+- **Importing an updated sheet can leave a dead member "Still here".** Import `Ann,1980,`, and later `Ann,1980,deceased`. The import says that she'll count as rejoining, and she then reads "Left on an unknown day, rejoined 1980." With a full joining date, it's reported as an overlap. Likewise, `Cy,1985,1999` after `Cy,1985,?` becomes a return, so Cy is still left out of the curves.
+- **Someone can rejoin after `died`.** `Ann,1950,died` and `Ann,1990,` get only the usual notice of rejoining, and make one founder who's still here. They must be two people.
+- **An early leaver can displace the founders, with no full date at all.** With Ann, Bo and Cy as `1980,` and `Di,1980,Mar 1980`, all four joined in "1980", but Di is the only founder, and the page says "Farewell to Di." This follows from README.md's counted days.
+- **A mistyped year makes a new founder, with no warning.** `Cy,1085-05-01,1990-01-01` displaces the founders of 1980. In en-NZ, the form reads `20011015` as January 20, 1015, though its hint says so.
+- **An unreadable saved club is replaced without a question,** by "Start your own" or by adding someone to the sample. I cut one short by hand to see this. The browser keeps a copy under `club.unread`, but the page doesn't say so, and its warning goes away.
+- **The curves can't be read at the anniversary itself.** On the 50th anniversary of a club whose founder is still here, the slider stops at 49 years.
+- **One of README.md's too-wide ranges does happen, but takes an odd club.** One founder who's still here, and 30 people given as `Feb 1990,Feb 1990`, read "Not before 1990", though two of the 30 must have shared a day. I didn't produce the other.
