@@ -1,7 +1,8 @@
-import test_tabs { becomes_true, css, role }
+import test_tabs { BrowserTab, becomes_true, css, role }
 import ../rules/days { day_of }
 import ../rules/person { Spell }
 import ../rules/sample { sample_club }
+import ../rules/spreadsheet { sheet_of }
 import ./fixtures {
   old_club, open_choir_roll, tight_dates, open_club, open_roll, saved_club, table_rows,
 }
@@ -269,4 +270,53 @@ test "rough dates make room for each other, in whatever order they're imported" 
     "1982 1 1 100% 100% 100% Not yet 44.7 years",
     "2027 1 1 Too soon Too soon Too soon Not yet 59 days",
   ]
+}
+
+fn open_import() -> BrowserTab {
+  tab = open_roll(Club {})
+  tab.click("Import")
+  tab
+}
+
+test "a later column that's headed as a return or a leaving holds up the import" {
+  tab = open_import()
+  returns = "Ann,1980,1985,1990\nBo,1980,1995,"
+  for (heading, title, rows) in [
+    ("Name,Year joined,Year left", "Year rejoined", returns),
+    ("Name,Year joined,Year left", "Came back", returns),
+    ("Name,Year joined,Year left", "Joined 2nd time", returns),
+    ("Name,Joined,Resigned", "Retired", "Ann,1980,,1985"),
+    ("Name,Joined,", "Year left", "Ann,1980,,1985"),
+  ] {
+    tab.type("Rows", "{heading},{title}\n{rows}")
+    expect tab.texts(css(".problems li")) == [
+      "Line 1, Name: “{title}” wouldn't be read. Put leaving dates third, and give each return its own row.",
+    ]
+    expect tab.is_disabled("Add rows") and tab.count(css(".unread")) == 0
+  }
+}
+
+test "any other later column with dates is pointed out, and blocks nothing" {
+  tab = open_import()
+  advice = "If any is a leaving or a return, put leavings third, and give each return its own row."
+  for (rows, notice) in [
+    (
+      "Name,Joined,Left,Born,Reason for leaving\nAnn,1980,1985,1950-02-03,died",
+      "Column 4 (“Born”) has dates, but won't be read.",
+    ),
+    ("Ann,1980,1985,1990", "Column 4 has dates, but won't be read."),
+    (
+      "Name,Joined,Left,Born\nAnn,1980,1985,1950,Alto,May 1990",
+      "Columns 4 (“Born”) and 6 have dates, but won't be read.",
+    ),
+  ] {
+    tab.type("Rows", rows)
+    expect tab.texts(css(".unread")) == ["{notice} {advice}"] and not tab.is_disabled("Add 1 row")
+  }
+
+  download = sheet_of(Club { ..old_club("Ann,1980,1985"), name: "1980", founders_by: day_of(1981) })
+  for rows in [download, "Ann,1980,1985,moved away"] {
+    tab.type("Rows", rows)
+    expect tab.count(css(".unread")) == 0 and not tab.is_disabled("Add 1 row")
+  }
 }
