@@ -64,6 +64,9 @@ pub data Problem { line: Size, name: Text, fault: Fault }
 // A member's row can read just like a heading, so the secretary is shown each one that's skipped.
 pub data Heading { line: Size, name: Text }
 
+// A column after the third that has dates. Its `number` counts from 1, and its title may be blank.
+pub data UnreadColumn { number: Int, title: Text }
+
 // `roll` has the sheet's rows added. A row that was on it already is one of the `repeated`.
 // `details` are what the `detail_rows` say of the club. An earlier download has no such rows.
 // Namesakes look just like someone who came back, so the secretary is shown who's `rejoining`.
@@ -75,6 +78,7 @@ pub data Reading {
   details: Details = Details { name: "", founders_by: none },
   rejoining: List<Text> = [],
   headings: List<Heading> = [],
+  unread: List<UnreadColumn> = [],
   problems: List<Problem> = [],
 }
 
@@ -155,6 +159,25 @@ fn is_dated(cell: Str) -> Bool {
     or cell.trim().to_int() is not none
 }
 
+// This errs towards a date, as in "back in 1990" or 3/4/87, since pointing one out blocks nothing.
+fn holds_a_date(cell: Str) -> Bool {
+  numbers = unicode.split_where(cell, letter => not letter.is_digit())
+  if numbers.any(it => it.size == 4) {
+    return numbers.any(it => it.size == 4 and it[..2] is "18" | "19" | "20") or is_a_date(cell)
+  }
+
+  // Without a month's name, a short year needs a day too, or a fee of 12.50 would be a month.
+  year = numbers.last() else return false
+  if year.size != 2 { return false }
+  start = cell[..cell.size - 2]
+  is_a_date("{start}20{year}")
+    and (numbers.count(it => not it.is_empty()) == 3 or not words_in(start).is_empty())
+}
+
+fn is_a_date(cell: Str) -> Bool {
+  DateOrder.all.any(order => read_when(cell, order) is some(:day(_) | :month(_, _) | :year(_)))
+}
+
 fn read_rows(sheet: Sheet, order: DateOrder, onto: Roll, today: Day) -> Reading {
   // Each row but a heading or a blank is counted once, as added, repeated, a detail or a problem.
   claim result.added + result.repeated + result.detail_rows + result.problems.size
@@ -169,6 +192,16 @@ fn read_rows(sheet: Sheet, order: DateOrder, onto: Roll, today: Day) -> Reading 
       or result.problems.any(problem => problem.line == row.line)
       or row.is_on(result.roll, order)
       or row.agrees_with(result.details, order)
+  }
+
+  // Nor is a date in a later column. The column is pointed out, or else its heading is reported.
+  claim every row in sheet.rows {
+    every at, cell in row.later {
+      if holds_a_date(cell) and not row.has_titles() {
+        result.unread.any(column => column.number == at + 4)
+          or result.problems.any(problem => problem.fault is :unread_dates(_))
+      }
+    }
   }
 
   // Two rows never become one person unawares, unless the roll already had both.
