@@ -15,8 +15,24 @@ const date_words = """
   date of on join joined joining start started from since leave left leaving end ended to until
   """
 
-// A later column whose title is made of these and the date words has dates that would be missed.
-const spell_words = "again re rejoin rejoined rejoining resigned return returned"
+// A title is about a leaving or a joining if it has one of its words, and the rest are neutral.
+const leaving_words = """
+  cease ceased depart departed departure end ended ending exit exited finish finished lapse lapsed
+  leave leaving left quit resign resignation resigned retire retired retirement stop stopped to
+  until
+  """
+
+const joining_words = """
+  again back from join joined joining re rejoin rejoined rejoining return returned since start
+  started
+  """
+
+const neutral_words = """
+  and any club date day deceased died if in member membership month of on or the up when year
+  """
+
+// "Joined 2nd time" has the word "nd".
+const counting_words = "first second third next st nd rd th"
 
 // A column of leaving dates has a word in its title that begins with one of these.
 const leaving_stems = "ceas depart end exit finish laps leav left quit resign retir stop until"
@@ -70,6 +86,7 @@ pub data UnreadColumn { number: Int, title: Text }
 // `roll` has the sheet's rows added. A row that was on it already is one of the `repeated`.
 // `details` are what the `detail_rows` say of the club. An earlier download has no such rows.
 // Namesakes look just like someone who came back, so the secretary is shown who's `rejoining`.
+// No list of titles is complete, so they're also shown each column whose dates go `unread`.
 pub data Reading {
   roll: Roll,
   added: Size = 0,
@@ -129,7 +146,7 @@ fn split_sheet(text: Str) -> Sheet {
       name: cells[0],
       joined: cells[1],
       left: cells[2],
-      later: reader.row[min(reader.row.size, 3)..],
+      later: reader.row[min(reader.row.size, 3)..].map(cell => Text(unicode.trim(cell))),
       is_blank,
     })
   }
@@ -258,7 +275,33 @@ fn read_rows(sheet: Sheet, order: DateOrder, onto: Roll, today: Day) -> Reading 
     reading.problems.push(Problem { line, name: "", fault: :broken_quotes })
   }
 
+  reading.unread = dated_columns(sheet.rows)
+    .filter(column => not reading.problems.any(it => it.fault == :unread_dates(column.title)))
   reading
+}
+
+// Each has its title from the nearest heading above, since sheets may have been put together.
+fn dated_columns(rows: [Row]) -> List<UnreadColumn> {
+  claim every row in rows {
+    every at, cell in row.later {
+      if holds_a_date(cell) and not row.has_titles() { result.any(it => it.number == at + 4) }
+    }
+  }
+
+  var columns = List<UnreadColumn>(), titles = List<Text>()
+  for row in rows {
+    if row.has_titles() {
+      titles = row.later
+      continue
+    }
+
+    for at, cell in row.later {
+      column = UnreadColumn { number: at + 4, title: titles.get(at) else "" }
+      if not columns.has(column) and holds_a_date(cell) { columns.push(column) }
+    }
+  }
+
+  columns.sorted_by(column => column.number)
 }
 
 spec fn Row.given(self, order: DateOrder) -> Dates? {
@@ -334,8 +377,17 @@ fn tells_of_leaving(title: Str) -> Bool {
 
 // "Joining fee" and "Reason for leaving" don't, and nor does "Date" alone.
 fn tells_of_a_spell(title: Str) -> Bool {
-  (words, known) = (words_in(title), date_words.words().list() + spell_words.words().list())
-  words.all(word => known.has(word)) and words.any(word => word is not "date" | "of" | "on")
+  (words, telling) = (words_in(title), "{joining_words} {leaving_words}")
+  time_word = if words.any(word => is_among(word, counting_words)) { "time" } else { "" }
+  words.any(word => is_among(word, telling))
+    and words.all(
+      word => is_among(word, "{telling} {neutral_words} {counting_words} {time_word} came come")
+    )
+}
+
+// "EndDate" counts as "end".
+fn is_among(word: Str, vocabulary: Str) -> Bool {
+  vocabulary.words().list().any(known => word == known or word.strip_suffix("date") == known)
 }
 
 // This leaves out numbers, and a hint such as "(dd/mm/yyyy)".

@@ -5,7 +5,7 @@ import widgets/dialog { AlertDialog }
 import widgets/toasts
 import ../records
 import ../rules/club { Club, Details }
-import ../rules/spreadsheet { Heading, Problem, read_sheet }
+import ../rules/spreadsheet { Heading, Problem, UnreadColumn, read_sheet }
 import ../rules/written_date { DateOrder }
 import ../words
 import ./date_entry { local_order }
@@ -84,6 +84,9 @@ pub view SheetImport(on.close) {
         </select>
       </label>
       if not @reading.problems.is_empty() { <Problems problems={@reading.problems}/> }
+      if not @reading.unread.is_empty() {
+        <p class="unread alert warning" role="status">{not_reading(@reading.unread)}</p>
+      }
       if not @reading.rejoining.is_empty() { <Rejoiners names={@reading.rejoining}/> }
       if not @reading.headings.is_empty() { <p role="status">{skipping(@reading.headings)}</p> }
       if @restores {
@@ -137,6 +140,15 @@ fn skipping(headings: [Heading]) -> Text {
   places =
     headings.map(it => "line {it.line}" + if it.name.is_empty() { "" } else { " (“{it.name}”)" })
   "Skipping {headings.size.with_noun("heading", "headings")}: {locale.list(places)}."
+}
+
+fn not_reading(columns: [UnreadColumn]) -> Text {
+  places = locale.list(
+    columns.map(it => "{it.number}" + if it.title.is_empty() { "" } else { " (“{it.title}”)" })
+  )
+  subject = if columns.size == 1 { "Column {places} has" } else { "Columns {places} have" }
+  "{subject} dates, but won't be read. "
+    + "If any is a leaving or a return, put leavings third, and give each return its own row."
 }
 
 fn restoring(details: Details) -> Text {
