@@ -320,3 +320,25 @@ test "any other later column with dates is pointed out, and blocks nothing" {
     expect tab.count(css(".unread")) == 0 and not tab.is_disabled("Add 1 row")
   }
 }
+
+test "a third column is read as leavings only if it's headed as leavings, or not at all" {
+  set_time_limit(3m)
+  tab = open_import()
+  for title in ["Paid up to", "Subs paid until", "Elected to committee"] {
+    tab.type("Rows", "Name,Joined,{title}\nAnn,1980,2026-12-31")
+    expect tab.texts(css(".problems li")) == [
+      "Line 1, Name: The third column is for leaving dates, but is headed “{title}”. Move it, or head it “Left”.",
+    ]
+    expect tab.is_disabled("Add rows")
+  }
+
+  for title in [
+    "", "Left", "To", "Until", "Year left", "Date of leaving", "Resigned", "Left (dd/mm/yyyy)",
+  ] {
+    tab.type("Rows", "Name,Joined,{title}\nAnn,1980,2026-12-31")
+    tab.click("Add 1 row")
+    expect saved_club(tab) == old_club("Ann,1980,2026-12-31")
+    tab.click("Undo")
+    tab.click("Import")
+  }
+}
