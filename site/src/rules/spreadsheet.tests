@@ -406,3 +406,35 @@ test "a later title is reported if it's about a joining or a leaving, and not ot
     expect read_afresh("Name,Joined,Left,{title}\nAnn,1980,,1990").problems.is_empty()
   }
 }
+
+const leaving_titles = [
+  "Left", "TO", "Until", "Year left", "Date of leaving", "Resigned", "Left on", "end_date",
+  "EndDate", "Departure", "Membership ended", "Member until", "Left the club", "Left/died",
+  "Left (dd/mm/yyyy)", "Left [if known]", "Retired or resigned", "Left?",
+]
+
+type TitlePlace = Int where 0 <= it <= 2
+
+test "one strange word gets a third title reported, unless it's in brackets" (
+  letters: List<Letter>,
+  place: TitlePlace,
+) {
+  // No usual word has a z, but this may be glued to one.
+  strange = letters.map(letter => "{Char(letter)}").join("") + "z"
+  for title in leaving_titles {
+    for accepted in ["{title}", "{title} ({strange})", "[{strange}] {title}"] {
+      expect read_afresh("Name,Joined,{accepted}").problems.is_empty()
+    }
+
+    other = ["{strange} {title}", "{title} {strange}", "{title}{strange}"][place]
+    expect read_afresh("Name,Joined,{other}").problems.map(it => it.fault)
+      == [Fault.not_for_leaving(other)]
+  }
+}
+
+test "a third title needs a word that tells of leaving" {
+  for title in ["Date", "Year", "Member", "Department", "Update", "(left)", "Joined", "?"] {
+    expect read_afresh("Name,Joined,{title}").problems.map(it => it.fault)
+      == [Fault.not_for_leaving(title)]
+  }
+}
