@@ -28,14 +28,11 @@ const joining_words = """
   """
 
 const neutral_words = """
-  and any club date day deceased died if in member membership month of on or the up when year
+  and any club date day deceased died if in member membership month of on or the when year
   """
 
 // "Joined 2nd time" has the word "nd".
 const counting_words = "first second third next st nd rd th"
-
-// A column of leaving dates has a word in its title that begins with one of these.
-const leaving_stems = "ceas depart end exit finish laps leav left quit resign retir stop until"
 
 // A row about the club has no name, so it's never mistaken for a member's. Its second cell has one
 // of these labels, and its third has the value, if there is one.
@@ -370,19 +367,22 @@ fn tells_of_joining(cell: Str) -> Bool {
   lower.contains("join") or lower.contains("start") or lower is "from" | "since"
 }
 
-fn tells_of_leaving(title: Str) -> Bool {
-  stems = leaving_stems.words().list()
-  words_in(title).any(word => word == "to" or stems.any(stem => word.starts_with(stem)))
-}
+// "Paid up to" doesn't, though "To" does.
+fn tells_of_leaving(title: Str) -> Bool { is_about(words_in(title), leaving_words, neutral_words) }
 
 // "Joining fee" and "Reason for leaving" don't, and nor does "Date" alone.
 fn tells_of_a_spell(title: Str) -> Bool {
-  (words, telling) = (words_in(title), "{joining_words} {leaving_words}")
+  words = words_in(title)
+
+  // "Finish time" is no leaving, so a time has to be counted.
   time_word = if words.any(word => is_among(word, counting_words)) { "time" } else { "" }
+  neutral = "{neutral_words} {counting_words} {time_word} came come"
+  is_about(words, "{joining_words} {leaving_words}", neutral)
+}
+
+fn is_about(words: [Text], telling: Str, neutral: Str) -> Bool {
   words.any(word => is_among(word, telling))
-    and words.all(
-      word => is_among(word, "{telling} {neutral_words} {counting_words} {time_word} came come")
-    )
+    and words.all(word => is_among(word, telling) or is_among(word, neutral))
 }
 
 // "EndDate" counts as "end".
@@ -392,9 +392,13 @@ fn is_among(word: Str, vocabulary: Str) -> Bool {
 
 // This leaves out numbers, and a hint such as "(dd/mm/yyyy)".
 fn words_in(title: Str) -> List<Text> {
-  lower = title.cut('(').0.lower_ascii()
-  parts = unicode.split_where(lower, letter => not unicode.is_letter(letter))
-  parts.filter(part => not part.is_empty()).map(part => Text(part))
+  var letters = "", is_in_hint = false
+  for letter in title.chars {
+    if letter is '(' | '[' { is_in_hint = true } else if letter is ')' | ']' { is_in_hint = false }
+    letters.push_char(if unicode.is_letter(letter) and not is_in_hint { letter } else { ' ' })
+  }
+
+  letters.lower_ascii().words().list().map(word => Text(word))
 }
 
 fn is_title(cell: Str, vocabulary: Str) -> Bool {

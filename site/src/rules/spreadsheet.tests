@@ -433,7 +433,7 @@ test "one strange word gets a third title reported, unless it's in brackets" (
 }
 
 test "a third title needs a word that tells of leaving" {
-  for title in ["Date", "Year", "Member", "Department", "Update", "(left)", "Joined", "?"] {
+  for title in ["Date", "Year", "Member", "Department", "Up to date", "(left)", "Joined", "?"] {
     expect read_afresh("Name,Joined,{title}").problems.map(it => it.fault)
       == [Fault.not_for_leaving(title)]
   }
