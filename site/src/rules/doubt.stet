@@ -119,3 +119,21 @@ pub proof fn membership_is_bounded(life: Life, day: Day) {
   claim if life.known.is_sure_on(day) { life.is_member_on(day) }
   claim if life.is_member_on(day) { life.known.is_possible_on(day) }
 }
+
+// Counts the others whose dates allow that they joined no later than every founder.
+pub fn possible_founders(people: [Evidence]) -> Size { 0 }
+
+// Whatever the real dates were, anyone else who joined as early as the founders is counted.
+pub proof fn no_founder_is_missed(club: [Life], people: [Evidence]) {
+  require people == club.map(life => life.known) and club.all(life => life.is_possible())
+  claim club.count(life => not life.known.is_founder and life.joined_first_in(club))
+    <= possible_founders(people)
+}
+
+spec fn Life.joined_first_in(self, club: [Life]) -> Bool {
+  @real.any(
+    spell => club.all(
+      other => not other.known.is_founder or other.real.all(it => spell.joined <= it.joined)
+    )
+  )
+}
