@@ -48,8 +48,9 @@ The import, the form and the editor take dates as an old club's books have them.
 - **Anyone with an unknown leaving is left out of the staying curves,** but counts as having joined, and as still here if they're back. The table says how many of each layer are left out. Such a layer reads "Not known" wherever it has no curve or the curve has no figure, though "Not yet" goes by the whole layer.
 - **The headcount** begins with "About" on a day when anyone's membership is in doubt.
 - **A marked day** is given in full if the records fix it, taking the founders to have joined before anyone else. Otherwise it reads "In 1990", "Between 1985 and 1991", or "Not before 1985" if it may not have happened. The words under it state no guess, and its mark on the timeline is on the counted day.
+- **Who the founders are** is in doubt if anyone else's dates allow that they joined no later than every founder. The founders and the marked days stay as they're counted, but a warning above the marked days says how many more people may be founders, and leads to the founders' date. Choosing any date ends it. Founders who count as joining on the same day, such as two of "1980", raise no warning by themselves. A saved picture doesn't carry it.
 
-**A range is never too narrow if the founders did join first, but can be too wide in two rare cases.** Someone who joined and left within one year or month, or who has a rough joining and an unknown leaving, isn't sure to have been there on any one day. Such people are weighed one at a time, so if it takes two of them together to make the minority certain, its range ends late or reads "Not before". And if one person has several spells that began in the same year, each is only weighed against one other at a time, which can widen a range or add an "About".
+**A range is never too narrow if the founders did join first, but can be too wide in two rare cases.** Someone who joined and left within one year or month, or who has a rough joining and an unknown leaving, isn't sure to have been there on any one day. Such people are weighed one at a time, so if it takes two of them together to make the minority certain, its range ends late or reads "Not before". And if one person has several spells that began in the same year, each is only weighed against one other at a time, which can widen a range, add an "About" or count one too many as a possible founder.
 
 The owner has confirmed these choices:
 

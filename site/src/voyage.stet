@@ -16,6 +16,14 @@ pub live census = census_on(records.history, @day)
 live evidence = evidence_in(records.history)
 pub live is_in_doubt = doubt.is_in_doubt(@evidence, @day)
 pub live marked = milestones_of(records.history, @evidence)
+
+// Once the founders' date has been chosen, it settles who they are.
+pub live possible_founders = if records.club.founders_by is none {
+  doubt.possible_founders(@evidence)
+} else {
+  0
+}
+
 pub live tide = tide_of(records.history)
 pub live most_members = @tide.map(reading => reading.members).max() else 0
 

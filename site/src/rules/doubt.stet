@@ -121,13 +121,44 @@ pub proof fn membership_is_bounded(life: Life, day: Day) {
 }
 
 // Counts the others whose dates allow that they joined no later than every founder.
-pub fn possible_founders(people: [Evidence]) -> Size { 0 }
+pub fn possible_founders(people: [Evidence]) -> Size {
+  latest = last_day_for_founding(people)
+  people.count(person => not person.is_founder and person.first_joining() <= latest)
+}
+
+// At least one founder had joined by this day.
+fn last_day_for_founding(people: [Evidence]) -> Int {
+  claim result == far_off
+    or people.any(it => it.is_founder and it.spells.any(spell => spell.last_joining == result))
+
+  var latest = far_off
+  for person in people {
+    if not person.is_founder { continue }
+    for spell in person.spells { latest = min(latest, spell.last_joining) }
+  }
+
+  latest
+}
 
 // Whatever the real dates were, anyone else who joined as early as the founders is counted.
 pub proof fn no_founder_is_missed(club: [Life], people: [Evidence]) {
   require people == club.map(life => life.known) and club.all(life => life.is_possible())
   claim club.count(life => not life.known.is_founder and life.joined_first_in(club))
     <= possible_founders(people)
+
+  latest = last_day_for_founding(people)
+  prove latest == far_off
+    or club.any(life => life.known.is_founder and life.real.any(spell => spell.joined <= latest))
+  prove every life in club {
+    not life.joined_first_in(club) or life.real.any(spell => spell.joined <= latest)
+  }
+
+  prove every life in club {
+    not life.joined_first_in(club) or life.known.first_joining() <= latest
+  }
+
+  prove club.count(life => not life.known.is_founder and life.joined_first_in(club))
+    <= club.count(life => not life.known.is_founder and life.known.first_joining() <= latest)
 }
 
 spec fn Life.joined_first_in(self, club: [Life]) -> Bool {

@@ -6,7 +6,7 @@ import ../rules/days { date_of }
 import ../rules/entry { Mistake }
 import ../words
 
-pub view ClubDetails(on.close) {
+pub view ClubDetails(starts_at_date: Bool = false, on.close) {
   var seen = records.club.details()
   var name = @seen.name
   var founders_by = @seen.founders_by.map(day => date_of(day))
@@ -28,7 +28,7 @@ pub view ClubDetails(on.close) {
       <label>"The club's name" <input autocomplete="off" value={edit @name}/></label>
       <label>
         "The founders had all joined by"
-        <input type="date" id="founders-by" value={edit @founders_by}/>
+        <input type="date" id="founders-by" autofocus={starts_at_date} value={edit @founders_by}/>
         <small>
           "Leave this blank, and the founders are those who joined on the very first day."
         </small>

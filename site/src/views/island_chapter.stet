@@ -1,3 +1,4 @@
+import ./founders_warning { FoundersWarning }
 import ./island_stage { IslandStage }
 import ./milestone_list { MilestoneList }
 import ./roll_call { RollCall }
@@ -6,6 +7,7 @@ import ./timeline { Timeline }
 pub view IslandChapter() {
   <IslandStage/>
   <Timeline/>
+  <FoundersWarning/>
   <MilestoneList/>
   <RollCall/>
 }
