@@ -22,6 +22,7 @@ The owner has confirmed these answers. How a download holds the club's details, 
 - **Founders** are those who joined on the first day, or by a later date that you choose. They have a layer of their own.
 - **They became a minority** on the first day that the others outnumbered them, even if they later recovered. A tie isn't a minority. **The last one left** only if no founder is a member today.
 - **A member** counts on the day that they join, and not on the day that they leave, so those can't be the same day. A leaving date may be in the future, but a joining date may not. A year has four digits.
+- **The day comes first** in the form, the editor and the import's first choice if the browser's first language writes it before the month. That goes by its dates in figures, or by its dates in words if the figures begin with the year, as Swedish ones do. That's the limit: a language that the browser has no dates for gets the browser's own default, a change of language needs a reload, and the page and the months' names stay in English.
 - **A name is a person,** whatever its capitals, spacing and invisible marks. The apostrophes ' ’ ‘ ʼ are one character, as are the hyphens and dashes - ‐ ‑ –, and the spelling first entered is kept. That's the limit: accents and other punctuation count, and İPEK and ipek are two people. Two people who share a name need an initial or a nickname.
 - **If a club that an earlier version saved has two records of one name,** they become one, spelled as whichever comes first in what was saved. Any spell that would overlap is kept under the name with a * after it. In an import, such a spell is reported like any overlap.
 - **Someone who rejoins** goes back to their first layer. Their stay is their spells added up, and is a departure only if they aren't a member today.
@@ -58,7 +59,7 @@ The owner has confirmed these choices:
 - **Counted days follow today.** A joining of this year counts as January 1 until July 1 has come, and as July 1 from then on.
 - **"Years in all"** reads "Not known" for someone with an unknown leaving, and a layer with no curve has no row in the chart.
 - **A marked day's label on the island** gives its years too, unless the day is fixed. An empty island that's in doubt has "About 0 members".
-- **The form and the editor** have a calendar beside each date. They read 3/4/1987 or 03041987 in the browser's own order, and say which day that is.
+- **The form and the editor** have a calendar beside each date. They read 3/4/1987 or 03041987 in the order of the browser's first language, and say which day that is.
 
 ## By year or by decade
 

@@ -1,14 +1,27 @@
 // A field for a joining or a leaving, which can be typed roughly or picked from a calendar.
 import browser
 import icons { Icon }
-import locale
 import ../rules/days { date_of }
 import ../rules/entry { TypedDates }
 import ../rules/written_date { DateOrder, read_typed }
 import ../words
 
-pub fn local_order() -> DateOrder {
-  if locale.is_month_first() { :month_first } else { :day_first }
+// `locale` can't tell us this, since it goes by the page's language, which is always English.
+var order = order_in(navigator.language)
+
+pub fn local_order() -> DateOrder { @order }
+
+// A language that puts the year first in figures, as Swedish does, goes by its dates in words.
+fn order_in(language: Str) -> DateOrder {
+  // The browser refuses a tag that's malformed, such as en-US@posix.
+  in_figures = DateTimeFormat(language) catch _ { return :month_first }
+  var parts = in_figures.format_to_parts(0)
+  if parts[0].type == "year" {
+    parts = DateTimeFormat(language, month: "long", day: "numeric").format_to_parts(0)
+  }
+
+  first = parts.first_where(part => part.type is "day" | "month")
+  if first?.type == "day" { :day_first } else { :month_first }
 }
 
 pub view DateEntry(id: HtmlName, label: Str, edit text: Text) {
