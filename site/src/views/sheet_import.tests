@@ -342,3 +342,39 @@ test "a third column is read as leavings only if it's headed as leavings, or not
     tab.click("Import")
   }
 }
+
+test "a row that updates someone's leaving is reported, and isn't taken for a return" {
+  set_time_limit(3m)
+  tab = open_import()
+  tab.paste("Rows", "Ann,1980,\nCy,1985,?")
+  tab.click("Add 2 rows")
+  tab.click("Import")
+  advice = "To change that leaving, correct their record instead, and remove this row."
+  for (row, known) in [
+    ("Ann,1980,deceased", "Ann: Ann is already down as a member since 1980."),
+    ("Ann,1980,1980", "Ann: Ann is already down as a member since 1980."),
+    ("Cy,1985,1999", "Cy: Cy is already down as a member from 1985 to an unknown day."),
+  ] {
+    tab.type("Rows", row)
+    expect tab.texts(css(".problems li"))
+      == ["Line 1, {known} {advice} If it's someone else, add an initial."]
+    expect tab.is_disabled("Add rows") and tab.count(css(".rejoiners")) == 0
+  }
+
+  tab.type("Rows", "Cy,1990,")
+  expect tab.texts(css(".rejoiners li")) == ["Cy"]
+  tab.click("Add 1 row")
+  expect saved_club(tab) == old_club("Ann,1980,\nCy,1985,?\nCy,1990,")
+}
+
+test "two rows with one joining are still a return for someone new, and are then repeats" {
+  tab = open_import()
+  rows = "Ann,1980,?\nAnn,1980,"
+  tab.paste("Rows", rows)
+  expect tab.texts(css(".rejoiners li")) == ["Ann"]
+  tab.click("Add 2 rows")
+  expect saved_club(tab)?.roll.people.values().map(it => it.spells.size) == [2]
+  tab.click("Import")
+  tab.paste("Rows", rows)
+  expect tab.is_visible("Skipping 2 rows already entered.") and tab.count(css(".problems")) == 0
+}
