@@ -239,6 +239,11 @@ fn read_rows(sheet: Sheet, order: DateOrder, onto: Roll, today: Day) -> Reading 
         and person.spells.any(spell => not onto.dates_under(key).has(spell.dates())))
   }
 
+  // An updated row is never a return: nobody gains a spell with a joining that they already had.
+  claim every key: Text {
+    repeats_no_joining(onto.dates_under(key), result.roll.dates_under(key))
+  }
+
   // Every spell that was on the roll still is.
   claim keeps_spells(onto, result.roll)
 
@@ -329,6 +334,10 @@ spec fn keeps_spells(earlier: Roll, later: Roll) -> Bool {
   every key, person in earlier.people {
     every spell in person.spells { later.dates_under(key).has(spell.dates()) }
   }
+}
+
+spec fn repeats_no_joining(earlier: [Dates], later: [Dates]) -> Bool {
+  later.all(dates => earlier.has(dates) or earlier.all(known => known.joined != dates.joined))
 }
 
 fn Row.detail(self) -> Detail? {

@@ -438,3 +438,23 @@ test "a third title needs a word that tells of leaving" {
       == [Fault.not_for_leaving(title)]
   }
 }
+
+test "a row with a known joining and any other leaving is reported, wherever it is in the sheet" (
+  truths: List<Truth>,
+  other: Truth,
+) {
+  life = one_life(truths)
+  members = roll_kept_of([life])
+  known = life.map(truth => truth.dates())
+  for dates in known {
+    updated = Dates { ..dates, left: other.dates().left }
+    row = "MEMBER 0,{write_when(updated.joined)},{write_when(updated.left)}"
+    download = sheet_of(Club { roll: members })
+    for text in ["{row}\n{download}", "{download}{row}"] {
+      reading = read_sheet(text, :day_first, members, now)
+      expect reading.roll == members and reading.rejoining.is_empty()
+      expect reading.problems.size == Int(not known.has(updated))
+      expect reading.repeated == life.size + Int(known.has(updated))
+    }
+  }
+}
