@@ -5,6 +5,7 @@ import unicode
 import ./club { Club, Details }
 import ./days { Day, date_of }
 import ./entry { Mistake, enter }
+import ./person { Overlap }
 import ./roll { Roll, key_of, tidy }
 import ./when { Dates, When }
 import ./written_date { DateOrder, read_date, read_when, write_when }
@@ -70,6 +71,7 @@ pub type Fault =
   | not_a_full_date(Text)
   | two_names(first: Text, second: Text)
   | two_founders_dates(first: Day, second: Day)
+  | other_leaving(Overlap)
   | refused(Mistake)
 
 pub data Problem { line: Size, name: Text, fault: Fault }
@@ -257,12 +259,17 @@ fn read_rows(sheet: Sheet, order: DateOrder, onto: Roll, today: Day) -> Reading 
         or done.agrees_with(reading.details, order)
     }
 
+    invariant keeps_spells(onto, reading.roll)
+    invariant every key: Text {
+      repeats_no_joining(onto.dates_under(key), reading.roll.dates_under(key))
+    }
+
     if row.is_blank or row.is_heading() { continue }
     {
       if row.detail() is some(detail) {
         reading.add_detail(detail, row, order)
       } else {
-        reading.add_row(row, order, today)
+        reading.add_row(row, order, onto, today)
       }
     } catch fault {
       reading.problems.push(Problem { line: row.line, name: row.name, fault })
@@ -451,27 +458,53 @@ fn Reading.add_detail(edit self, detail: Detail, row: Row, order: DateOrder) {
   @detail_rows += 1
 }
 
-fn Reading.add_row(edit self, row: Row, order: DateOrder, today: Day) {
+fn Reading.add_row(edit self, row: Row, order: DateOrder, onto: Roll, today: Day) {
   claim @added + @repeated == old @added + old @repeated + Int(succeeds)
   claim @problems == old @problems and @details == old @details and @detail_rows == old @detail_rows
   claim if succeeds { row.is_on(@roll, order) }
   claim keeps_spells(old @roll, @roll)
+  claim every key: Text {
+    if repeats_no_joining(onto.dates_under(key), (old @roll).dates_under(key)) {
+      repeats_no_joining(onto.dates_under(key), @roll.dates_under(key))
+    }
+  }
 
   // Only a row that's counted as added changes the roll.
   claim @added > old @added or @roll == old @roll
 
   if row.has_titles() and row.misplaced_column() is some(fault) { fail fault }
   dates = row.dates(order)
+  spec their_key = key_of(tidy(row.name))
+  prove row.given(order) == dates
+  if updated_spell(onto, row.name, dates) is some(known) { fail Fault.other_leaving(known) }
   enter(edit @roll, row.name, dates, today) catch mistake {
     if not (mistake is :overlap(clash) and clash.existing.dates() == dates) {
       fail Fault.refused(mistake)
     }
 
+    prove @roll.dates_under(their_key).has(dates)
     @repeated += 1
     return
   }
 
+  prove @roll.dates_under(their_key)
+    .all(it => it == dates or (old @roll).dates_under(their_key).has(it))
+  prove every key: Text {
+    key == their_key or @roll.dates_under(key) == (old @roll).dates_under(key)
+  }
+
   @added += 1
+}
+
+// Two spells can fit in one rough year, so the roll itself might take an update for a return.
+fn updated_spell(members: Roll, name: Str, dates: Dates) -> Overlap? {
+  spec earlier = members.dates_under(key_of(tidy(name)))
+  claim (result is none) == (earlier.has(dates) or earlier.all(it => it.joined != dates.joined))
+
+  person = try members.find(tidy(name))
+  if person.dates().has(dates) { return none }
+  existing = try person.spells.first_where(spell => spell.dates().joined == dates.joined)
+  Overlap { name: person.name, existing }
 }
 
 fn Row.dates(self, order: DateOrder) -> Dates {

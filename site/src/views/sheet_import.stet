@@ -172,6 +172,10 @@ fn explanation(problem: Problem) -> Text {
     :two_founders_dates(first, second) => {
       "The founders' date is both {words.short_date(first)} and {words.short_date(second)}. Keep one."
     }
+    :other_leaving(clash) => {
+      "{words.advice(:overlap(clash))} To change that leaving, correct their record instead, and "
+        + "remove this row. If it's someone else, add an initial."
+    }
     :refused(:joins_in_future) => "{words.advice(:joins_in_future)} Correct it, or remove the row."
     :refused(:overlap(clash)) => {
       "{words.advice(:overlap(clash))} Correct the overlap, or add an initial if it's someone else."
