@@ -70,6 +70,18 @@ test "one person in 300 is never rounded away" {
   expect tab.texts(css(".group strong")) == [">99%", "100%"]
 }
 
+test "a share that's exactly on a half percent is rounded up, though its people left one by one" {
+  var club = Club {}
+  for i in 0..24 {
+    left = if i < 15 { day_of(2000, 6, 10 + i) } else { none }
+    club.roll.add("Founder {i}", Spell { joined: day_of(2000), left })
+  }
+
+  tab = open_staying(shown: club)
+  expect table_rows(tab) == ["Founders 24 9 38% 38% 38% 172 days 27.2 years"]
+  expect tab.texts(css(".group strong")) == ["38%", "38%"]
+}
+
 test "rough dates enter a curve by their counted days, and nobody is said to be left out" {
   tab = open_staying(shown: old_club(years_and_months))
   expect table_rows(tab)[0] == "Founders 2 0 100% 50% All left 5.0 years 10.0 years"
