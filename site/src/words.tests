@@ -1,7 +1,8 @@
 import messages
-import ./rules/curve { Share }
+import ./rules/curve { Share, curve_of }
 import ./rules/helpers { roll_from }
 import ./rules/person { Overlap }
+import ./rules/stays { Stay }
 
 with Intl = messages.English {}
 
@@ -34,4 +35,43 @@ test "within a sentence, an unknown leaving is an unknown day" {
   expect advice(:overlap(Overlap { name: "Ann", existing: ann.spells[0] }))
     == "Ann is already down as a member from 1982 to an unknown day."
   expect as_given(:unknown) == "Unknown"
+}
+
+fn shown_after(stays: [Stay], days: Int) -> Text? {
+  curve_of(stays)?.share_after(days).map(percent)
+}
+
+type Eighths = Int where 1 <= it <= 7
+type Batch = Int where 1 <= it <= 5
+
+test "a share reads the same however its leavers were spread over the days" (
+  eighths: Eighths,
+  per_eighth: Batch,
+  batches: List<Batch>,
+) {
+  var stays = List.filled(eighths * per_eighth, Stay { days: 1000, has_left: false }), day = 0
+  while stays.size < 8 * per_eighth {
+    for _ in 0..(batches.get(day) else 1) {
+      if stays.size < 8 * per_eighth { stays.push(Stay { days: day, has_left: true }) }
+    }
+
+    day += 1
+  }
+
+  expect shown_after(stays, 1000) == ["13%", "25%", "38%", "50%", "63%", "75%", "88%"][eighths - 1]
+}
+
+test "every half percent is rounded up" {
+  stays = List.filled_by(600, day => Stay { days: day + 1, has_left: true })
+  curve = curve_of(stays) else panic("there are stays")
+  for halves in 1..199 {
+    expect curve.share_after(600 - 3 * halves).map(percent) == "{(halves + 1) / 2}%"
+  }
+}
+
+// This curve ends at 15,299,232 / 39,738,265, which is less than a billionth under 38.5%.
+test "a share that's just under a half percent is rounded down" {
+  story = "LhLhLhLLLLhLLLLhLLLhhhLLLhhLLLLLLhhLLL".pad_end(51, fill: 'h')
+  stays = List.filled_by(story.size, day => Stay { days: day, has_left: story[day] == 'L' })
+  expect shown_after(stays, 50) == "38%"
 }
