@@ -28,7 +28,7 @@ The owner has confirmed these answers. How a download holds the club's details, 
 - **Someone who rejoins** goes back to their first layer. Their stay is their spells added up, and is a departure only if they aren't a member today.
 - **Before a name is given another spell,** the page says that it will count as rejoining, and blocks nothing. An import lists everyone who gains a spell by it and then has more than one, and the form and the editor name whoever already has the name. A row that repeats both another's name and its dates is only counted as skipped.
 - **Staying curves** are Kaplan–Meier estimates as of today, whatever date the island shows. As with any such curve, one falls to 0% if its longest stay has ended, even while someone with a shorter stay is still there. "Half gone after" is read from the curve, but says "Not yet" until at least half of the layer's people aren't members today.
-- **A share** is rounded to a whole percent, but reads ">99%" or "<1%" if it would round to 100% or 0% without being exactly that.
+- **A share** is rounded to a whole percent, with a half going up, but reads ">99%" or "<1%" if it would round to 100% or 0% without being exactly that.
 - **An import** adds nothing until every row can be read. It skips blank rows, rows that are already on the roll, and headings, which it lists. Files that are dropped together are read as one sheet. Broken quotes are reported, as is a quoted cell that seems to have swallowed a row, and the rows after those aren't read until they're mended.
 - **An updated row** is reported, with advice to correct the person's record instead. That's a row for someone whom the roll already had with the same joining, but not with that leaving. `May 1981` and `5/1981` are the same joining, but `1981` is another. Two rows with one joining that's new to the roll are a return if they fit, as they are in the form and the editor.
 - **A heading** has no digit in its date columns, and its second cell tells of joining. It also needs a usual title, such as "Name", over the names, or usual titles, such as "From" and "To", over both dates.

@@ -1,6 +1,6 @@
 // How the page words its dates and figures.
 import locale
-import ./rules/curve { whole }
+import ./rules/curve { nearest_percent, whole }
 import ./rules/dating { Dating }
 import ./rules/days { Day, date_of, days_per_year, year_of }
 import ./rules/entry { Mistake }
@@ -33,10 +33,10 @@ pub fn when_it_was(dating: Dating, today: Day) -> Text {
 
 // 100% and 0% would say that nobody has left, or that everyone has.
 pub fn percent(share: Int) -> Text {
-  rounded = locale.percent(F64(share) / F64(whole))
-  if share < whole and rounded == locale.percent(1.0) { return ">{locale.percent(0.99)}" }
-  if share > 0 and rounded == locale.percent(0.0) { return "<{locale.percent(0.01)}" }
-  rounded
+  rounded = nearest_percent(share)
+  if share < whole and rounded == 100 { return ">{locale.percent(0.99)}" }
+  if share > 0 and rounded == 0 { return "<{locale.percent(0.01)}" }
+  locale.percent(F64(rounded) / 100.0)
 }
 
 pub fn span(length: Int) -> Text {

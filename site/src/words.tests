@@ -38,7 +38,7 @@ test "within a sentence, an unknown leaving is an unknown day" {
 }
 
 fn shown_after(stays: [Stay], days: Int) -> Text? {
-  curve_of(stays)?.share_after(days).map(percent)
+  curve_of(stays)?.share_to_show(days).map(percent)
 }
 
 type Eighths = Int where 1 <= it <= 7
@@ -65,7 +65,7 @@ test "every half percent is rounded up" {
   stays = List.filled_by(600, day => Stay { days: day + 1, has_left: true })
   curve = curve_of(stays) else panic("there are stays")
   for halves in 1..199 {
-    expect curve.share_after(600 - 3 * halves).map(percent) == "{(halves + 1) / 2}%"
+    expect curve.share_to_show(600 - 3 * halves).map(percent) == "{(halves + 1) / 2}%"
   }
 }
 

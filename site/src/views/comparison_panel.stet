@@ -44,7 +44,7 @@ view GroupCard(side: Size, group: Group) {
 view Estimate(staying: Staying) {
   <p>
     years = comparison.years.with_noun("year", "years")
-    if staying.curve?.share_after(days_in(comparison.years)) is some(share) {
+    if staying.curve?.share_to_show(days_in(comparison.years)) is some(share) {
       <strong>{words.percent(share)}</strong> " stay over {years}."
     } else if staying.left_out == 0 and staying.curve is some(curve) {
       longest = words.span(curve.length)

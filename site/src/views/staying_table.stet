@@ -30,9 +30,9 @@ fn row_of(place: Int, cohort: Cohort) -> LayerRow {
     joined: staying.joined,
     here: staying.here,
     left_out: staying.left_out,
-    after_1: curve?.share_after(days_in(1)),
-    after_5: curve?.share_after(days_in(5)),
-    after_10: curve?.share_after(days_in(10)),
+    after_1: curve?.share_to_show(days_in(1)),
+    after_5: curve?.share_to_show(days_in(5)),
+    after_10: curve?.share_to_show(days_in(10)),
     half_gone: if staying.half_gone() is :after(days) { days } else { none },
     is_half_gone: staying.half_gone() != :not_yet,
     longest: curve?.length,
