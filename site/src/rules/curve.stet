@@ -183,7 +183,8 @@ spec fn all_watched(drops: [Drop], count: Int) -> Int {
 
 fn exact_share(drops: [Drop], count: Size) -> Share {
   proved require count <= drops.size and all_watched(drops, count) > 0
-  claim result * all_watched(drops, count) <= whole * all_kept(drops, count)
+  claim result * all_watched(drops, count)
+    <= whole * all_kept(drops, count)
     < (result + 1) * all_watched(drops, count)
 
   var kept = big.Integer.from_int(whole), watched = big.Integer.from_int(1)
@@ -200,9 +201,11 @@ fn exact_share(drops: [Drop], count: Size) -> Share {
 
 proof fn loses_little(curve: Curve, count: Int) {
   require 0 <= count <= curve.drops.size
+
   spec share = if count == 0 { whole } else { curve.drops[count - 1].share }
   spec (kept, watched) = (all_kept(curve.drops, count), all_watched(curve.drops, count))
   claim watched > 0 and share * watched <= whole * kept <= (share + count) * watched
+
   decreases count
 
   if count == 0 { return }
@@ -222,14 +225,11 @@ proof fn loses_little(curve: Curve, count: Int) {
 proof fn loses_one_more(share: Int, lost: Int, top: Int, bottom: Int, kept: Int, watched: Int) {
   require share >= 0 and lost >= 0 and bottom > 0 and 0 <= kept <= watched and watched > 0
   require share * bottom <= top <= (share + lost) * bottom
+
   spec next = share * kept / watched
   claim next * (bottom * watched) <= top * kept <= (next + lost + 1) * (bottom * watched)
 
   proof mul_monotonic(next * watched, share * kept, bottom)
-  proof mul_monotonic(share * bottom, top, kept)
-  proof mul_monotonic(top, (share + lost) * bottom, kept)
-  proof mul_monotonic(kept, watched, lost)
-  proof mul_monotonic((share + lost) * kept, (next + lost + 1) * watched, bottom)
 }
 
 // Returns the first length at which the curve gives a half or less. That can come before half of

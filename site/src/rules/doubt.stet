@@ -152,13 +152,6 @@ pub proof fn no_founder_is_missed(club: [Life], people: [Evidence]) {
   prove every life in club {
     not life.joined_first_in(club) or life.real.any(spell => spell.joined <= latest)
   }
-
-  prove every life in club {
-    not life.joined_first_in(club) or life.known.first_joining() <= latest
-  }
-
-  prove club.count(life => not life.known.is_founder and life.joined_first_in(club))
-    <= club.count(life => not life.known.is_founder and life.known.first_joining() <= latest)
 }
 
 spec fn Life.joined_first_in(self, club: [Life]) -> Bool {
