@@ -4,9 +4,10 @@ import palette
 import test_tabs { css, open_tab, role, wait }
 import ./rules/club { Club }
 import ./rules/days { day_of }
+import ./rules/helpers { now }
 import ./rules/person { Spell }
 import ./views/fixtures {
-  choir, old_club, open_choir, open_choir_roll, open_club, table_rows, unknown_leavings,
+  choir, club_from, open_choir, open_choir_roll, open_club, table_rows, unknown_leavings,
   years_and_months,
 }
 
@@ -59,7 +60,7 @@ test "the reeds go by the counted days, and the headcount says when it's in doub
       ],
     ),
   )
-  tab = open_club(old_club(lines))
+  tab = open_club(club_from(lines))
   for (date, headcount, island) in days {
     tab.type("Date shown", date)
     expect tab.texts(css(".headcount")) == [headcount]
@@ -83,7 +84,7 @@ test "a saved club in which someone is doubled is refused" {
 }
 
 test "a saved club is refused if a counted day is outside its year" {
-  saved = json.encode(old_club("Ann,1980,"))
+  saved = json.encode(club_from("Ann,1980,"))
   for (day, is_read) in [(day_of(1980, 12, 31), true), (day_of(1981), false)] {
     moved = saved.replace("{day_of(1980, 7, 1)}", "{day}")
     expect (json.try_decode<Club>(moved) is not none) == is_read
@@ -91,7 +92,7 @@ test "a saved club is refused if a counted day is outside its year" {
 }
 
 test "every chapter fits a phone" {
-  tab = open_club(each(choir(), old_club(unknown_leavings)))
+  tab = open_club(each(choir(), club_from(unknown_leavings)))
   tab.resize(360, 740)
   for chapter in Chapter.all {
     tab.click(chapter.label)
@@ -137,8 +138,8 @@ test "someone who has given notice becomes a departure at midnight" {
 // The test starts at 09:00 UTC, which is 23:00 in both places, so UTC's date never changes.
 test "today is the secretary's own date, and turns at their own midnight" {
   (zone, leaving, evening, morning) = each(
-    ("Pacific/Honolulu", day_of(2027, 3, 1), "February 28, 2027", "March 1, 2027"),
-    ("Pacific/Kiritimati", day_of(2027, 3, 2), "March 1, 2027", "March 2, 2027"),
+    ("Pacific/Honolulu", now, "February 28, 2027", "March 1, 2027"),
+    ("Pacific/Kiritimati", now + 1, "March 1, 2027", "March 2, 2027"),
   )
   var club = choir()
   club.roll.add("Hal", Spell { joined: day_of(2026), left: leaving })

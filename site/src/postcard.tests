@@ -4,7 +4,7 @@ import ./rules/club { Club }
 import ./rules/days { day_of }
 import ./rules/person { Spell }
 import ./views/fixtures {
-  choir, oars, old_club, open_choir, open_club, three_decades, years_and_months,
+  choir, oars, club_from, open_choir, open_club, three_decades, years_and_months,
 }
 import ./views/paints { stacked_reeds, waterline_marks }
 
@@ -37,7 +37,7 @@ test "the picture has the reeds of the day shown" {
 
 test "the picture's waterline doesn't cross the four digits of a label" {
   set_time_limit(3m)
-  picture = read_png(picture_of(open_club(old_club(three_decades)), "2027-03-01").body)
+  picture = read_png(picture_of(open_club(club_from(three_decades)), "2027-03-01").body)
   marks = waterline_marks(
     card,
     3,
@@ -97,7 +97,7 @@ test "the caption gives the club's name, the day shown and that day's headcount"
 
 test "the caption says when its headcount is in doubt" with Caption = ReadCaption {} {
   set_time_limit(3m)
-  tab = open_club(old_club(years_and_months))
+  tab = open_club(club_from(years_and_months))
   for date in ["1985-07-01", "1986-01-01"] { _ = picture_of(tab, date) }
 
   expect Caption.lines == [

@@ -2,7 +2,7 @@ import json
 import test_tabs { BrowserTab, css }
 import ./rules/days { day_of }
 import ./rules/person { Spell }
-import ./views/fixtures { choir, open_choir_roll, table_rows }
+import ./views/fixtures { choir, open_choir_roll, saved_club, store_club, table_rows }
 
 with test_tabs
 
@@ -64,13 +64,13 @@ test "a dialog adds to what another tab has done, or else is refused and changes
   set_time_limit(3m)
   (deed, tab) = (Deed.all[each(0..Deed.all.size)], open_choir_roll())
   for change in Change.all {
-    tab.store(:local, "club", json.encode(choir()))
+    store_club(tab, choir())
     prepare(tab, deed)
     var expected = choir_after(change)
-    tab.store(:local, "club", json.encode(expected))
+    store_club(tab, expected)
     tab.click(deed.button)
     if not conflicts(deed, change) { carry_out(edit expected, deed) }
-    expect json.try_decode<Club>(tab.stored(:local, "club") else "") == expected
+    expect saved_club(tab) == expected
     expect tab.has_text(css("body"), "changed in another tab") == conflicts(deed, change)
     if conflicts(deed, change) { tab.click("Cancel") }
   }

@@ -1,12 +1,12 @@
 import ./days { day_of }
-import ./helpers { Entry, Season, roll_from, roll_of, season_days }
+import ./helpers { Entry, Season, now, roll_from, roll_of, season_days }
 import ./person { Spell }
 import ./roll { Roll }
 
 fn curve_in(cohort: Cohort) -> Curve { cohort.staying.curve else panic("nobody is left out") }
 
-test "the layers share out everyone, and none runs past today" (entries: List<Entry>, now: Season) {
-  history = History(roll_of(entries), none, now * season_days)
+test "the layers share out everyone, and none runs past today" (entries: List<Entry>, at: Season) {
+  history = History(roll_of(entries), none, at * season_days)
   cohorts = cohorts_of(history)
   all_stays = cohorts.flat_map(cohort => curve_in(cohort).stays)
   expect all_stays.size == history.people.count(it => it.first_joined() <= history.today)
@@ -29,12 +29,12 @@ test "whether a layer is half gone goes by all of its people, and when, by its c
     ("Bo,2000,?\nBo,2010,", HalfGone.after(1096)),
     ("Bo,2000,?", HalfGone.after(1096)),
   )
-  history = History(roll_from("Al,2000-07-01,2003-07-02\n{others}"), none, day_of(2027, 3, 1))
+  history = History(roll_from("Al,2000-07-01,2003-07-02\n{others}"), none, now)
   expect staying_of(history, :founders).half_gone() == half_gone
 }
 
 // A season is a year and a half here, so that the entries run from 1978 into four decades.
-fn long_history(entries: [Entry], founders_by: Season?, now: Season) -> History {
+fn long_history(entries: [Entry], founders_by: Season?, at: Season) -> History {
   var members = Roll()
   for entry in entries {
     (joined, left) = (entry.spell().joined, entry.spell().left)
@@ -42,18 +42,14 @@ fn long_history(entries: [Entry], founders_by: Season?, now: Season) -> History 
     members.add(entry.name(), spell) catch _ { continue }
   }
 
-  History(members, founders_by.map(it => stretched(it * season_days)), stretched(now * season_days))
+  History(members, founders_by.map(it => stretched(it * season_days)), stretched(at * season_days))
 }
 
 fn stretched(day: Int) -> Day { day_of(1978) + day * 6 }
 
 // This goes by the labels, in which a year and its decade have the same first three digits.
-test "a decade is its years put together" (
-  entries: List<Entry>,
-  founders_by: Season?,
-  now: Season,
-) {
-  history = long_history(entries, founders_by, now)
+test "a decade is its years put together" (entries: List<Entry>, founders_by: Season?, at: Season) {
+  history = long_history(entries, founders_by, at)
   years = cohorts_of(history)
   var expected = Map<Text, List<Cohort>>()
   for year in years {
@@ -87,7 +83,7 @@ test "a decade goes by the first joining's counted day" {
     ("Bo,1990,", "1990s"),
     ("Bo,1999,2001\nBo,2010,", "1990s"),
   )
-  history = History(roll_from("Al,1970-01-01,\n{lines}"), none, day_of(2027, 3, 1))
+  history = History(roll_from("Al,1970-01-01,\n{lines}"), none, now)
   expect cohorts_of(history, grouping: :by_decade).map(it => it.intake.label())
     == ["Founders", label]
 }

@@ -2,13 +2,11 @@ import ./days { day_of }
 import ./doubt { evidence_in, is_in_doubt }
 import ./founders { last_founder_day, minority_day }
 import ./helpers {
-  Entry, Pick, Season, Truth, one_life, picked, roll_from, roll_kept_of, roll_of, season_days,
+  Entry, Pick, Season, Truth, now, one_life, picked, roll_from, roll_kept_of, roll_of, season_days,
 }
 import ./history { History }
 import ./person { Spell }
 import ./when { Dates }
-
-const now = day_of(2027, 3, 1)
 
 // The founding, the minority day and the last founder's leaving. One that hasn't come is far off.
 fn datings_in(history: History) -> List<Dating> {

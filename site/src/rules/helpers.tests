@@ -6,6 +6,9 @@ import ./roll { Roll }
 import ./when { Dates, When }
 import ./written_date { read_when, write_when }
 
+// The tests' today, which is also the day that a page test's clock starts on.
+pub const now = day_of(2027, 3, 1)
+
 pub fn person_with(name: Str, spells: [Spell]) -> Person {
   var made = Person(name, spells[0])
   for spell in spells[1..] {
@@ -48,7 +51,7 @@ pub fn dates_of(joined: Str, left: Str = "") -> Dates {
 }
 
 // Each line has a name, a joining and a leaving.
-pub fn roll_from(lines: Str, today: Day = day_of(2027, 3, 1)) -> Roll {
+pub fn roll_from(lines: Str, today: Day = now) -> Roll {
   var made = Roll()
   for line in lines.lines() {
     [name, joined, left] = line.split(',').list() else panic("a line has three cells")

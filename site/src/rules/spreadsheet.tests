@@ -1,8 +1,6 @@
 import ./days { day_of }
-import ./helpers { Entry, Truth, one_life, roll_kept_of, roll_of }
+import ./helpers { Entry, Truth, now, one_life, roll_kept_of, roll_of }
 import ./person { Spell }
-
-const now = day_of(2020)
 
 fn read_afresh(text: Str) -> Reading { read_sheet(text, :day_first, Roll(), now) }
 

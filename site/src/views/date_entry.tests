@@ -1,7 +1,6 @@
-import json
 import test_tabs { css, open_blank_tab }
 import ../rules/club { Club }
-import ./fixtures { old_club, open_club, saved_club }
+import ./fixtures { club_from, open_club, saved_club, store_club }
 
 with test_tabs
 
@@ -14,7 +13,7 @@ test "the form, the editor and the import put the day first in German, French an
   tab.type("Left, if they have", "25.04.1987")
   expect tab.texts(css(".date-hints strong"))[0] == "03.04.1987 means April 3, 1987."
   tab.click("Add member")
-  expect saved_club(tab) == old_club("Bo,1987-04-03,1987-04-25")
+  expect saved_club(tab) == club_from("Bo,1987-04-03,1987-04-25")
 
   tab.click("Edit Bo")
   tab.type("Left on", "01.06.1988")
@@ -37,7 +36,7 @@ test "each language starts with its own order, even one that usually leads with 
     for language in languages.words() {
       tab = open_blank_tab(browser: language)
       tab.set_language(language)
-      tab.store(:local, "club", json.encode(Club {}))
+      store_club(tab, Club {})
       tab.visit("/")
       tab.click("Members")
       expect tab.attribute("Joined", "placeholder") == placeholder

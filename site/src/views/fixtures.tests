@@ -1,4 +1,4 @@
-// A club that's small enough to work out by hand. In a page test, today is March 1, 2027.
+// Clubs that are small enough to work out by hand, and ways to open the page on them.
 import json
 import test_tabs { BrowserTab, css, open_blank_tab }
 import ../rules/club { Club }
@@ -65,7 +65,11 @@ pub const three_decades = """
   Gus,2000-01-01,
   """
 
-pub fn old_club(lines: Str) -> Club { Club { roll: roll_from(lines) } }
+// Each line has a name, a joining and a leaving.
+pub fn club_from(lines: Str) -> Club { Club { roll: roll_from(lines) } }
+
+// A page that's already open takes this for another tab's change.
+pub fn store_club(tab: BrowserTab, saved: Club) { tab.store(:local, "club", json.encode(saved)) }
 
 // The frames are few, since each one is painted in software.
 pub fn open_club(saved: Club, zone: Str = "UTC", language: Str = "en-US") -> BrowserTab {
@@ -73,7 +77,7 @@ pub fn open_club(saved: Club, zone: Str = "UTC", language: Str = "en-US") -> Bro
   tab.set_time_zone(zone)
   tab.set_language(language)
   tab.set_frame_rate(4)
-  tab.store(:local, "club", json.encode(saved))
+  store_club(tab, saved)
   tab.visit("/")
   tab
 }

@@ -1,8 +1,7 @@
-import json
 import test_tabs { BrowserTab, css }
 import ../rules/club { Club }
 import ../rules/days { day_of }
-import ./fixtures { choir, old_club, open_club, open_roll, saved_club }
+import ./fixtures { choir, club_from, open_club, open_roll, saved_club, store_club }
 
 with test_tabs
 
@@ -62,10 +61,10 @@ test "the warning counts those who may have joined no later than every founder" 
     (years_only + "\nDi,1980-09-01,", "1 more person may be a founder."),
     ("Ann,1980-03-01,\nBo,Mar 1980,\nCy,May 1980,", "1 more person may be a founder."),
   ] {
-    tab.store(:local, "club", json.encode(old_club(lines)))
+    store_club(tab, club_from(lines))
     expect warnings(tab) == [warning]
   }
 
-  tab.store(:local, "club", json.encode(old_club("Ann,1980,\nBo,1980,\nCy,1981,")))
+  store_club(tab, club_from("Ann,1980,\nBo,1980,\nCy,1981,"))
   expect warnings(tab).is_empty()
 }

@@ -1,11 +1,12 @@
-import test_tabs { BrowserTab, TestColor, css, wait }
+import test_tabs { BrowserTab, css, wait }
 import ../picture/island_picture { most_detailed_reeds }
 import ../picture/weave { Reed }
 import ../rules/club { Club }
 import ../rules/days { Day, day_of }
+import ../rules/helpers { now }
 import ../rules/history { History }
 import ../rules/person { Spell }
-import ./fixtures { choir, old_club, open_choir, open_club, three_decades }
+import ./fixtures { choir, club_from, open_choir, open_club, three_decades }
 import ./paints { Paint, paint_of, stacked_reeds, waterline_marks }
 
 with test_tabs
@@ -28,10 +29,9 @@ fn names_from_top(tab: BrowserTab) -> List<Text> {
   names
 }
 
-fn is_orange(color: TestColor) -> Bool { color.r > color.g + 50 and color.r > color.b + 80 }
-
 fn orange_points(tab: BrowserTab) -> List<Point> {
-  core_sample(tab).filter(point => is_orange(tab.color_at(css("#island"), point.x, point.y)))
+  core_sample(tab)
+    .filter(point => paint_of(tab.color_at(css("#island"), point.x, point.y)) == :founder)
 }
 
 test "each member has one reed, with the founders' at the bottom" {
@@ -102,7 +102,7 @@ test "as many reeds are painted as there are founders and others" {
 
 test "the waterline doesn't cross the four digits of a label" {
   set_time_limit(3m)
-  tab = open_club(old_club(three_decades))
+  tab = open_club(club_from(three_decades))
   tab.resize(each(1280, 360), 800, pixel_ratio: 2.0)
   wait(1500ms)
   expect tab.name_of(css("#island")) == "An island of 1 reed in 1 layer, with 0 drifting away"
@@ -112,7 +112,7 @@ test "the waterline doesn't cross the four digits of a label" {
 
 // This only says where to look. `most` is the largest that the club has been.
 fn reeds_of(tab: BrowserTab, club: Club, day: Day, most: Size) -> List<Reed> {
-  weave_on(History(club.roll, none, day_of(2027, 3, 1)), day, size_of_stage(tab), most).reeds
+  weave_on(History(club.roll, none, now), day, size_of_stage(tab), most).reeds
 }
 
 fn paint_at(tab: BrowserTab, reed: Reed) -> Paint {
@@ -150,7 +150,7 @@ test "every reed of a large island is painted, in detail or not" {
   tab = open_club(crowd)
   tab.set_reduced_motion(true)
   wait(500ms)
-  painted = reeds_of(tab, crowd, day_of(2027, 3, 1), members).map(reed => paint_at(tab, reed))
+  painted = reeds_of(tab, crowd, now, members).map(reed => paint_at(tab, reed))
   expect painted.count(it => it == :founder) == 100
     and painted.count(it => it == :other) == members - 100
 }

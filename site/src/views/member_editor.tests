@@ -2,7 +2,7 @@ import test_tabs { css, open_tab, role }
 import ../rules/club { Club }
 import ../rules/days { day_of }
 import ../rules/person { Spell }
-import ./fixtures { marked_days, old_club, open_choir_roll, open_roll, saved_club, table_rows }
+import ./fixtures { marked_days, club_from, open_choir_roll, open_roll, saved_club, table_rows }
 
 with test_tabs
 
@@ -102,7 +102,7 @@ test "a correction doesn't erase a return that another tab has entered meanwhile
 test "a rough date moves the marked days only if it could, and the editor keeps it rough" {
   set_time_limit(3m)
   tab = open_roll(
-    old_club("Ann,2000-01-01,2004-01-01\nBo,2000-01-01,2010-01-01\nCy,2001,\nDi,2002,")
+    club_from("Ann,2000-01-01,2004-01-01\nBo,2000-01-01,2010-01-01\nCy,2001,\nDi,2002,")
   )
   expect marked_days(tab) == ["January 1, 2000", "January 1, 2004", "January 1, 2010"]
   tab.type(role(:field, "Name"), "Ed")
@@ -122,17 +122,17 @@ test "a rough date moves the marked days only if it could, and the editor keeps 
 }
 
 test "a leaving that made way for a return goes back when the return is removed" {
-  tab = open_roll(old_club("Cy,May 1982,1985\nCy,1985-03-01,?"))
+  tab = open_roll(club_from("Cy,May 1982,1985\nCy,1985-03-01,?"))
   tab.click("Edit Cy")
   expect ["#joined-0", "#left-0", "#joined-1", "#left-1"].map(id => tab.value(css(id)))
     == ["May 1982", "1985", "1985-03-01", "Unknown"]
   tab.click("Remove spell 2")
   tab.click("Save")
-  expect saved_club(tab) == old_club("Cy,May 1982,1985")
+  expect saved_club(tab) == club_from("Cy,May 1982,1985")
 }
 
 test "the longest dates can be read whole, on a phone too" {
-  tab = open_roll(old_club("Cy,September 1982,2000-09-30"))
+  tab = open_roll(club_from("Cy,September 1982,2000-09-30"))
   tab.resize(each(360, 500, 1280), 740)
   tab.click("Edit Cy")
   expect ["#joined-0", "#left-0"].all(id => not tab.overflows_horizontally(css(id)))

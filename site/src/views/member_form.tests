@@ -1,7 +1,7 @@
 import test_tabs { BrowserTab, css, open_tab, role, wait }
 import ../rules/club { Club }
 import ../rules/helpers { dates_of }
-import ./fixtures { choir, maybe_outnumbered, old_club, open_choir, open_club, saved_club }
+import ./fixtures { choir, maybe_outnumbered, club_from, open_choir, open_club, saved_club }
 
 with test_tabs
 
@@ -108,7 +108,7 @@ test "a full date can be picked from a calendar, or typed in the secretary's own
 }
 
 test "a founder who comes back after an unknown leaving is one reed again" {
-  tab = open_club(old_club(maybe_outnumbered))
+  tab = open_club(club_from(maybe_outnumbered))
   fill_in(tab, "Bo", "2010")
   tab.click("Add their return")
   tab.click("Island")

@@ -2,20 +2,20 @@ import test_tabs { BrowserTab, css, role, wait }
 import ../rules/club { Club }
 import ../rules/days { day_of }
 import ../rules/helpers { roll_from }
-import ./fixtures { old_club, open_club, open_roll, table_rows, tight_dates, years_and_months }
+import ./fixtures { club_from, open_club, open_roll, table_rows, tight_dates, years_and_months }
 
 with test_tabs
 
 fn names(tab: BrowserTab) -> Text { table_rows(tab).map(row => Text(row.cut(' ').0)).join(" ") }
 
 test "the roll shows each date as roughly as it was given" {
-  expect table_rows(open_roll(old_club(years_and_months))) == [
+  expect table_rows(open_roll(club_from(years_and_months))) == [
     "Ann Founders 1980 1985 5.0",
     "Bo Founders 1980 1990 10.0",
     "Cy 1981 May 1981 Still here 45.8",
     "Di 1982 May 1982 Still here 44.8",
   ]
-  expect table_rows(open_roll(old_club(tight_dates))) == [
+  expect table_rows(open_roll(club_from(tight_dates))) == [
     "Ann Founders 1980 1980 0.5",
     "Bo 1981 1981 Mar 1, 1981 0.2",
     "Cy 1982 1982 Still here 44.7 Left 1985, rejoined Mar 1, 1985.",
@@ -24,7 +24,7 @@ test "the roll shows each date as roughly as it was given" {
 }
 
 test "no length of stay is given for someone with an unknown leaving" {
-  tab = open_roll(old_club("Ann,2000-01-01,died\nBo,2000-01-01,?\nBo,June 2010,"))
+  tab = open_roll(club_from("Ann,2000-01-01,died\nBo,2000-01-01,?\nBo,June 2010,"))
   expect table_rows(tab) == [
     "Ann Founders Jan 1, 2000 Unknown Not known",
     "Bo Founders Jan 1, 2000 Still here Not known Left on an unknown day, rejoined June 2010.",
@@ -37,7 +37,7 @@ test "no length of stay is given for someone with an unknown leaving" {
 }
 
 test "the roll is sorted by the counted days, and searched by the dates as they were given" {
-  tab = open_roll(old_club("Ann,1980,1990\nBo,Feb 1980,?\nCy,1980-07-02,May 1990"))
+  tab = open_roll(club_from("Ann,1980,1990\nBo,Feb 1980,?\nCy,1980-07-02,May 1990"))
   expect names(tab) == "Bo Ann Cy"
   tab.click("Last left")
   expect names(tab) == "Bo Cy Ann"

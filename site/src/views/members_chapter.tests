@@ -1,4 +1,3 @@
-import json
 import test_tabs { BrowserTab, TestFile, css }
 import ../rules/club { Club }
 import ../rules/days { day_of }
@@ -6,8 +5,8 @@ import ../rules/person { Spell }
 import ../rules/roll { Roll }
 import ../rules/sample { sample_club }
 import ./fixtures {
-  marked_days, oars, tight_dates, unknown_leavings, years_and_months, open_roll, saved_club,
-  table_rows,
+  marked_days, oars, open_roll, saved_club, store_club, table_rows, tight_dates, unknown_leavings,
+  years_and_months,
 }
 
 with test_tabs
@@ -63,7 +62,7 @@ test "a club comes back whole, in place of the sample or of a club with no membe
   tab = open_roll(original)
   file = download(tab)
   for replaced in [Club {}, Club { name: "Draft", founders_by: day_of(1971) }, sample_club()] {
-    tab.store(:local, "club", json.encode(replaced))
+    store_club(tab, replaced)
     import_file(tab, file)
     expect saved_club(tab) == original
   }
@@ -96,7 +95,7 @@ test "an old club reads the same after a reload or a download, which has no day 
 
   file = download(tab)
   expect file.text().lines()[3..] == written.lines()
-  tab.store(:local, "club", json.encode(Club {}))
+  store_club(tab, Club {})
   import_file(tab, file)
   expect all_that_it_says(tab) == said
 

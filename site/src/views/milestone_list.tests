@@ -1,9 +1,9 @@
-import json
 import test_tabs { css, wait }
 import ../rules/club { Club }
 import ../rules/days { day_of }
 import ./fixtures {
-  choir, maybe_outnumbered, old_club, open_choir, open_club, unknown_leavings, years_and_months,
+  choir, club_from, maybe_outnumbered, open_choir, open_club, store_club, unknown_leavings,
+  years_and_months,
 }
 
 with test_tabs
@@ -81,7 +81,7 @@ test "a day that the records don't fix is given by its years, and nothing under 
       "December 31, 2004 The records don't say who it was.",
     ),
   ] {
-    tab.store(:local, "club", json.encode(old_club(lines)))
+    store_club(tab, club_from(lines))
     expect tab.texts(css(".milestones li"))[..3] == [
       "The first layer is laid {founding}",
       "Founders become a minority {minority}",
@@ -91,7 +91,7 @@ test "a day that the records don't fix is given by its years, and nothing under 
 }
 
 test "a rough day's mark is on its counted day, which isn't passed off as the real one" {
-  tab = open_club(old_club(years_and_months))
+  tab = open_club(club_from(years_and_months))
   tab.click(css("#go-to-last_founder"))
   expect tab.texts(css(".caption h2")) == ["July 1, 1990"]
   expect tab.texts(css(".occasion")) == ["The last founder leaves · In 1990"]

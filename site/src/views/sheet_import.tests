@@ -4,7 +4,7 @@ import ../rules/person { Spell }
 import ../rules/sample { sample_club }
 import ../rules/spreadsheet { sheet_of }
 import ./fixtures {
-  old_club, open_choir_roll, tight_dates, open_club, open_roll, saved_club, table_rows,
+  club_from, open_choir_roll, tight_dates, open_club, open_roll, saved_club, table_rows,
 }
 
 with test_tabs
@@ -255,7 +255,7 @@ test "rough dates make room for each other, in whatever order they're imported" 
   expect tab.texts(css(".rejoiners li")) == ["Cy"]
   tab.click("Add 5 rows")
   imported = saved_club(tab) else panic("the club is saved")
-  expect imported == old_club(tight_dates)
+  expect imported == club_from(tight_dates)
   expect imported.roll.by_seniority().map(it => it.spells.map(spell => (spell.joined, spell.left)))
     == [
       [(day_of(1980, 7, 1), day_of(1980, 12, 31))],
@@ -314,7 +314,8 @@ test "any other later column with dates is pointed out, and blocks nothing" {
     expect tab.texts(css(".unread")) == ["{notice} {advice}"] and not tab.is_disabled("Add 1 row")
   }
 
-  download = sheet_of(Club { ..old_club("Ann,1980,1985"), name: "1980", founders_by: day_of(1981) })
+  download =
+    sheet_of(Club { ..club_from("Ann,1980,1985"), name: "1980", founders_by: day_of(1981) })
   for rows in [download, "Ann,1980,1985,moved away"] {
     tab.type("Rows", rows)
     expect tab.count(css(".unread")) == 0 and not tab.is_disabled("Add 1 row")
@@ -337,7 +338,7 @@ test "a third column is read as leavings only if it's headed as leavings, or not
   ] {
     tab.type("Rows", "Name,Joined,{title}\nAnn,1980,2026-12-31")
     tab.click("Add 1 row")
-    expect saved_club(tab) == old_club("Ann,1980,2026-12-31")
+    expect saved_club(tab) == club_from("Ann,1980,2026-12-31")
     tab.click("Undo")
     tab.click("Import")
   }
@@ -364,7 +365,7 @@ test "a row that updates someone's leaving is reported, and isn't taken for a re
   tab.type("Rows", "Cy,1990,")
   expect tab.texts(css(".rejoiners li")) == ["Cy"]
   tab.click("Add 1 row")
-  expect saved_club(tab) == old_club("Ann,1980,\nCy,1985,?\nCy,1990,")
+  expect saved_club(tab) == club_from("Ann,1980,\nCy,1985,?\nCy,1990,")
 }
 
 test "two rows with one joining are still a return for someone new, and are then repeats" {

@@ -4,7 +4,7 @@ import ../rules/days { day_of }
 import ../rules/person { Spell }
 import ../rules/sample { sample_club }
 import ./fixtures {
-  choir, maybe_outnumbered, old_club, open_club, table_rows, three_decades, unknown_leavings,
+  choir, maybe_outnumbered, club_from, open_club, table_rows, three_decades, unknown_leavings,
   years_and_months,
 }
 
@@ -83,13 +83,13 @@ test "a share that's exactly on a half percent is rounded up, though its people 
 }
 
 test "rough dates enter a curve by their counted days, and nobody is said to be left out" {
-  tab = open_staying(shown: old_club(years_and_months))
+  tab = open_staying(shown: club_from(years_and_months))
   expect table_rows(tab)[0] == "Founders 2 0 100% 50% All left 5.0 years 10.0 years"
   expect not tab.screen().contains("eft out")
 }
 
 test "someone with an unknown leaving is counted, but is left out of the curves" {
-  tab = open_staying(shown: old_club(unknown_leavings))
+  tab = open_staying(shown: club_from(unknown_leavings))
   expect tab.texts(css("thead th"))[..4] == ["Layer", "Joined", "Still here", "Left out"]
   expect table_rows(tab) == [
     "Founders 3 0 1 100% 50% Not known 4.0 years 9.0 years",
@@ -112,12 +112,12 @@ test "someone with an unknown leaving is counted, but is left out of the curves"
 test "someone who comes back after an unknown leaving is still here, and is still left out" {
   (return_row, figures) =
     each(("", "2 1 1 100% 100% 100% Not known"), ("\nBo,2010,", "2 2 1 100% 100% 100% Not yet"))
-  tab = open_staying(shown: old_club(maybe_outnumbered + return_row))
+  tab = open_staying(shown: club_from(maybe_outnumbered + return_row))
   expect table_rows(tab)[0] == "Founders {figures} 27.2 years"
 }
 
 test "a club in which every leaving is unknown has no curve at all" {
-  tab = open_staying(shown: old_club("Ann,2010-03-01,?"))
+  tab = open_staying(shown: club_from("Ann,2010-03-01,?"))
   tab.type("Slide the layers", "2")
   wait(500ms)
   expect tab.texts(css(".group strong")) == ["Not known", "Not known"]
@@ -259,7 +259,7 @@ fn layer_names(tab: BrowserTab) -> List<Text> { tab.texts(css("tbody strong")) }
 fn compared(tab: BrowserTab) -> List<Text> { [tab.value("Compare"), tab.value("With")] }
 
 test "by decade, the table and both lists have the founders and each decade that anyone joined in" {
-  tab = open_staying(shown: old_club(three_decades))
+  tab = open_staying(shown: club_from(three_decades))
   expect layer_names(tab) == ["Founders", "1979", "1980", "1984", "1989", "2000"]
   (founders, cards) = (table_rows(tab)[0], tab.texts(css(".group p")))
   expect cards[2..] == ["57% stay over 5 years.", "7 joined, 6 left, 1 still here."]
@@ -278,7 +278,7 @@ test "by decade, the table and both lists have the founders and each decade that
 }
 
 test "a compared year becomes its decade, and a decade its earliest year" {
-  tab = open_staying(shown: old_club(three_decades))
+  tab = open_staying(shown: club_from(three_decades))
   tab.type("Compare", "1984")
   tab.click("By year")
   expect compared(tab) == ["1984", "Everyone"]
@@ -296,7 +296,7 @@ test "a compared year becomes its decade, and a decade its earliest year" {
 }
 
 test "everyone goes on standing in for an erased year, though its decade has others" {
-  tab = open_staying(shown: old_club(three_decades))
+  tab = open_staying(shown: club_from(three_decades))
   tab.type("Compare", "1989")
   tab.click("Members")
   tab.click("Edit Flo")
@@ -322,7 +322,7 @@ fn rows_from_bottom(tab: BrowserTab) -> List<Text> {
 
 test "the chart has a row for each decade, which a click compares" {
   set_time_limit(3m)
-  tab = open_staying(shown: old_club(three_decades))
+  tab = open_staying(shown: club_from(three_decades))
   tab.click("By decade")
   tab.type("Slide the layers", each("0", "1"))
   expect rows_from_bottom(tab) == ["Founders", "1970s", "1980s", "2000s"]
@@ -330,7 +330,7 @@ test "the chart has a row for each decade, which a click compares" {
 
 // This chart is 49.2 years wide. Only the 1980s have a curve at 25% after ten years.
 test "overlaid, a decade has its own curve, which a click compares" {
-  tab = open_staying(shown: old_club(three_decades))
+  tab = open_staying(shown: club_from(three_decades))
   tab.click("By decade")
   tab.type("Slide the layers", "2")
   wait(500ms)
@@ -345,7 +345,7 @@ test "overlaid, a decade has its own curve, which a click compares" {
 }
 
 test "the choice lasts until a reload, and is neither saved nor undone" {
-  tab = open_staying(shown: old_club(three_decades))
+  tab = open_staying(shown: club_from(three_decades))
   saved = tab.stored(:local, "club")
   tab.click("By decade")
   tab.click("Members")
@@ -371,7 +371,7 @@ test "the choice lasts until a reload, and is neither saved nor undone" {
 }
 
 test "the island, the roll and the download are the same either way" {
-  tab = open_staying(shown: old_club(three_decades))
+  tab = open_staying(shown: club_from(three_decades))
   [by_year, by_decade] = ["By year", "By decade"].map(choice => {
     tab.click("How long they stayed")
     tab.click(choice)
@@ -389,7 +389,7 @@ test "the island, the roll and the download are the same either way" {
 test "a decade that isn't over has a bud for each of its people who's still here" {
   set_time_limit(3m)
   lines = "Ann,2010-01-01,\nBo,2020-01-01,2022-01-01\nCy,2021-01-01,\nDi,2026-01-01,"
-  tab = open_staying(shown: old_club("{lines}\nEd,2020-06-01,2026-06-01"))
+  tab = open_staying(shown: club_from("{lines}\nEd,2020-06-01,2026-06-01"))
   tab.click("By decade")
   expect layer_names(tab) == ["Founders", "2020s"]
   expect table_rows(tab)[1] == "2020s 4 2 100% 67% Too soon 6.0 years 6.2 years"
@@ -405,7 +405,7 @@ test "a decade that isn't over has a bud for each of its people who's still here
 test "a decade takes rough dates by their counted days, and leaves out unknown leavings" {
   set_time_limit(3m)
   lines = "Ann,1980,\nBo,Dec 1989,1995\nCy,1985,?\nDi,1990,deceased\nEd,1983,1986"
-  tab = open_staying(shown: old_club(lines))
+  tab = open_staying(shown: club_from(lines))
   tab.click("By decade")
   expect table_rows(tab)[1..] == [
     "1980s 3 0 1 100% 50% Not known 3.0 years 5.5 years",
@@ -432,7 +432,7 @@ test "the captions suit the choice" {
       "A decade with a short row",
     ),
   )
-  tab = open_staying(shown: old_club(unknown_leavings))
+  tab = open_staying(shown: club_from(unknown_leavings))
   tab.click(choice)
   expect tab.has_text(css("figcaption"), as_laid)
   tab.type("Slide the layers", "1")
@@ -452,7 +452,7 @@ test "the decades show from a later page of the years" {
 }
 
 test "the choice fits a phone" {
-  tab = open_staying(shown: old_club(three_decades))
+  tab = open_staying(shown: club_from(three_decades))
   tab.resize(320, 740)
   for choice in ["By decade", "By year"] {
     tab.click(choice)
