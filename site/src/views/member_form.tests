@@ -12,20 +12,6 @@ fn fill_in(tab: BrowserTab, who: Str, joined: Str, left: Str = "") {
   if left != "" { tab.type("Left, if they have", left) }
 }
 
-test "the roll has one row for each person" {
-  tab = open_choir()
-  tab.click("Members")
-  expect tab.texts(css("tbody tr")) == [
-    "Ann Founders Mar 1, 2010 Sep 30, 2020 9.0 Left Jun 1, 2012, rejoined Jan 15, 2014.",
-    "Bo Founders Mar 1, 2010 May 1, 2015 5.2",
-    "Cy 2011 Feb 1, 2011 Aug 1, 2013 2.5",
-    "Di 2011 Jul 1, 2011 Still here 15.7",
-    "Ed 2011 Oct 1, 2011 Still here 4.4 Left Jan 1, 2012, rejoined Jan 1, 2023.",
-    "Flo 2011 Nov 15, 2011 May 15, 2019 7.5",
-    "Gus 2024 May 1, 2024 Still here 2.8 Will leave Dec 31, 2027.",
-  ]
-}
-
 test "the first member raises an island, which is there after a reload" {
   tab = open_club(Club {})
   tab.click("Enter the members")

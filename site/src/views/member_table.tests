@@ -2,11 +2,25 @@ import test_tabs { BrowserTab, css, role, wait }
 import ../rules/club { Club }
 import ../rules/days { day_of }
 import ../rules/helpers { roll_from }
-import ./fixtures { club_from, open_club, open_roll, table_rows, tight_dates, years_and_months }
+import ./fixtures {
+  club_from, open_choir_roll, open_roll, table_rows, tight_dates, years_and_months,
+}
 
 with test_tabs
 
 fn names(tab: BrowserTab) -> Text { table_rows(tab).map(row => Text(row.cut(' ').0)).join(" ") }
+
+test "the roll has one row for each person" {
+  expect table_rows(open_choir_roll()) == [
+    "Ann Founders Mar 1, 2010 Sep 30, 2020 9.0 Left Jun 1, 2012, rejoined Jan 15, 2014.",
+    "Bo Founders Mar 1, 2010 May 1, 2015 5.2",
+    "Cy 2011 Feb 1, 2011 Aug 1, 2013 2.5",
+    "Di 2011 Jul 1, 2011 Still here 15.7",
+    "Ed 2011 Oct 1, 2011 Still here 4.4 Left Jan 1, 2012, rejoined Jan 1, 2023.",
+    "Flo 2011 Nov 15, 2011 May 15, 2019 7.5",
+    "Gus 2024 May 1, 2024 Still here 2.8 Will leave Dec 31, 2027.",
+  ]
+}
 
 test "the roll shows each date as roughly as it was given" {
   expect table_rows(open_roll(club_from(years_and_months))) == [
