@@ -92,11 +92,19 @@ pub fn open_roll(saved: Club) -> BrowserTab {
 
 pub fn open_choir_roll() -> BrowserTab { open_roll(choir()) }
 
+pub fn open_staying(saved: Club) -> BrowserTab {
+  tab = open_club(saved)
+  tab.click("How long they stayed")
+  tab
+}
+
 pub fn saved_club(tab: BrowserTab) -> Club? {
   json.try_decode<Club>(try tab.stored(:local, "club"))
 }
 
 pub fn table_rows(tab: BrowserTab) -> List<Text> { tab.texts(css("tbody tr")) }
+
+pub fn layer_names(tab: BrowserTab) -> List<Text> { tab.texts(css("tbody strong")) }
 
 // This goes back to the roll afterwards.
 pub fn marked_days(tab: BrowserTab) -> List<Text> {
