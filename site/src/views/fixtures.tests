@@ -65,6 +65,16 @@ pub const three_decades = """
   Gus,2000-01-01,
   """
 
+// At five years, the founders have all left, 2002 isn't known, and it's too soon for 2025.
+pub const every_kind_of_figure = """
+  Ann,2000-01-01,2003-01-01
+  Bo,2001-01-01,2013-01-01
+  Cy,2001-01-01,2003-01-01
+  Di,2002-01-01,?
+  Ed,2003-01-01,
+  Flo,2025-01-01,
+  """
+
 // Each line has a name, a joining and a leaving.
 pub fn club_from(lines: Str) -> Club { Club { roll: roll_from(lines) } }
 
@@ -91,6 +101,12 @@ pub fn open_roll(saved: Club) -> BrowserTab {
 }
 
 pub fn open_choir_roll() -> BrowserTab { open_roll(choir()) }
+
+pub fn import_rows(tab: BrowserTab, lines: Str) {
+  tab.click("Import")
+  tab.paste("Rows", lines)
+  tab.click("Add {lines.lines().size.with_noun("row", "rows")}")
+}
 
 pub fn open_staying(saved: Club) -> BrowserTab {
   tab = open_club(saved)

@@ -1,7 +1,7 @@
 import test_tabs { BrowserTab, css }
 import ../rules/club { Club }
 import ../rules/days { day_of }
-import ./fixtures { choir, club_from, open_club, open_roll, saved_club, store_club }
+import ./fixtures { choir, club_from, import_rows, open_club, open_roll, saved_club, store_club }
 
 with test_tabs
 
@@ -23,9 +23,7 @@ test "one full date doesn't push out the founders without a warning, which leads
   set_time_limit(3m)
   tab = open_roll(Club {})
   tab.resize(360, 740)
-  tab.click("Import")
-  tab.paste("Rows", displaced)
-  tab.click("Add 4 rows")
+  import_rows(tab, displaced)
   tab.click("Island")
   expect marked(tab)[0] == "The first layer is laid March 1, 1980 1 founder begins the club."
   expect marked(tab)[2] == "The last founder leaves January 1, 1981 Farewell to Di."
@@ -50,6 +48,29 @@ test "one full date doesn't push out the founders without a warning, which leads
   choose(tab, "1980-03-01")
   expect warnings(tab).is_empty() and saved_club(tab)?.founders_by == day_of(1980, 3, 1)
   expect marked(tab)[0] == "The first layer is laid March 1, 1980 1 founder begins the club."
+}
+
+test "any date that's saved ends the warning, until it's blanked" {
+  set_time_limit(3m)
+  tab = open_roll(Club {})
+  import_rows(tab, displaced)
+  tab.click("Island")
+  tab.click("Choose the founders' date")
+  tab.type(css("#founders-by"), "1980-12-31")
+  tab.click("Cancel")
+  expect warnings(tab) == ["3 more people may be founders."]
+
+  choose(tab, "1970-01-01")
+  expect warnings(tab).is_empty()
+  expect marked(tab)[0] == "The first layer is laid March 1, 1980 1 founder begins the club."
+  expect marked(tab)[2] == "The last founder leaves January 1, 1981 Farewell to Di."
+
+  tab.click("Members")
+  tab.click("Name and founders")
+  tab.type(css("#founders-by"), "")
+  tab.click("Save")
+  tab.click("Island")
+  expect warnings(tab) == ["3 more people may be founders."]
 }
 
 test "the warning counts those who may have joined no later than every founder" {

@@ -1,7 +1,9 @@
 import test_tabs { BrowserTab, css, open_tab, role, wait }
 import ../rules/club { Club }
 import ../rules/helpers { dates_of }
-import ./fixtures { choir, maybe_outnumbered, club_from, open_choir, open_club, saved_club }
+import ./fixtures {
+  choir, club_from, import_rows, maybe_outnumbered, open_choir, open_club, open_roll, saved_club,
+}
 
 with test_tabs
 
@@ -43,6 +45,47 @@ test "a mistake is explained, and what was typed is kept to be mended" {
   tab.click("Members")
   tab.click("Add their return")
   expect tab.texts(css("form .alert")) == ["Di is already down as a member since Jul 1, 2011."]
+}
+
+test "an overlap names the earliest spell that's in the way, whichever was entered first" {
+  set_time_limit(3m)
+  (rows, earlier, later) = each(
+    (
+      "Al,1980-01-01,1990-01-01\nAl,1970-01-01,1971-01-01",
+      "from Jan 1, 1970 to Jan 1, 1971",
+      "from Jan 1, 1980 to Jan 1, 1990",
+    ),
+    ("Al,1980,1990\nAl,1970,1971", "from 1970 to 1971", "from 1980 to 1990"),
+  )
+  tab = open_roll(Club {})
+  for row in rows.lines() { import_rows(tab, row) }
+
+  for (joined, in_the_way) in [("1960-01-01", earlier), ("1975-01-01", later)] {
+    fill_in(tab, "al", joined)
+    tab.click("Add their return")
+    expect tab.texts(css("form .alert")) == ["Al is already down as a member {in_the_way}."]
+  }
+}
+
+test "an entry that's refused is no step for Undo, and leaves Redo as it was" {
+  set_time_limit(3m)
+  tab = open_roll(Club {})
+  for (who, joined) in [("Ann", "1980"), ("Bo", "1981")] {
+    fill_in(tab, who, joined)
+    tab.click("Add member")
+  }
+
+  tab.click("Undo")
+  fill_in(tab, "Cy", "1990", left: "1989")
+  tab.click("Add member")
+  expect tab.texts(css("form .alert")) == ["The leaving date has to be after the joining date."]
+  expect not tab.is_disabled("Redo")
+
+  tab.type("Left, if they have", "")
+  tab.click("Add member")
+  expect tab.is_disabled("Redo") and saved_club(tab) == club_from("Ann,1980,\nCy,1990,")
+  tab.click("Undo")
+  expect saved_club(tab) == club_from("Ann,1980,")
 }
 
 test "two tabs that enter the same person don't double them" {

@@ -26,6 +26,18 @@ test "a day that hasn't come has no date and no mark" {
   expect tab.count(css(".scrubber .moon")) == 2
 }
 
+test "up to three founders are named, and more are counted" {
+  (names, left, story) = each(
+    ("Ann Bo Cy", "2010-01-01", "Farewell to Ann, Bo, and Cy."),
+    ("Ann Bo Cy Di", "2010-01-01", "Farewell to 4 founders."),
+    ("Ann Bo Cy Di", "", "Still here: 4 founders."),
+  )
+  tab = open_club(
+    club_from(names.words().list().map(name => "{name},2000-01-01,{left}").join("\n"))
+  )
+  expect tab.texts(css("#go-to-last_founder .muted")) == [story]
+}
+
 test "a marked day is in its place on the timeline, and a click goes there" {
   tab = open_choir()
   (line, mark) =

@@ -110,6 +110,35 @@ test "a member's row that reads like a heading isn't skipped without a word" {
     == ["Skipping 2 headings: line 1 (“Name”) and line 3 (“Ida”)."]
 }
 
+test "a heading is skipped if its titles are usual ones, and is otherwise reported" {
+  set_time_limit(3m)
+  tab = open_import()
+  for heading in [
+    "Singer,Joined,Left",
+    "full_name,StartDate,EndDate",
+    "Name,Joined,Left,Came",
+    "Name,Joined,Left,Time left",
+  ] {
+    tab.type("Rows", "{heading}\nAnn,1980,")
+    expect tab.texts(css("dialog [role=status]"))
+      == ["Skipping 1 heading: line 1 (“{heading.cut(',').0}”)."]
+    expect problems(tab).is_empty() and not tab.is_disabled("Add 1 row")
+  }
+
+  for (heading, reason) in [
+    ("Singer,Year joined,Year left", "“Year joined” can't be read."),
+    ("Name,Member since,Left", "“Member since” can't be read."),
+    ("Name,Joined,Died", "The third column is for leaving dates"),
+    ("Name,Joined,Left,Came again", "“Came again” wouldn't be read."),
+    ("Name,Joined,Left,Second time left", "“Second time left” wouldn't be read."),
+  ] {
+    tab.type("Rows", "{heading}\nAnn,1980,")
+    expect problems(tab) is [problem]
+      and problem.starts_with("Line 1, {heading.cut(',').0}: {reason}")
+    expect tab.is_disabled("Add rows")
+  }
+}
+
 test "a third column is read as leavings only if it's headed as leavings, or not at all" {
   set_time_limit(3m)
   tab = open_import()
@@ -174,6 +203,27 @@ test "any other later column with dates is pointed out, and blocks nothing" {
     tab.type("Rows", rows)
     expect tab.count(css(".unread")) == 0 and not tab.is_disabled("Add 1 row")
   }
+}
+
+test "a later cell that could be a year or a month is pointed out, and a longer number isn't" {
+  set_time_limit(3m)
+  tab = open_import()
+  for cell in ["4711", "1750", "May 81"] {
+    tab.type("Rows", "Ann,1980,,{cell}")
+    expect tab.has_text(css(".unread"), "Column 4 has dates") and not tab.is_disabled("Add 1 row")
+  }
+
+  for cell in ["19870403", "31870", "90", "last spring"] {
+    tab.type("Rows", "Ann,1980,,{cell}")
+    expect tab.count(css(".unread")) == 0 and not tab.is_disabled("Add 1 row")
+  }
+}
+
+test "a later column is pointed out under each title that it has" {
+  tab = open_import()
+  tab.paste("Rows", "Name,Joined,Left,Born\nAnn,1980,,1950\nName,Joined,Left,Paid\nBo,1981,,2026")
+  expect tab.texts(css(".unread"))[0].starts_with("Columns 4 (“Born”) and 4 (“Paid”) have dates")
+  expect not tab.is_disabled("Add 2 rows")
 }
 
 // Returns, namesakes and updated rows.

@@ -3,7 +3,8 @@ import ../rules/club { Club }
 import ../rules/days { day_of }
 import ../rules/person { Spell }
 import ./fixtures {
-  choir, club_from, maybe_outnumbered, open_staying, table_rows, unknown_leavings, years_and_months,
+  choir, club_from, every_kind_of_figure, layer_names, maybe_outnumbered, open_staying, table_rows,
+  unknown_leavings, years_and_months,
 }
 
 with test_tabs
@@ -31,6 +32,18 @@ test "a layer isn't half gone until half of its people have left" {
 
   expect table_rows(open_staying(club))[1]
     == "2026 10 {9 - leavers} Too soon Too soon Too soon {half_gone} 243 days"
+}
+
+test "the layers sort by their figures, and those that have none stay last, from the oldest" {
+  tab = open_staying(club_from(every_kind_of_figure))
+  for (heading, order) in [
+    ("Over 5 years", "2001 2003 Founders 2002 2025"),
+    ("Over 5 years", "2003 2001 Founders 2002 2025"),
+    ("Half gone after", "2001 Founders 2002 2003 2025"),
+  ] {
+    tab.click(heading)
+    expect layer_names(tab).join(" ") == order
+  }
 }
 
 // Rounding.
