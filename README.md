@@ -32,7 +32,7 @@ The owner has confirmed these answers. How a download holds the club's details, 
 - **An import** adds nothing until every row can be read. It skips blank rows, rows that are already on the roll, and headings, which it lists. Files that are dropped together are read as one sheet. Broken quotes are reported, as is a quoted cell that seems to have swallowed a row, and the rows after those aren't read until they're mended.
 - **An updated row** is reported, with advice to correct the person's record instead. That's a row for someone whom the roll already had with the same joining, but not with that leaving. `May 1981` and `5/1981` are the same joining, but `1981` is another. Two rows with one joining that's new to the roll are a return if they fit, as they are in the form and the editor.
 - **A heading** has no digit in its date columns, and its second cell tells of joining. It also needs a usual title, such as "Name", over the names, or usual titles, such as "From" and "To", over both dates.
-- **The third title** is reported unless it's blank, or all of its words are usual for a leaving date and one of them tells of leaving, as in "Left", "Until" or "Date of leaving". A hint in round or square brackets is ignored. That's the limit: the words come from a short English list in rules/spreadsheet.stet, and are judged one at a time. So "Moved away" has to be renamed, while "On leave until" and "Until (subs paid)" are read as leavings. So is any third column with no title.
+- **The third title** is reported unless it's blank, or all of its words are usual for a leaving date and one of them tells of leaving, as in "Left", "Until" or "Date of leaving". A hint in round or square brackets is ignored. That's the limit: the words come from a short English list in rules/sheet/titles.stet, and are judged one at a time. So "Moved away" has to be renamed, while "On leave until" and "Until (subs paid)" are read as leavings. So is any third column with no title.
 - **A column after the third** is never read. Its heading is reported if all of its words are usual for a joining or a leaving, as in "Year rejoined", "Came back" or "Retired". Any other that holds a day, a month or a year is pointed out by its number and the nearest title above, which blocks nothing.
 - **A date in such a column** is one that the import could read in either order, one with a short year such as 3/4/87 or May-87, or any text with a year from 1800 to 2099. So a membership number of four digits is pointed out too, while 19870403, a spreadsheet's own day number and "last spring" aren't.
 - **A download** has two rows under its heading whose name is blank: `,Club name,…` and `,Founders joined by,…`. Importing it into the sample, or into a club with no members, restores both, even where they're blank. A club with members keeps its own, as does any club if the sheet has neither row. An unreadable founders' date is reported, as are two different names or dates in one import. A blank isn't counted as a second name or date.

@@ -10,7 +10,7 @@ import ./rules/entry
 import ./rules/history { History }
 import ./rules/person { Person }
 import ./rules/sample { sample_club }
-import ./rules/spreadsheet { read_sheet }
+import ./rules/sheet/reading { read_sheet }
 import ./rules/when { Dates }
 import ./rules/written_date { DateOrder }
 

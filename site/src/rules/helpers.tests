@@ -63,6 +63,8 @@ pub fn roll_from(lines: Str, today: Day = now) -> Roll {
   made
 }
 
+pub type Letter = u8 where 'a' <= it <= 'z'
+
 // Real days are drawn from the ends and middles of a few months, where rough dates are most
 // awkward.
 pub type Pick = Int where 0 <= it <= 29

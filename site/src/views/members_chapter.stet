@@ -1,6 +1,6 @@
 import icons { Icon }
 import ../records
-import ../rules/spreadsheet { sheet_of }
+import ../rules/sheet/download { sheet_of }
 import ./club_details { ClubDetails }
 import ./member_form { MemberForm }
 import ./member_table { MemberTable }

@@ -5,7 +5,8 @@ import widgets/dialog { AlertDialog }
 import widgets/toasts
 import ../records
 import ../rules/club { Club, Details }
-import ../rules/spreadsheet { Heading, Problem, UnreadColumn, read_sheet }
+import ../rules/sheet/later_dates { UnreadColumn }
+import ../rules/sheet/reading { Heading, Problem, read_sheet }
 import ../rules/written_date { DateOrder }
 import ../words
 import ./date_entry { local_order }

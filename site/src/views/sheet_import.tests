@@ -2,7 +2,7 @@ import test_tabs { BrowserTab, becomes_true, css, role }
 import ../rules/days { day_of }
 import ../rules/person { Spell }
 import ../rules/sample { sample_club }
-import ../rules/spreadsheet { sheet_of }
+import ../rules/sheet/download { sheet_of }
 import ./fixtures {
   choir, club_from, open_choir_roll, open_roll, saved_club, table_rows, tight_dates,
 }

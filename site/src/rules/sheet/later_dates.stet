@@ -1,0 +1,51 @@
+// Spots dates in the columns after the third, which an import never reads.
+import unicode
+import ../written_date { DateOrder, read_when }
+import ./rows { Row }
+import ./titles { has_titles, words_in }
+
+// A column after the third that has dates. Its `number` counts from 1, and its title may be blank.
+pub data UnreadColumn { number: Int, title: Text }
+
+// Each has its title from the nearest heading above, since sheets may have been put together.
+pub fn dated_columns(rows: [Row]) -> List<UnreadColumn> {
+  claim every row in rows {
+    every at, cell in row.later {
+      if holds_a_date(cell) and not has_titles(row) { result.any(it => it.number == at + 4) }
+    }
+  }
+
+  var columns = List<UnreadColumn>(), titles = List<Text>()
+  for row in rows {
+    if has_titles(row) {
+      titles = row.later
+      continue
+    }
+
+    for at, cell in row.later {
+      column = UnreadColumn { number: at + 4, title: titles.get(at) else "" }
+      if not columns.has(column) and holds_a_date(cell) { columns.push(column) }
+    }
+  }
+
+  columns.sorted_by(column => column.number)
+}
+
+// This errs towards a date, as in "back in 1990" or 3/4/87, since pointing one out blocks nothing.
+pub fn holds_a_date(cell: Str) -> Bool {
+  numbers = unicode.split_where(cell, letter => not letter.is_digit())
+  if numbers.any(it => it.size == 4) {
+    return numbers.any(it => it.size == 4 and it[..2] is "18" | "19" | "20") or is_a_date(cell)
+  }
+
+  // Without a month's name, a short year needs a day too, or a fee of 12.50 would be a month.
+  year = numbers.last() else return false
+  if year.size != 2 { return false }
+  start = cell[..cell.size - 2]
+  is_a_date("{start}20{year}")
+    and (numbers.count(it => not it.is_empty()) == 3 or not words_in(start).is_empty())
+}
+
+fn is_a_date(cell: Str) -> Bool {
+  DateOrder.all.any(order => read_when(cell, order) is some(:day(_) | :month(_, _) | :year(_)))
+}
