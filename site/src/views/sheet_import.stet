@@ -161,10 +161,10 @@ fn restoring(details: Details) -> Text {
 fn explanation(problem: Problem) -> Text {
   reason = match problem.fault {
     :broken_quotes => "A quotation mark or a line break is out of place."
-    :not_for_leaving(title) => {
+    :bad_title(:third(title)) => {
       "The third column is for leaving dates, but is headed “{title}”. Move it, or head it “Left”."
     }
-    :unread_dates(title) => {
+    :bad_title(:later(title)) => {
       "“{title}” wouldn't be read. Put leaving dates third, and give each return its own row."
     }
     :not_a_date(cell) => words.not_a_date(cell)

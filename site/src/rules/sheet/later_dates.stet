@@ -2,7 +2,7 @@
 import unicode
 import ../written_date { DateOrder, read_when }
 import ./rows { Row }
-import ./titles { has_titles, words_in }
+import ./titles { looks_like_a_heading, words_in }
 
 // A column after the third that has dates. Its `number` counts from 1, and its title may be blank.
 pub data UnreadColumn { number: Int, title: Text }
@@ -11,13 +11,15 @@ pub data UnreadColumn { number: Int, title: Text }
 pub fn dated_columns(rows: [Row]) -> List<UnreadColumn> {
   claim every row in rows {
     every at, cell in row.later {
-      if holds_a_date(cell) and not has_titles(row) { result.any(it => it.number == at + 4) }
+      if holds_a_date(cell) and not looks_like_a_heading(row) {
+        result.any(it => it.number == at + 4)
+      }
     }
   }
 
   var columns = List<UnreadColumn>(), titles = List<Text>()
   for row in rows {
-    if has_titles(row) {
+    if looks_like_a_heading(row) {
       titles = row.later
       continue
     }

@@ -10,12 +10,12 @@ import ../written_date { DateOrder, read_date, read_when }
 import ./download { Detail }
 import ./later_dates { UnreadColumn, dated_columns, holds_a_date }
 import ./rows { Row, Sheet, split_sheet }
-import ./titles { has_titles, is_heading, misplaced_column }
+import ./titles { BadTitle, bad_title_in, is_heading_to_skip, looks_like_a_heading }
 
+// Any one of these stops the whole import.
 pub type Fault =
   | broken_quotes
-  | not_for_leaving(title: Text)
-  | unread_dates(title: Text)
+  | bad_title(BadTitle)
   | not_a_date(Text)
   | not_a_full_date(Text)
   | two_names(first: Text, second: Text)
@@ -32,6 +32,7 @@ pub data Heading { line: Size, name: Text }
 // `details` are what the `detail_rows` say of the club. An earlier download has no such rows.
 // Namesakes look just like someone who came back, so the secretary is shown who's `rejoining`.
 // No list of titles is complete, so they're also shown each column whose dates go `unread`.
+// Those are only notices, and nothing but `problems` stops an import.
 pub data Reading {
   roll: Roll,
   added: Size = 0,
@@ -67,7 +68,7 @@ pub fn read_sheet(text: Str, order: DateOrder, onto: Roll, today: Day) -> Readin
 fn read_rows(sheet: Sheet, order: DateOrder, onto: Roll, today: Day) -> Reading {
   // Each row but a heading or a blank is counted once, as added, repeated, a detail or a problem.
   claim result.added + result.repeated + result.detail_rows + result.problems.size
-    == sheet.rows.count(row => not row.is_blank and not is_heading(row))
+    == sheet.rows.count(row => not row.is_blank and not is_heading_to_skip(row))
       + Int(sheet.broken_at is not none)
 
   // Nothing is left out unawares: a row that isn't shown to them is on the roll, with its own
@@ -83,9 +84,9 @@ fn read_rows(sheet: Sheet, order: DateOrder, onto: Roll, today: Day) -> Reading 
   // Nor is a date in a later column. The column is pointed out, or else its heading is reported.
   claim every row in sheet.rows {
     every at, cell in row.later {
-      if holds_a_date(cell) and not has_titles(row) {
+      if holds_a_date(cell) and not looks_like_a_heading(row) {
         result.unread.any(column => column.number == at + 4)
-          or result.problems.any(problem => problem.fault is :unread_dates(_))
+          or result.problems.any(problem => problem.fault is :bad_title(:later(_)))
       }
     }
   }
@@ -123,7 +124,7 @@ fn read_rows(sheet: Sheet, order: DateOrder, onto: Roll, today: Day) -> Reading 
   for at, row in sheet.rows {
     invariant every done in sheet.rows[..at] {
       done.is_blank
-        or is_heading(done)
+        or is_heading_to_skip(done)
         or reading.problems.any(problem => problem.line == done.line)
         or is_on(done, reading.roll, order)
         or agrees_with(done, reading.details, order)
@@ -134,9 +135,11 @@ fn read_rows(sheet: Sheet, order: DateOrder, onto: Roll, today: Day) -> Reading 
       repeats_no_joining(onto.dates_under(key), reading.roll.dates_under(key))
     }
 
-    if row.is_blank or is_heading(row) { continue }
+    if row.is_blank or is_heading_to_skip(row) { continue }
     {
-      if detail_in(row) is some(detail) {
+      if looks_like_a_heading(row) and bad_title_in(row) is some(title) {
+        fail Fault.bad_title(title)
+      } else if detail_in(row) is some(detail) {
         reading.add_detail(detail, row, order)
       } else {
         reading.add_row(row, order, onto, today)
@@ -147,14 +150,15 @@ fn read_rows(sheet: Sheet, order: DateOrder, onto: Roll, today: Day) -> Reading 
   }
 
   reading.rejoining = reading.roll.rejoined_since(onto)
-  reading.headings =
-    sheet.rows.filter(row => is_heading(row)).map(row => Heading { line: row.line, name: row.name })
+  reading.headings = sheet.rows
+    .filter(row => is_heading_to_skip(row))
+    .map(row => Heading { line: row.line, name: row.name })
   if sheet.broken_at is some(line) {
     reading.problems.push(Problem { line, name: "", fault: :broken_quotes })
   }
 
   reading.unread = dated_columns(sheet.rows)
-    .filter(column => not reading.problems.any(it => it.fault == :unread_dates(column.title)))
+    .filter(column => not reading.problems.any(it => it.fault == :bad_title(:later(column.title))))
   reading
 }
 
@@ -172,7 +176,6 @@ fn Reading.add_row(edit self, row: Row, order: DateOrder, onto: Roll, today: Day
   // Only a row that's counted as added changes the roll.
   claim @added > old @added or @roll == old @roll
 
-  if has_titles(row) and misplaced_column(row) is some(fault) { fail fault }
   dates = dates_in(row, order)
   spec their_key = key_of(tidy(row.name))
   prove given(row, order) == dates

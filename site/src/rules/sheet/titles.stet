@@ -1,86 +1,72 @@
 // Tells a heading from a member's row, and judges its titles.
 import unicode
-import ./reading { Fault }
 import ./rows { Row }
 
-// The words that the columns' titles are made of.
-const name_words = "name names full first last surname member members member's person who"
+// Columns are read by their places, so a title is bad if it says that they mean something else.
+// That's a `third` one that doesn't mean leaving, or a `later` one that means joining or leaving.
+pub type BadTitle = third(Text) | later(Text)
 
-const date_words = """
-  date of on join joined joining start started from since leave left leaving end ended to until
-  """
-
-// A title is about a leaving or a joining if it has one of its words, and the rest are neutral.
-const leaving_words = """
-  cease ceased depart departed departure end ended ending exit exited finish finished lapse lapsed
-  leave leaving left quit resign resignation resigned retire retired retirement stop stopped to
-  until
-  """
-
-const joining_words = """
-  again back from join joined joining re rejoin rejoined rejoining return returned since start
-  started
-  """
-
-const neutral_words = """
-  and any club date day deceased died if in member membership month of on or the when year
-  """
-
-// "Joined 2nd time" has the word "nd".
-const counting_words = "first second third next st nd rd th"
-
-// Any other heading is reported as a bad date, so a column of birthdays is never read as joinings.
-pub fn is_heading(row: Row) -> Bool {
+// Any other heading is reported, so a column of birthdays is never read as joinings.
+pub fn is_heading_to_skip(row: Row) -> Bool {
   // A row with anything like a date in it is never passed over.
   claim if result { not (row.joined + row.left).any(byte => '0' <= byte <= '9') }
 
-  has_titles(row) and misplaced_column(row) is none
+  looks_like_a_heading(row) and bad_title_in(row) is none
 }
 
-pub fn has_titles(row: Row) -> Bool {
-  if has_digit(row.joined) or has_digit(row.left) or not tells_of_joining(row.joined) {
+// A row that doesn't is read as a member's, and so is reported if its dates can't be read.
+pub fn looks_like_a_heading(row: Row) -> Bool {
+  if has_digit(row.joined) or has_digit(row.left) or not hints_at_joining(row.joined) {
     return false
   }
 
-  // "From the start" tells of joining too, so another column has to bear the heading out.
-  is_title(row.name, name_words)
-    or (is_title(row.joined, date_words) and is_title(row.left, date_words))
+  // "From the start" hints at joining too, so another column has to bear the heading out.
+  has_only(row.name, is_name_word)
+    or (has_only(row.joined, is_plain_date_word) and has_only(row.left, is_plain_date_word))
 }
 
-// Columns are read by their places, so this finds a title that says they mean something else.
-pub fn misplaced_column(row: Row) -> Fault? {
-  if not (row.left.is_empty() or tells_of_leaving(row.left)) { return :not_for_leaving(row.left) }
-  :unread_dates(try row.later.first_where(title => tells_of_a_spell(title)))
+pub fn bad_title_in(heading: Row) -> BadTitle? {
+  if not (heading.left.is_empty() or means_leaving(heading.left)) { return :third(heading.left) }
+
+  :later(try heading.later.first_where(means_joining_or_leaving))
 }
 
 fn has_digit(cell: Str) -> Bool { cell.bytes.any(byte => byte.is_digit()) }
 
-fn tells_of_joining(cell: Str) -> Bool {
+// This is the loosest of three ways to judge a title, since it's never enough by itself. It goes by
+// parts of words and not by their senses, so anything may surround them, as in "When they first
+// joined us".
+fn hints_at_joining(cell: Str) -> Bool {
   lower = cell.lower_ascii()
   lower.contains("join") or lower.contains("start") or lower is "from" | "since"
 }
 
-// "Paid up to" doesn't, though "To" does.
-fn tells_of_leaving(title: Str) -> Bool { is_about(words_in(title), leaving_words, neutral_words) }
-
-// "Joining fee" and "Reason for leaving" don't, and nor does "Date" alone.
-fn tells_of_a_spell(title: Str) -> Bool {
-  words = words_in(title)
-
-  // "Finish time" is no leaving, so a time has to be counted.
-  time_word = if words.any(word => is_among(word, counting_words)) { "time" } else { "" }
-  neutral = "{neutral_words} {counting_words} {time_word} came come"
-  is_about(words, "{joining_words} {leaving_words}", neutral)
+// This is the strictest, since it gets a row skipped that may be a member's. So it allows no hint
+// or punctuation.
+fn has_only(cell: Str, is_allowed: fn(Str) -> Bool) -> Bool {
+  spaced = cell.lower_ascii().replace("_", " ")
+  not spaced.is_blank() and unicode.words(spaced).all(word => is_allowed(word))
 }
 
-fn is_about(words: [Text], telling: Str, neutral: Str) -> Bool {
-  words.any(word => is_among(word, telling))
-    and words.all(word => is_among(word, telling) or is_among(word, neutral))
+// Once a row looks like a heading, its titles go by their words' senses. "To" means leaving,
+// but "Paid up to" doesn't.
+fn means_leaving(title: Str) -> Bool {
+  senses = senses_in(title)
+  senses.has(:leaving) and senses.all(sense => sense is :leaving | :neutral)
+}
+
+// "Came back" and "Joined 2nd time" do. "Joining fee", "Date" and "Finish time" don't.
+fn means_joining_or_leaving(title: Str) -> Bool {
+  senses = senses_in(title)
+  senses.any(sense => sense is :joining | :leaving)
+    and not senses.has(:strange)
+    and (senses.has(:ordinal) or not senses.has(:time))
 }
 
 // "EndDate" counts as "end".
-fn is_among(word: Str, vocabulary: Str) -> Bool {
-  vocabulary.words().list().any(known => word == known or word.strip_suffix("date") == known)
+fn senses_in(title: Str) -> List<Sense> {
+  words_in(title)
+    .map(word => sense_of(if word == "date" { word } else { word.strip_suffix("date") else word }))
 }
 
 // This leaves out numbers, and a hint such as "(dd/mm/yyyy)".
@@ -94,7 +80,40 @@ pub fn words_in(title: Str) -> List<Text> {
   letters.lower_ascii().words().list().map(word => Text(word))
 }
 
-fn is_title(cell: Str, vocabulary: Str) -> Bool {
-  (spaced, known) = (cell.lower_ascii().replace("_", " "), vocabulary.words().list())
-  not spaced.is_blank() and unicode.words(spaced).all(word => known.has(word))
+fn is_name_word(word: Str) -> Bool {
+  word is "name" | "names" | "full" | "first" | "last" | "surname" | "member" | "members"
+    | "member's" | "person" | "who"
+}
+
+fn is_plain_date_word(word: Str) -> Bool { plain_sense_of(word) != :strange }
+
+// What a word says in the title of a column of dates. `coming`, `ordinal` and `time` can help to
+// tell of a return, so only a later title may have them.
+type Sense = joining | leaving | neutral | coming | ordinal | time | strange
+
+// These few words can show that a row is a heading, whatever is over the names.
+fn plain_sense_of(word: Str) -> Sense {
+  match word {
+    "from" | "join" | "joined" | "joining" | "since" | "start" | "started" => :joining
+    "end" | "ended" | "leave" | "leaving" | "left" | "to" | "until" => :leaving
+    "date" | "of" | "on" => :neutral
+    else => :strange
+  }
+}
+
+fn sense_of(word: Str) -> Sense {
+  match word {
+    "again" | "back" | "re" | "rejoin" | "rejoined" | "rejoining" | "return" | "returned" =>
+      :joining
+    "cease" | "ceased" | "depart" | "departed" | "departure" | "ending" | "exit" | "exited"
+      | "finish" | "finished" | "lapse" | "lapsed" | "quit" | "resign" | "resignation" | "resigned"
+      | "retire" | "retired" | "retirement" | "stop" | "stopped" => :leaving
+    "and" | "any" | "club" | "day" | "deceased" | "died" | "if" | "in" | "member" | "membership"
+      | "month" | "or" | "the" | "when" | "year" => :neutral
+    "came" | "come" => :coming
+    // "2nd" has the word "nd".
+    "first" | "second" | "third" | "next" | "st" | "nd" | "rd" | "th" => :ordinal
+    "time" => :time
+    else => plain_sense_of(word)
+  }
 }

@@ -1,7 +1,7 @@
 import ../days { day_of }
 import ../helpers { Letter }
 import ../person { Spell }
-import ./reading { Problem, read_afresh }
+import ./reading { Fault, Problem, read_afresh }
 
 // Which rows are headings.
 
@@ -45,7 +45,7 @@ test "a column of renewals isn't read as departures" {
 test "a third title needs a word that tells of leaving" {
   for title in ["Date", "Year", "Member", "Department", "Up to date", "(left)", "Joined", "?"] {
     expect read_afresh("Name,Joined,{title}").problems.map(it => it.fault)
-      == [Fault.not_for_leaving(title)]
+      == [Fault.bad_title(:third(title))]
   }
 }
 
@@ -70,7 +70,7 @@ test "one strange word gets a third title reported, unless it's in brackets" (
 
     other = ["{strange} {title}", "{title} {strange}", "{title}{strange}"][place]
     expect read_afresh("Name,Joined,{other}").problems.map(it => it.fault)
-      == [Fault.not_for_leaving(other)]
+      == [Fault.bad_title(:third(other))]
   }
 }
 
@@ -80,7 +80,7 @@ test "a later title is reported if it's about a joining or a leaving, and not ot
   for event in ["joined", "Rejoined", "Came back", "Returned", "Left", "Retired", "Resigned"] {
     for title in ["{event}", "Year {event}", "{event} 2nd time", "{event} again (month)"] {
       reading = read_afresh("Name,Joined,Left,{title}\nAnn,1980,,1990")
-      expect reading.problems.map(it => it.fault) == [Fault.unread_dates(title)]
+      expect reading.problems.map(it => it.fault) == [Fault.bad_title(:later(title))]
       expect reading.unread.is_empty()
     }
   }
@@ -92,10 +92,10 @@ test "a later title is reported if it's about a joining or a leaving, and not ot
 
 test "a heading is reported with the title that's out of place" {
   (heading, fault) = each(
-    ("FULL NAME,Date joined (dd/mm/yyyy),Notes", Fault.not_for_leaving("Notes")),
-    ("Name,Joined,,Left", Fault.unread_dates("Left")),
-    ("Name,Joined,Left,Re-joined (dd/mm/yyyy)", Fault.unread_dates("Re-joined (dd/mm/yyyy)")),
-    ("Name,Joined,Left,Joined 2,Left 2", Fault.unread_dates("Joined 2")),
+    ("FULL NAME,Date joined (dd/mm/yyyy),Notes", Fault.bad_title(:third("Notes"))),
+    ("Name,Joined,,Left", Fault.bad_title(:later("Left"))),
+    ("Name,Joined,Left,Re-joined (dd/mm/yyyy)", Fault.bad_title(:later("Re-joined (dd/mm/yyyy)"))),
+    ("Name,Joined,Left,Joined 2,Left 2", Fault.bad_title(:later("Joined 2"))),
   )
   expect read_afresh(heading).problems.map(problem => problem.fault) == [fault]
 }
