@@ -29,6 +29,11 @@ pub fn read_when(text: Str, order: DateOrder) -> When? {
   :month(try year_in(year), try time.Month.of(month))
 }
 
+// Whether it's a day, a month or a year, in either order.
+pub fn reads_as_a_date(text: Str) -> Bool {
+  DateOrder.all.any(order => read_when(text, order) is some(:day(_) | :month(_, _) | :year(_)))
+}
+
 // A browser's own date field takes 03041987 with no separators, so the form and the editor do too.
 pub fn read_typed(text: Str, order: DateOrder) -> When? {
   digits = text.trim()

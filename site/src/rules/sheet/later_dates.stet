@@ -1,6 +1,6 @@
 // Spots dates in the columns after the third, which an import never reads.
 import unicode
-import ../written_date { DateOrder, read_when }
+import ../written_date { reads_as_a_date }
 import ./rows { Row }
 import ./titles { looks_like_a_heading, words_in }
 
@@ -11,7 +11,7 @@ pub data UnreadColumn { number: Int, title: Text }
 pub fn dated_columns(rows: [Row]) -> List<UnreadColumn> {
   claim every row in rows {
     every at, cell in row.later {
-      if holds_a_date(cell) and not looks_like_a_heading(row) {
+      if may_hold_a_date(cell) and not looks_like_a_heading(row) {
         result.any(it => it.number == at + 4)
       }
     }
@@ -26,7 +26,7 @@ pub fn dated_columns(rows: [Row]) -> List<UnreadColumn> {
 
     for at, cell in row.later {
       column = UnreadColumn { number: at + 4, title: titles.get(at) else "" }
-      if not columns.has(column) and holds_a_date(cell) { columns.push(column) }
+      if not columns.has(column) and may_hold_a_date(cell) { columns.push(column) }
     }
   }
 
@@ -34,20 +34,17 @@ pub fn dated_columns(rows: [Row]) -> List<UnreadColumn> {
 }
 
 // This errs towards a date, as in "back in 1990" or 3/4/87, since pointing one out blocks nothing.
-pub fn holds_a_date(cell: Str) -> Bool {
+pub fn may_hold_a_date(cell: Str) -> Bool {
   numbers = unicode.split_where(cell, letter => not letter.is_digit())
   if numbers.any(it => it.size == 4) {
-    return numbers.any(it => it.size == 4 and it[..2] is "18" | "19" | "20") or is_a_date(cell)
+    return numbers.any(it => it.size == 4 and it[..2] is "18" | "19" | "20")
+      or reads_as_a_date(cell)
   }
 
   // Without a month's name, a short year needs a day too, or a fee of 12.50 would be a month.
   year = numbers.last() else return false
   if year.size != 2 { return false }
   start = cell[..cell.size - 2]
-  is_a_date("{start}20{year}")
+  reads_as_a_date("{start}20{year}")
     and (numbers.count(it => not it.is_empty()) == 3 or not words_in(start).is_empty())
-}
-
-fn is_a_date(cell: Str) -> Bool {
-  DateOrder.all.any(order => read_when(cell, order) is some(:day(_) | :month(_, _) | :year(_)))
 }

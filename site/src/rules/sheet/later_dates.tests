@@ -3,7 +3,7 @@ import ../days { date_of }
 import ../helpers { Letter, now }
 import ../roll { Roll }
 import ../when { When }
-import ../written_date { write_when }
+import ../written_date { DateOrder, write_when }
 import ./reading { read_afresh, read_sheet }
 
 test "any date that an import could read is pointed out in a later column" (when: When) {

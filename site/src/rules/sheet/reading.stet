@@ -8,7 +8,7 @@ import ../roll { Roll, key_of, tidy }
 import ../when { Dates, When }
 import ../written_date { DateOrder, read_date, read_when }
 import ./download { Detail }
-import ./later_dates { UnreadColumn, dated_columns, holds_a_date }
+import ./later_dates { UnreadColumn, dated_columns, may_hold_a_date }
 import ./rows { Row, Sheet, split_sheet }
 import ./titles { BadTitle, bad_title_in, is_heading_to_skip, looks_like_a_heading }
 
@@ -84,7 +84,7 @@ fn read_rows(sheet: Sheet, order: DateOrder, onto: Roll, today: Day) -> Reading 
   // Nor is a date in a later column. The column is pointed out, or else its heading is reported.
   claim every row in sheet.rows {
     every at, cell in row.later {
-      if holds_a_date(cell) and not looks_like_a_heading(row) {
+      if may_hold_a_date(cell) and not looks_like_a_heading(row) {
         result.unread.any(column => column.number == at + 4)
           or result.problems.any(problem => problem.fault is :bad_title(:later(_)))
       }

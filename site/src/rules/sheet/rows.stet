@@ -1,7 +1,7 @@
 // Splits a CSV file, or cells that were pasted, into rows.
 import csv
 import unicode
-import ../written_date { read_date, read_when }
+import ../written_date { reads_as_a_date }
 
 // A row is blank only if its `later` cells are too.
 pub data Row { line: Size, name: Text, joined: Text, left: Text, later: List<Text>, is_blank: Bool }
@@ -46,7 +46,9 @@ fn hides_a_row(cells: [Text], separator: csv.Separator) -> Bool {
   }
 
   lines = lines_of(cells[min(cells.size, 1)..].join("{Char(separator)}"))
-  lines[1..].any(line => line.split(separator).list().get(1) is some(cell) and is_dated(cell))
+  lines[1..].any(
+    line => line.split(separator).list().get(1) is some(cell) and could_be_a_joining(cell)
+  )
 }
 
 fn lines_of(text: Str) -> List<Text> {
@@ -54,8 +56,6 @@ fn lines_of(text: Str) -> List<Text> {
 }
 
 // Any number counts, since a row with a short year has to be reported.
-fn is_dated(cell: Str) -> Bool {
-  read_when(cell, :day_first) is some(:day(_) | :month(_, _) | :year(_))
-    or read_date(cell, :month_first) is not none
-    or cell.trim().to_int() is not none
+fn could_be_a_joining(cell: Str) -> Bool {
+  reads_as_a_date(cell) or cell.trim().to_int() is not none
 }
