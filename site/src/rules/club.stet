@@ -2,7 +2,8 @@
 import json { Json }
 import ./days { Day }
 import ./entry { Mistake }
-import ./roll { Roll, tidy }
+import ./names { tidy }
+import ./roll { Roll }
 
 pub data Club {
   name: Text = "",

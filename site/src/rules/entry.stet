@@ -1,8 +1,9 @@
 // Checks what a secretary types before it goes on the roll.
 import ./counting { counted_alone }
 import ./days { Day, date_of, day_of }
+import ./names { key_of, tidy }
 import ./person { Overlap, Person, Spell }
-import ./roll { Roll, key_of, tidy }
+import ./roll { Roll }
 import ./when { Dates, When }
 import ./written_date { DateOrder, read_typed }
 

@@ -1,25 +1,11 @@
 // Everyone who has ever belonged to the club.
 import json { Json }
-import unicode
 import ./days { Day }
+import ./names { key_of, tidy }
 import ./person { Person, Spell }
 import ./when { Dates }
 
-// Two names are the same person's if they differ only in capitals, spacing, invisible marks, or the
-// kind of apostrophe or dash. The keys are saved, so a change here needs a new version of Roll.
-pub fn key_of(name: Str) -> Text {
-  visible = unicode.split_where(name, unicode.is_default_ignorable).join("")
-  folded = unicode.name_key(tidy(visible))
-  straight =
-    unicode.split_where(folded, mark => mark is '\u{2018}' | '\u{2019}' | '\u{2bc}').join("'")
-  unicode.split_where(straight, mark => mark is '\u{2010}' | '\u{2011}' | '\u{2013}').join("-")
-}
-
-// `unicode.words` would also split at a byte order mark, which `key_of` takes to be invisible.
-pub fn tidy(name: Str) -> Text {
-  parts = unicode.split_where(unicode.trim(name), letter => letter.is_space())
-  parts.filter(part => not part.is_empty()).join(" ")
-}
+part old_rolls
 
 pub type Roll { pub readonly people: Map<Text, Person> }
   // Each person is filed under their own name, so nobody can be on the roll twice.
@@ -123,47 +109,4 @@ pub fn Roll.rejoined_since(self, earlier: Roll) -> List<Text> {
   }
 
   names
-}
-
-// The roll as it was first saved, when a wide or invisible space made a name someone else's.
-data RollV1 { people: Map<Text, Person> }
-
-pub RollV1 is Json
-
-// In the second version, so did another apostrophe or dash.
-data RollV2 { people: Map<Text, Person> }
-
-pub RollV2 is Json {
-  version = 2
-  fn upgrade(take old: RollV1) -> RollV2 { RollV2 { people: old.people } }
-}
-
-// The third had only full dates. A release that reads it would take a counted day for a known one.
-type RollV3 { people: Map<Text, Person> }
-  claim every key, person in @people { key == key_of(person.name) }
-
-pub RollV3 is Json {
-  version = 3
-  fn upgrade(take old: RollV2) -> RollV3 { RollV3 { people: refiled(old).people } }
-}
-
-// Records that now have the same name become one person. A spell that overlaps one of that person's
-// is kept under a starred name, for the secretary to sort out.
-fn refiled(saved: RollV2) -> Roll {
-  var members = Roll()
-  for _, person in saved.people {
-    for spell in person.spells {
-      var name = tidy(person.name)
-      loop {
-        members.add(name, spell) catch _ {
-          name += "*"
-          continue
-        }
-
-        break
-      }
-    }
-  }
-
-  members
 }

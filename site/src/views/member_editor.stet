@@ -4,8 +4,8 @@ import widgets/dialog { AlertDialog }
 import widgets/toasts
 import ../records
 import ../rules/entry { Mistake, TypedDates }
+import ../rules/names { key_of }
 import ../rules/person { Person }
-import ../rules/roll { key_of }
 import ../rules/written_date { write_when }
 import ../words
 import ./date_entry { DateEntry, DateHints, local_order }

@@ -1,7 +1,7 @@
 import text_search
 import widgets/combobox { Combobox }
 import ../records
-import ../rules/roll { tidy }
+import ../rules/names { tidy }
 import ../spotlight
 
 const most_matches = 8

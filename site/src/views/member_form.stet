@@ -2,7 +2,7 @@
 import widgets/toasts
 import ../records
 import ../rules/entry { Mistake, TypedDates }
-import ../rules/roll { tidy }
+import ../rules/names { tidy }
 import ../words
 import ./date_entry { DateEntry, DateHints, local_order }
 

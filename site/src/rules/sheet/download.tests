@@ -1,8 +1,9 @@
 import ../days { day_of }
 import ../entry { enter }
 import ../helpers { Entry, Truth, now, one_life, roll_kept_of, roll_of }
+import ../names { tidy }
 import ../person { Spell }
-import ../roll { Roll, tidy }
+import ../roll { Roll }
 import ../when { Dates }
 import ../written_date { DateOrder }
 import ./reading { read_afresh, read_sheet }

@@ -3,8 +3,9 @@ import time { Date }
 import ../club { Club, Details }
 import ../days { Day }
 import ../entry { Mistake, enter }
+import ../names { key_of, tidy }
 import ../person { Overlap }
-import ../roll { Roll, key_of, tidy }
+import ../roll { Roll }
 import ../when { Dates, When }
 import ../written_date { DateOrder, read_date, read_when }
 import ./download { Detail }
