@@ -18,12 +18,15 @@ pub fn counted(given: [Dates], today: Day) -> List<Spell>? {
 }
 
 // This is how someone's only spell would count.
-pub fn counted_alone(dates: Dates, today: Day) -> Spell? {
-  claim if result is some(spell) { spell.dates() == dates }
+pub fn counted_alone(dates: Dates, today: Day) -> Spell {
+  proved require can_be_counted(dates, today)
+  claim result.dates() == dates
 
-  leeway = dates.leeway(today)
-  if dates.joined is :blank | :unknown or not leeway.has_room() { return none }
-  spell_within(dates, leeway, far_off, today)
+  spell_within(dates, dates.leeway(today), far_off, today)
+}
+
+pub spec fn can_be_counted(dates: Dates, today: Day) -> Bool {
+  dates.joined is not :blank | :unknown and dates.leeway(today).has_room()
 }
 
 pub spec fn are_in_order(spells: [Spell]) -> Bool {

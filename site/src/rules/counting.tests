@@ -83,7 +83,7 @@ test "whatever really happened can be counted, in any order" (truths: List<Truth
 test "a spell has the days that it would have alone, if no two then overlap" (truths: List<Truth>) {
   var alone = List<Spell>()
   for truth in truths {
-    spell = counted_alone(truth.dates(), now) else panic("real days fit these dates")
+    spell = counted_alone(truth.dates(), now)
     if alone.all(other => not other.overlaps(spell)) { alone.push(spell) }
   }
 

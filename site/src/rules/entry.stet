@@ -1,8 +1,8 @@
 // Checks what a secretary types before it goes on the roll.
-import ./counting { counted_alone }
+import ./counting { can_be_counted }
 import ./days { Day, date_of, day_of }
 import ./names { key_of, tidy }
-import ./person { Overlap, Person, Spell }
+import ./person { Overlap, Person }
 import ./roll { Roll }
 import ./when { Dates, When }
 import ./written_date { DateOrder, read_typed }
@@ -56,9 +56,9 @@ spec fn overlap(a: Dates, b: Dates) -> Bool {
 
 spec fn are_full(spells: [Dates]) -> Bool { spells.all(dates => not dates.are_rough()) }
 
-fn spell_from(dates: Dates, today: Day) -> Spell {
+fn check_dates(dates: Dates, today: Day) {
   claim succeeds == are_valid(dates, today)
-  claim if succeeds { result.dates() == dates }
+  claim if succeeds { can_be_counted(dates, today) }
 
   (joined, left) = (dates.joined, dates.left)
   if joined == :blank { fail Mistake.no_joining_date }
@@ -74,7 +74,7 @@ fn spell_from(dates: Dates, today: Day) -> Spell {
     fail Mistake.rough_leaving_not_over
   }
 
-  counted_alone(dates, today) else fail Mistake.leaves_too_soon
+  if left.last() <= joined.first() { fail Mistake.leaves_too_soon }
 }
 
 pub fn enter(edit members: Roll, name: Str, dates: Dates, today: Day) {
@@ -101,8 +101,8 @@ pub fn enter(edit members: Roll, name: Str, dates: Dates, today: Day) {
   }
 
   if tidy(name).is_empty() { fail Mistake.no_name }
-  spell = spell_from(dates, today)
-  members.fit_in(tidy(name), spell, today) catch clash { fail Mistake.overlap(clash) }
+  check_dates(dates, today)
+  members.fit_in(tidy(name), dates, today) catch clash { fail Mistake.overlap(clash) }
 }
 
 // Replaces all that's known of a person. If they're given someone else's name, the two become one.

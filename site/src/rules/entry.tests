@@ -1,4 +1,5 @@
 import ./helpers { Truth, dates_of, one_life }
+import ./person { Spell }
 import ./written_date { write_when }
 
 // These tests have a today of their own, in the middle of a year.

@@ -1,6 +1,6 @@
 // One person, and the times that they've belonged to the club.
 import json { Json }
-import ./counting { counted }
+import ./counting { can_be_counted, counted, counted_alone }
 import ./days { Day }
 import ./when { Dates }
 
@@ -49,6 +49,7 @@ pub fn Person.new(name: Str, spell: Spell) -> Person { Person { name, spells: [s
 // A spell was refused, because the person was already a member for some of it.
 pub data Overlap { name: Text, existing: Spell }
 
+// Adds a spell whose days are settled, and moves no other.
 pub fn Person.add(edit self, spell: Spell) {
   claim fails == (old @spells).any(other => other.overlaps(spell))
   claim if fails { self == old self } else { is_permutation(@spells, old @spells + [spell]) }
@@ -62,39 +63,43 @@ pub fn Person.add(edit self, spell: Spell) {
   @spells.insert(at, spell)
 }
 
+// Counts all of their dates afresh with the new ones, so that rough ones make room for each other.
+pub fn Person.recount_with(edit self, dates: Dates, today: Day) {
+  proved require can_be_counted(dates, today)
+  claim if fails {
+    self == old self
+  } else {
+    is_permutation(@dates(), (old self).dates() + [dates])
+  }
+
+  claim if (old self).dates().has(dates) { fails }
+  claim @name == old @name
+
+  existing = @spells.first_where(other => other.dates() == dates)
+    else @spells.first_where(other => must_overlap(other.dates(), dates, today))
+  if existing is some(clash) { fail Overlap { name: @name, existing: clash } }
+
+  @spells = counted(@dates() + [dates], today) else {
+    // No one spell need be to blame, since several may leave no room between them.
+    alone = counted_alone(dates, today)
+    fail Overlap {
+      name: @name,
+      existing: @spells.first_where(it => it.overlaps(alone)) else @spells[0],
+    }
+  }
+}
+
+fn must_overlap(a: Dates, b: Dates, today: Day) -> Bool {
+  (first, second) = (a.leeway(today), b.leeway(today))
+  not first.may_precede(second) and not second.may_precede(first)
+}
+
 pub fn Person.dates(self) -> List<Dates> { @spells.map(spell => spell.dates()) }
 
 pub fn Person.has_rough_dates(self) -> Bool { @spells.any(spell => spell.dates().are_rough()) }
 
 pub fn Person.has_unknown_leaving(self) -> Bool {
   @spells.any(spell => spell.dates().left == :unknown)
-}
-
-// Adds a spell, and counts all of their dates afresh, so that rough ones make room for each other.
-pub fn Person.fit_in(edit self, spell: Spell, today: Day) {
-  claim if fails {
-    self == old self
-  } else {
-    is_permutation(@dates(), (old self).dates() + [spell.dates()])
-  }
-
-  claim if (old self).dates().has(spell.dates()) { fails }
-  claim @name == old @name
-
-  existing = @spells.first_where(other => other.dates() == spell.dates())
-    else @spells.first_where(other => must_overlap(other, spell, today))
-  if existing is some(clash) { fail Overlap { name: @name, existing: clash } }
-
-  // No one spell need be to blame, since several may leave no room between them.
-  @spells = counted(@dates() + [spell.dates()], today) else fail Overlap {
-    name: @name,
-    existing: @spells.first_where(it => it.overlaps(spell)) else @spells[0],
-  }
-}
-
-fn must_overlap(a: Spell, b: Spell, today: Day) -> Bool {
-  (first, second) = (a.dates().leeway(today), b.dates().leeway(today))
-  not first.may_precede(second) and not second.may_precede(first)
 }
 
 // The day that a rough joining counts as depends on today. Dates that once fitted always will,

@@ -1,5 +1,6 @@
 // Everyone who has ever belonged to the club.
 import json { Json }
+import ./counting { can_be_counted, counted_alone }
 import ./days { Day }
 import ./names { key_of, tidy }
 import ./person { Person, Spell }
@@ -29,14 +30,12 @@ pub spec fn Roll.dates_under(self, key: Str) -> [Dates] {
   @spells_under(key).map(spell => spell.dates())
 }
 
-// Records a spell. If the name is already on the roll, it's that person who has rejoined.
+// Records a spell whose days are settled, and moves no other. If the name is already on the roll,
+// it's that person who has rejoined.
 pub fn Roll.add(edit self, name: Str, spell: Spell) {
   spec known = (old @people).get(key_of(name))
   claim fails == (known is some(person) and person.spells.any(other => other.overlaps(spell)))
   claim if fails { self == old self }
-  claim if succeeds {
-    @people.get(key_of(name)) is some(person) and person.spells.has(spell)
-  }
 
   // Someone who rejoins keeps their earlier spells and the spelling of their name.
   claim if succeeds {
@@ -58,20 +57,25 @@ pub fn Roll.add(edit self, name: Str, spell: Spell) {
   }
 }
 
-// This is `add` for a spell that a secretary has entered, whose dates may be rough.
-pub fn Roll.fit_in(edit self, name: Str, spell: Spell, today: Day) {
+// Records dates as a secretary gave them, and settles which days they count as.
+pub fn Roll.fit_in(edit self, name: Str, dates: Dates, today: Day) {
+  proved require can_be_counted(dates, today)
   claim if succeeds {
-    is_permutation(
-      @dates_under(key_of(name)),
-      (old self).dates_under(key_of(name)) + [spell.dates()],
-    )
+    is_permutation(@dates_under(key_of(name)), (old self).dates_under(key_of(name)) + [dates])
   }
 
+  // Only rough dates can move to make room for each other. Without any, a recount would give the
+  // same spells as `add`, which is quicker, and is proved to refuse nothing but an overlap.
   if edit @people.get(key_of(name)) is some(person)
-      and (person.has_rough_dates() or spell.dates().are_rough()) {
-    person.fit_in(spell, today)
+      and (person.has_rough_dates() or dates.are_rough()) {
+    person.recount_with(dates, today)
   } else {
+    spell = counted_alone(dates, today)
     @add(name, spell)
+    prove is_permutation(
+      @dates_under(key_of(name)),
+      ((old self).spells_under(key_of(name)) + [spell]).map(it => it.dates()),
+    )
   }
 }
 

@@ -193,6 +193,7 @@ fn Reading.add_row(edit self, row: Row, order: DateOrder, onto: Roll, today: Day
 
   prove @roll.dates_under(their_key)
     .all(it => it == dates or (old @roll).dates_under(their_key).has(it))
+  prove (old @roll).dates_under(their_key).all(it => @roll.dates_under(their_key).has(it))
   prove every key: Text {
     key == their_key or @roll.dates_under(key) == (old @roll).dates_under(key)
   }
