@@ -1,12 +1,12 @@
 // The days that the page marks, and what it says of each.
 import locale
-import ./rules/dating {
-  Dating, founding_dating, is_last_founder_known, last_founder_dating, minority_dating,
-}
 import ./rules/days { Day }
-import ./rules/doubt { Evidence, is_in_doubt }
 import ./rules/founders { census_on, last_founder_day, minority_day }
 import ./rules/history { History }
+import ./rules/rough/day_ranges {
+  DayRange, founding_range, is_last_founder_known, last_founder_range, minority_range,
+}
+import ./rules/rough/evidence { Evidence, is_in_doubt }
 import ./rules/stays { people_of }
 
 pub table Occasion | title: Str {
@@ -17,8 +17,8 @@ pub table Occasion | title: Str {
 }
 
 // `day` is the counted day, which is only for the timeline, and is none if by that count it hasn't
-// happened. What's said of when it was comes from `dating`.
-pub data Milestone { key occasion: Occasion, day: Day?, dating: Dating, story: Text }
+// happened. What's said of when it was comes from `range`.
+pub data Milestone { key occasion: Occasion, day: Day?, range: DayRange, story: Text }
 
 pub fn milestones_of(history: History, evidence: [Evidence]) -> List<Milestone> {
   [
@@ -32,15 +32,15 @@ pub fn milestones_of(history: History, evidence: [Evidence]) -> List<Milestone> 
 fn founding(history: History, evidence: [Evidence]) -> Milestone {
   count = people_of(history, :founders).size
   story = "{count.with_noun("founder begins", "founders begin")} the club."
-  dating = founding_dating(evidence, history.today)
-  Milestone { occasion: :founding, day: history.first_day(), dating, story }
+  range = founding_range(evidence, history.today)
+  Milestone { occasion: :founding, day: history.first_day(), range, story }
 }
 
 fn minority(history: History, evidence: [Evidence]) -> Milestone {
-  (day, dating) = (minority_day(history), minority_dating(evidence, history.today))
-  story = if dating.first <= history.today < dating.last {
+  (day, range) = (minority_day(history), minority_range(evidence, history.today))
+  story = if range.first <= history.today < range.last {
     "The records don't settle whether it has happened."
-  } else if not dating.is_fixed() {
+  } else if not range.is_fixed() {
     "The records don't give the day."
   } else if is_in_doubt(evidence, day else history.today) {
     "The records don't give that day's numbers."
@@ -50,7 +50,7 @@ fn minority(history: History, evidence: [Evidence]) -> Milestone {
     "{census.founders.with_noun("founder", "founders")} to {others}."
   }
 
-  Milestone { occasion: :minority, day, dating, story }
+  Milestone { occasion: :minority, day, range, story }
 }
 
 fn last_founder(history: History, evidence: [Evidence]) -> Milestone {
@@ -63,8 +63,8 @@ fn last_founder(history: History, evidence: [Evidence]) -> Milestone {
     some(_) => "The records don't say who it was."
   }
 
-  dating = last_founder_dating(evidence, history.today)
-  Milestone { occasion: :last_founder, day, dating, story }
+  range = last_founder_range(evidence, history.today)
+  Milestone { occasion: :last_founder, day, range, story }
 }
 
 fn founders_on(history: History, day: Int) -> Text {
@@ -75,6 +75,6 @@ fn founders_on(history: History, day: Int) -> Text {
 fn today(history: History) -> Milestone {
   (here, ever) = (census_on(history, history.today).members, people_of(history, none).size)
   story = "{here.with_commas()} still here, of {ever.with_commas()} who ever joined."
-  dating = Dating { first: history.today, last: history.today }
-  Milestone { occasion: :today, day: history.today, dating, story }
+  range = DayRange { first: history.today, last: history.today }
+  Milestone { occasion: :today, day: history.today, range, story }
 }

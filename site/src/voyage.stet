@@ -3,8 +3,8 @@ import ./frames
 import ./milestones { milestones_of }
 import ./records
 import ./rules/days { Day, days_per_year }
-import ./rules/doubt { evidence_in }
 import ./rules/founders { census_on }
+import ./rules/rough/evidence { evidence_in }
 import ./rules/tide { tide_of }
 
 // With none, the island shows today.
@@ -13,13 +13,13 @@ pub var is_playing = false
 
 pub live day: Day = max(records.history.first_day(), min(@chosen else records.today, records.today))
 pub live census = census_on(records.history, @day)
-live evidence = evidence_in(records.history)
-pub live is_in_doubt = doubt.is_in_doubt(@evidence, @day)
-pub live marked = milestones_of(records.history, @evidence)
+live known = evidence_in(records.history)
+pub live is_in_doubt = evidence.is_in_doubt(@known, @day)
+pub live marked = milestones_of(records.history, @known)
 
 // Once the founders' date has been chosen, it settles who they are.
 pub live possible_founders = if records.club.founders_by is none {
-  doubt.possible_founders(@evidence)
+  evidence.possible_founders(@known)
 } else {
   0
 }

@@ -1,11 +1,11 @@
 // How the page words its dates and figures.
 import locale
 import ./rules/curve { nearest_percent, whole }
-import ./rules/dating { Dating }
 import ./rules/days { Day, date_of, days_per_year, year_of }
 import ./rules/entry { Mistake }
 import ./rules/founders { Census }
 import ./rules/person { Person, Spell }
+import ./rules/rough/day_ranges { DayRange }
 import ./rules/when { When }
 import ./rules/written_date { write_when }
 
@@ -22,12 +22,12 @@ pub fn as_given(when: When) -> Text {
   }
 }
 
-pub fn when_it_was(dating: Dating, today: Day) -> Text {
-  if dating.first > today { return "Not so far" }
-  if dating.is_fixed() { return long_date(Day(dating.first)) }
-  first = year_of(Day(dating.first))
-  if dating.last > today { return "Not before {first}" }
-  last = year_of(Day(dating.last))
+pub fn when_it_was(range: DayRange, today: Day) -> Text {
+  if range.first > today { return "Not so far" }
+  if range.is_fixed() { return long_date(Day(range.first)) }
+  first = year_of(Day(range.first))
+  if range.last > today { return "Not before {first}" }
+  last = year_of(Day(range.last))
   if first == last { "In {first}" } else { "Between {first} and {last}" }
 }
 

@@ -1,9 +1,9 @@
 // Checks what a secretary types before it goes on the roll.
-import ./counting { can_be_counted }
 import ./days { Day, date_of, day_of }
 import ./names { key_of, tidy }
 import ./person { Overlap, Person }
 import ./roll { Roll }
+import ./rough/counted_days { can_be_counted }
 import ./when { Dates, When }
 import ./written_date { DateOrder, read_typed }
 

@@ -1,7 +1,7 @@
 // One person, and the times that they've belonged to the club.
 import json { Json }
-import ./counting { can_be_counted, counted, counted_alone }
 import ./days { Day }
+import ./rough/counted_days { can_be_counted, counted, counted_alone }
 import ./when { Dates }
 
 // An unbroken time as a member. It includes the day of joining, but not the day of leaving.

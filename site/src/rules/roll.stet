@@ -1,9 +1,9 @@
 // Everyone who has ever belonged to the club.
 import json { Json }
-import ./counting { can_be_counted, counted_alone }
 import ./days { Day }
 import ./names { key_of, tidy }
 import ./person { Person, Spell }
+import ./rough/counted_days { can_be_counted, counted_alone }
 import ./when { Dates }
 
 part old_rolls

@@ -77,8 +77,8 @@ pub view IslandStage() {
         // Under a full date, the title alone would pass a counted day off as the real one.
         <p class="occasion">
           {milestone.occasion.title}
-          if not milestone.dating.is_fixed() {
-            " · {words.when_it_was(milestone.dating, records.today)}"
+          if not milestone.range.is_fixed() {
+            " · {words.when_it_was(milestone.range, records.today)}"
           }
         </p>
       }

@@ -17,7 +17,7 @@ pub view MilestoneList() {
           <div>
             <span class="moon moon-{milestone.occasion.name}"></span>{milestone.occasion.title}
           </div>
-          <div class="when">{words.when_it_was(milestone.dating, records.today)}</div>
+          <div class="when">{words.when_it_was(milestone.range, records.today)}</div>
           <div class="muted">{milestone.story}</div>
         </button>
       </li>

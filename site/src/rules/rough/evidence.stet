@@ -1,8 +1,8 @@
 // What the records settle about who was a member, whatever the real dates were.
-import ./days { Day }
-import ./history { History }
-import ./person { Person, Spell }
-import ./when { Leeway, far_off, long_ago }
+import ../days { Day }
+import ../history { History }
+import ../person { Person, Spell }
+import ../when { Leeway, far_off, long_ago }
 
 // All that one person's dates say, with none of the days that they count as.
 pub data Evidence { is_founder: Bool, spells: List<Leeway> }

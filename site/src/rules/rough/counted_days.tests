@@ -1,5 +1,5 @@
-import ./days { day_of }
-import ./helpers { Truth, dates_of, now, one_life }
+import ../days { day_of }
+import ../helpers { Truth, dates_of, now, one_life }
 
 // Each of the rows is a joining, a comma and a leaving.
 fn days_of(rows: [Str], today: Day = now) -> List<Text>? {

@@ -1,8 +1,8 @@
-// Which days a person's dates count as.
+// The days that a person's rough dates count as, which the reeds, layers and stays go by.
 import time
-import ./days { Day, date_of }
-import ./person { Spell }
-import ./when { Dates, Leeway, When, far_off, long_ago }
+import ../days { Day, date_of }
+import ../person { Spell }
+import ../when { Dates, Leeway, When, far_off, long_ago }
 
 // Returns a spell for each of one person's dates, or none if no real days could fit them all.
 pub fn counted(given: [Dates], today: Day) -> List<Spell>? {
@@ -68,17 +68,24 @@ fn in_order(given: [Dates], today: Day) -> List<Dates> {
   starts = packed_starts(usual, today)
   var order = usual.sorted_by(dates => starts.get(dates) else panic("every spell is packed"))
   if leeways_in_turn(order, today) is none { return order }
+
+  // Packing reorders every year, though only one may have needed it. So each year goes back to its
+  // usual order, if the spells then still fit.
   for year in Set.of(usual.map(dates => joining_year(dates))) {
-    trial = order.sorted_by(
-      dates => (
-        joining_year(dates),
-        if joining_year(dates) == year { usual_place(dates, today) } else { (0, 0, 0, 0) },
-      )
-    )
+    trial = with_usual_order_in(year, order, today)
     if leeways_in_turn(trial, today) is not none { order = trial }
   }
 
   order
+}
+
+fn with_usual_order_in(year: time.Year, order: [Dates], today: Day) -> List<Dates> {
+  // The sort is stable, so the spells of any other year stay as they are if they all tie.
+  tie = (0, 0, 0, 0)
+  order.sorted_by(dates => {
+    began_in = joining_year(dates)
+    (began_in, if began_in == year { usual_place(dates, today) } else { tie })
+  })
 }
 
 // Makes each spell as short and as early as it can be, and where there's a choice, takes the one

@@ -1,29 +1,29 @@
-import ./days { day_of }
-import ./doubt { evidence_in, is_in_doubt }
-import ./founders { last_founder_day, minority_day }
-import ./helpers {
+import ../days { day_of }
+import ../founders { last_founder_day, minority_day }
+import ../helpers {
   Entry, Pick, Season, Truth, now, one_life, picked, roll_from, roll_kept_of, roll_of, season_days,
 }
-import ./history { History }
-import ./person { Spell }
-import ./when { Dates }
+import ../history { History }
+import ../person { Spell }
+import ../when { Dates }
+import ./evidence { evidence_in, is_in_doubt }
 
 // The founding, the minority day and the last founder's leaving. One that hasn't come is far off.
-fn datings_in(history: History) -> List<Dating> {
+fn ranges_in(history: History) -> List<DayRange> {
   (people, today) = (evidence_in(history), history.today)
   [
-    founding_dating(people, today),
-    minority_dating(people, today),
-    last_founder_dating(people, today),
-  ].map(it => Dating {
+    founding_range(people, today),
+    minority_range(people, today),
+    last_founder_range(people, today),
+  ].map(it => DayRange {
     first: if it.first > today { far_off } else { it.first },
     last: if it.last > today { far_off } else { it.last },
   })
 }
 
-fn datings_of(lines: Str) -> List<Dating> { datings_in(History(roll_from(lines), none, now)) }
+fn ranges_of(lines: Str) -> List<DayRange> { ranges_in(History(roll_from(lines), none, now)) }
 
-fn on(day: Int) -> Dating { Dating { first: day, last: day } }
+fn on(day: Int) -> DayRange { DayRange { first: day, last: day } }
 
 test "with full dates, each day is fixed as it's counted" (
   entries: List<Entry>,
@@ -32,19 +32,19 @@ test "with full dates, each day is fixed as it's counted" (
 ) {
   history = History(roll_of(entries), by.map(it => Day(it * season_days)), at * season_days)
   days = [history.first_day(), minority_day(history), last_founder_day(history)]
-  expect datings_in(history) == days.map(day => on(day else far_off))
+  expect ranges_in(history) == days.map(day => on(day else far_off))
 }
 
 test "the founders are taken to have joined before anyone else" {
-  expect datings_of("Ann,1980-03-01,\nBo,1980,")[0] == on(day_of(1980, 3, 1))
-  expect datings_of("Ann,1980,\nBo,1980-09-01,")[..2]
-    == [Dating { first: day_of(1980), last: day_of(1980, 8, 31) }, on(far_off)]
+  expect ranges_of("Ann,1980-03-01,\nBo,1980,")[0] == on(day_of(1980, 3, 1))
+  expect ranges_of("Ann,1980,\nBo,1980-09-01,")[..2]
+    == [DayRange { first: day_of(1980), last: day_of(1980, 8, 31) }, on(far_off)]
 }
 
 test "someone who came and went within a year can still be sure to have tipped the balance" {
   lines = "Ann,1980-01-01,\nBo,1985-01-01,\nCy,1990,{each("1990", "?")}\nDi,1995,"
-  dating = datings_of(lines)[1]
-  expect dating.first == day_of(1990) and day_of(1990, 12, 30) <= dating.last < day_of(1991)
+  range = ranges_of(lines)[1]
+  expect range.first == day_of(1990) and day_of(1990, 12, 30) <= range.last < day_of(1991)
 }
 
 // The rest of this is a slow model, in which a club's days are known.
@@ -95,8 +95,8 @@ test "whatever the real dates were, each day is in its range, and a farewell is 
     })
 
     if not founders_came_first(club) { continue }
-    (datings, days) = (datings_in(history), real_days(club))
-    for at, day in days { expect datings[at].first <= day <= datings[at].last }
+    (ranges, days) = (ranges_in(history), real_days(club))
+    for at, day in days { expect ranges[at].first <= day <= ranges[at].last }
 
     if is_last_founder_known(evidence_in(history), now)
         and last_founder_day(history) is some(left) {
@@ -131,7 +131,7 @@ test "in a club of two, each range is no wider than the real days could be" (a: 
   history = History(roll_kept_of([[a], [b]]), none, now)
   (days, are_founders) =
     (edges_in([a.dates(), b.dates()]), [0, 1].map(who => is_founder(history, who)))
-  var widest = List.filled(3, Dating { first: far_off, last: long_ago })
+  var widest = List.filled(3, DayRange { first: far_off, last: long_ago })
   others = spells_meant_by(b.dates(), days)
   for first in spells_meant_by(a.dates(), days) {
     for second in others {
@@ -141,10 +141,10 @@ test "in a club of two, each range is no wider than the real days could be" (a: 
       ]
       if not founders_came_first(club) { continue }
       for at, day in real_days(club) {
-        widest[at] = Dating { first: min(widest[at].first, day), last: max(widest[at].last, day) }
+        widest[at] = DayRange { first: min(widest[at].first, day), last: max(widest[at].last, day) }
       }
     }
   }
 
-  expect datings_in(history) == widest
+  expect ranges_in(history) == widest
 }

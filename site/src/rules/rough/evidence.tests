@@ -1,6 +1,6 @@
-import ./days { day_of }
-import ./helpers { Truth, days_to_try, now, one_life, roll_from, roll_kept_of }
-import ./roll { Roll }
+import ../days { day_of }
+import ../helpers { Truth, days_to_try, now, one_life, roll_from, roll_kept_of }
+import ../roll { Roll }
 
 test "membership is in doubt from a rough date's first day until its last" {
   for (lines, from, until) in [

@@ -1,16 +1,16 @@
 // When each marked day could really have been, taking the founders to have joined before anyone
 // else.
-import ./days { Day }
-import ./doubt { Evidence, Life, end_of, membership_is_bounded }
-import ./when { Leeway, far_off, long_ago }
+import ../days { Day }
+import ../when { Leeway, far_off, long_ago }
+import ./evidence { Evidence, Life, end_of, membership_is_bounded }
 
 // The day is no sooner than `first` and no later than `last`. If `last` is after today, then it
 // may not have come, and if `first` is too, it hasn't.
-pub data Dating { first: Int, last: Int }
+pub data DayRange { first: Int, last: Int }
 
-pub fn Dating.is_fixed(self) -> Bool { @first == @last }
+pub fn DayRange.is_fixed(self) -> Bool { @first == @last }
 
-pub fn founding_dating(people: [Evidence], today: Day) -> Dating {
+pub fn founding_range(people: [Evidence], today: Day) -> DayRange {
   claim every person in people {
     not person.is_founder or person.spells.all(spell => result.first <= spell.first_joining)
   }
@@ -28,13 +28,13 @@ pub fn founding_dating(people: [Evidence], today: Day) -> Dating {
     }
   }
 
-  Dating { first, last }
+  DayRange { first, last }
 }
 
-pub fn minority_dating(people: [Evidence], today: Day) -> Dating {
+pub fn minority_range(people: [Evidence], today: Day) -> DayRange {
   start = first_day_for_others(people)
   first = first_possible_minority(people, start, today)
-  Dating { first, last: first_sure_minority(people, start, first, today) }
+  DayRange { first, last: first_sure_minority(people, start, first, today) }
 }
 
 // Nobody else is a member until every founder has joined.
@@ -123,7 +123,7 @@ fn next_change(people: [Evidence], day: Int) -> Int {
 }
 
 // No rough leaving is still to come, so it's never in doubt whether a founder is here today.
-pub fn last_founder_dating(people: [Evidence], today: Day) -> Dating {
+pub fn last_founder_range(people: [Evidence], today: Day) -> DayRange {
   claim people.any(
     it => it.is_founder and it.spells.any(spell => spell.first_leaving == result.first)
   ) or people.all(it => not it.is_founder or it.spells.all(spell => spell.first_joining > today))
@@ -134,7 +134,7 @@ pub fn last_founder_dating(people: [Evidence], today: Day) -> Dating {
   }
 
   spells = people.flat_map(person => founder_spells(person, today))
-  Dating {
+  DayRange {
     first: spells.map(spell => spell.first_leaving).max() else far_off,
     last: spells.map(spell => spell.last_leaving).max() else far_off,
   }
@@ -146,7 +146,7 @@ fn founder_spells(person: Evidence, today: Day) -> List<Leeway> {
 
 // Whether the records settle who left last: only one could have, or all who could did on that day.
 pub fn is_last_founder_known(people: [Evidence], today: Day) -> Bool {
-  first = last_founder_dating(people, today).first
+  first = last_founder_range(people, today).first
   rivals = people
     .map(person => founder_spells(person, today).filter(spell => spell.last_leaving >= first))
     .filter(spells => not spells.is_empty())
@@ -172,20 +172,25 @@ spec fn is_possible(club: [Life], people: [Evidence]) -> Bool {
     and founders_came_first(club)
 }
 
-pub proof fn founding_is_in_range(club: [Life], people: [Evidence], today: Day, range: Dating) {
+pub proof fn founding_is_in_range(club: [Life], people: [Evidence], today: Day, range: DayRange) {
   require is_possible(club, people) and have_all_joined(club, today)
 
-  require founding_dating(people, today) == range
+  require founding_range(people, today) == range
   claim club.all(life => life.real.all(spell => range.first <= spell.joined))
   claim club.any(
     life => life.known.is_founder and life.real.any(spell => spell.joined <= range.last)
   )
 }
 
-pub proof fn last_leaving_is_in_range(club: [Life], people: [Evidence], today: Day, range: Dating) {
+pub proof fn last_leaving_is_in_range(
+  club: [Life],
+  people: [Evidence],
+  today: Day,
+  range: DayRange,
+) {
   require is_possible(club, people) and have_all_joined(club, today)
 
-  require last_founder_dating(people, today) == range
+  require last_founder_range(people, today) == range
   claim club.any(
     life => life.known.is_founder and life.real.any(spell => range.first <= end_of(spell))
   )
@@ -215,7 +220,7 @@ spec fn are_outnumbered(club: [Life], day: Day) -> Bool {
 
 pub proof fn minority_is_no_sooner(club: [Life], people: [Evidence], today: Day, day: Day) {
   require is_possible(club, people) and day <= today and are_outnumbered(club, day)
-  claim minority_dating(people, today).first <= day
+  claim minority_range(people, today).first <= day
 
   prove every life in club {
     (not life.known.is_sure_on(day) or life.is_member_on(day))
@@ -249,7 +254,7 @@ pub proof fn minority_is_no_sooner(club: [Life], people: [Evidence], today: Day,
 
 pub proof fn minority_is_no_later(club: [Life], people: [Evidence], today: Day, last: Day) {
   require is_possible(club, people) and club.any(life => life.known.is_founder)
-  require minority_dating(people, today).last == last and last <= today
+  require minority_range(people, today).last == last and last <= today
   claim were_outnumbered_by(club, last)
 
   start = first_day_for_others(people)
