@@ -5,6 +5,7 @@ import ./records
 import ./rules/days { Day, days_per_year }
 import ./rules/founders { census_on }
 import ./rules/rough/evidence { evidence_in }
+import ./rules/rough/possible_founders { count_possible_founders }
 import ./rules/tide { tide_of }
 
 // With none, the island shows today.
@@ -16,13 +17,7 @@ pub live census = census_on(records.history, @day)
 live known = evidence_in(records.history)
 pub live is_in_doubt = evidence.is_in_doubt(@known, @day)
 pub live marked = milestones_of(records.history, @known)
-
-// Once the founders' date has been chosen, it settles who they are.
-pub live possible_founders = if records.club.founders_by is none {
-  evidence.possible_founders(@known)
-} else {
-  0
-}
+pub live possible_founders = count_possible_founders(@known, records.club.founders_by)
 
 pub live tide = tide_of(records.history)
 pub live most_members = @tide.map(reading => reading.members).max() else 0

@@ -3,6 +3,7 @@ import ../days { Day }
 import ../history { History }
 import ../person { Person, Spell }
 import ../when { Leeway, far_off, long_ago }
+import ./real_lives { could_be, spell_is_within, spells_are_within }
 
 // All that one person's dates say, with none of the days that they count as.
 pub data Evidence { is_founder: Bool, spells: List<Leeway> }
@@ -13,7 +14,7 @@ pub fn evidence_in(history: History) -> List<Evidence> {
   // It allows for whatever each person's real spells were.
   claim every who, person in history.people {
     result[who].is_founder == history.is_founder(person) and every real: List<Spell> {
-      if could_be(real, person, history.today) { allow(result[who].spells, real) }
+      if could_be(real, person, history.today) { spells_are_within(real, result[who].spells) }
     }
   }
 
@@ -23,40 +24,9 @@ pub fn evidence_in(history: History) -> List<Evidence> {
   })
 }
 
-// Whether these could be the real days of each of a person's spells, in whatever order they came.
-spec fn could_be(real: [Spell], person: Person, today: Day) -> Bool {
-  real.size == person.spells.size and are_apart(real) and every at, spell in real {
-    dates = person.spells[at].dates()
-    dates.could_mean(spell.joined, spell.left)
-      and spell.joined <= today
-      and (dates.left != :unknown or spell.has_ended_by(today))
-  }
-}
-
-pub spec fn are_apart(real: [Spell]) -> Bool {
-  every at, spell in real {
-    every other_at, other in real {
-      at == other_at or end_of(spell) <= other.joined or end_of(other) <= spell.joined
-    }
-  }
-}
-
-pub spec fn end_of(spell: Spell) -> Int { spell.left else far_off }
-
-pub spec fn allows(leeway: Leeway, real: Spell) -> Bool {
-  leeway.first_joining <= real.joined <= leeway.last_joining
-    and leeway.first_leaving <= end_of(real) <= leeway.last_leaving
-}
-
-pub spec fn allow(leeways: [Leeway], real: [Spell]) -> Bool {
-  real.size == leeways.size
-    and are_apart(real)
-    and every at, leeway in leeways { allows(leeway, real[at]) }
-}
-
 fn leeways_of(person: Person, today: Day) -> List<Leeway> {
   claim every real: List<Spell> {
-    if could_be(real, person, today) { allow(result, real) }
+    if could_be(real, person, today) { spells_are_within(real, result) }
   }
 
   alone = person.spells.map(spell => spell.dates().leeway(today))
@@ -69,7 +39,7 @@ fn leeways_of(person: Person, today: Day) -> List<Leeway> {
 fn among_the_others(alone: [Leeway], at: Size) -> Leeway {
   require at < alone.size
   claim every real: List<Spell> {
-    if allow(alone, real) { allows(result, real[at]) }
+    if spells_are_within(real, alone) { spell_is_within(real[at], result) }
   }
 
   var from = long_ago, to = far_off
@@ -105,59 +75,4 @@ pub fn Evidence.is_possible_on(self, day: Int) -> Bool {
 
 pub fn is_in_doubt(people: [Evidence], day: Int) -> Bool {
   people.any(person => person.is_possible_on(day) and not person.is_sure_on(day))
-}
-
-// What's known of a person, beside the spells that they could really have had.
-pub spec data Life { known: Evidence, real: List<Spell> }
-
-pub spec fn Life.is_possible(self) -> Bool { allow(@known.spells, @real) }
-
-pub spec fn Life.is_member_on(self, day: Day) -> Bool { @real.any(spell => spell.covers(day)) }
-
-pub proof fn membership_is_bounded(life: Life, day: Day) {
-  require life.is_possible()
-  claim if life.known.is_sure_on(day) { life.is_member_on(day) }
-  claim if life.is_member_on(day) { life.known.is_possible_on(day) }
-}
-
-// Counts the others whose dates allow that they joined no later than every founder.
-pub fn possible_founders(people: [Evidence]) -> Size {
-  latest = last_day_for_founding(people)
-  people.count(person => not person.is_founder and person.first_joining() <= latest)
-}
-
-// At least one founder had joined by this day.
-fn last_day_for_founding(people: [Evidence]) -> Int {
-  claim result == far_off
-    or people.any(it => it.is_founder and it.spells.any(spell => spell.last_joining == result))
-
-  var latest = far_off
-  for person in people {
-    if not person.is_founder { continue }
-    for spell in person.spells { latest = min(latest, spell.last_joining) }
-  }
-
-  latest
-}
-
-// Whatever the real dates were, anyone else who joined as early as the founders is counted.
-pub proof fn no_founder_is_missed(club: [Life], people: [Evidence]) {
-  require people == club.map(life => life.known) and club.all(life => life.is_possible())
-  claim club.count(life => not life.known.is_founder and life.joined_first_in(club))
-    <= possible_founders(people)
-
-  latest = last_day_for_founding(people)
-  prove latest == far_off
-    or club.any(life => life.known.is_founder and life.real.any(spell => spell.joined <= latest))
-  prove every life in club {
-    not life.joined_first_in(club) or life.real.any(spell => spell.joined <= latest)
-  }
-}
-
-spec fn Life.joined_first_in(self, club: [Life]) -> Bool {
-  @real.any(
-    spell => club.all(
-      other => not other.known.is_founder or other.real.all(it => spell.joined <= it.joined)
-    )
-  )
 }
