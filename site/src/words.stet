@@ -1,11 +1,13 @@
 // How the page words its dates and figures.
 import locale
-import ./rules/curve { nearest_percent, whole }
+import ./rules/cohorts { HalfGone, Outlook }
+import ./rules/curve { whole }
 import ./rules/days { Day, date_of, days_per_year, year_of }
 import ./rules/entry { Mistake }
 import ./rules/founders { Census }
 import ./rules/person { Person, Spell }
 import ./rules/rough/day_ranges { DayRange }
+import ./rules/rounding { nearest_percent }
 import ./rules/when { When }
 import ./rules/written_date { write_when }
 
@@ -42,6 +44,25 @@ pub fn percent(share: Int) -> Text {
 pub fn span(length: Int) -> Text {
   if length < 365 { return length.with_noun("day", "days") }
   "{(F64(length) / days_per_year).to_fixed(1)} years"
+}
+
+pub const not_known = "Not known"
+
+pub fn outlook(figure: Outlook) -> Text {
+  match figure {
+    :share(share) => percent(share)
+    :all_left(_) => "All left"
+    :too_soon(_) => "Too soon"
+    :not_known => not_known
+  }
+}
+
+pub fn half_gone(figure: HalfGone) -> Text {
+  match figure {
+    :after(days) => span(days)
+    :not_yet => "Not yet"
+    :not_known => not_known
+  }
 }
 
 pub fn spell_dates(spell: Spell) -> Text {

@@ -2,6 +2,7 @@ import messages
 import ./rules/curve { Share, curve_of }
 import ./rules/helpers { roll_from }
 import ./rules/person { Overlap }
+import ./rules/rounding { share_to_show }
 import ./rules/stays { Stay }
 
 with Intl = messages.English {}
@@ -38,7 +39,7 @@ test "within a sentence, an unknown leaving is an unknown day" {
 }
 
 fn shown_after(stays: [Stay], days: Int) -> Text? {
-  curve_of(stays)?.share_to_show(days).map(percent)
+  share_to_show(try curve_of(stays), days).map(percent)
 }
 
 type Eighths = Int where 1 <= it <= 7
@@ -65,7 +66,7 @@ test "every half percent is rounded up" {
   stays = List.filled_by(600, day => Stay { days: day + 1, has_left: true })
   curve = curve_of(stays) else panic("there are stays")
   for halves in 1..199 {
-    expect curve.share_to_show(600 - 3 * halves).map(percent) == "{(halves + 1) / 2}%"
+    expect share_to_show(curve, 600 - 3 * halves).map(percent) == "{(halves + 1) / 2}%"
   }
 }
 

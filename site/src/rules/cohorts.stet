@@ -1,7 +1,8 @@
 // Each layer's staying curve, as it's known today.
-import ./curve { Curve, curve_of }
+import ./curve { Curve, Share, curve_of }
 import ./days { Day, year_of }
 import ./history { Grouping, History, Intake }
+import ./rounding { share_to_show }
 import ./stays { people_of, stay_of, stays_of }
 
 // How long a group stayed. Those with an unknown leaving are `left_out` of its curve, though they
@@ -46,6 +47,18 @@ pub fn staying_of(history: History, intake: Intake?) -> Staying {
     left_out: people.size - known.size,
     curve: curve_of(stays_of(known, history.today)),
   }
+}
+
+// The share of a group that stays over some length, or else why its curve doesn't reach so far.
+pub type Outlook = share(Share) | all_left(longest: Size) | too_soon(longest: Size) | not_known
+
+pub fn Staying.outlook(self, days: Int) -> Outlook {
+  curve = @curve else return :not_known
+  if share_to_show(curve, days) is some(share) { return :share(share) }
+
+  // Someone who's left out may have stayed longer than the curve goes.
+  if @left_out > 0 { return :not_known }
+  if @here == 0 { :all_left(curve.length) } else { :too_soon(curve.length) }
 }
 
 pub type HalfGone = not_yet | not_known | after(days: Size)

@@ -44,17 +44,13 @@ view GroupCard(side: Size, group: Group) {
 view Estimate(staying: Staying) {
   <p>
     years = comparison.years.with_noun("year", "years")
-    if staying.curve?.share_to_show(days_in(comparison.years)) is some(share) {
-      <strong>{words.percent(share)}</strong> " stay over {years}."
-    } else if staying.left_out == 0 and staying.curve is some(curve) {
-      longest = words.span(curve.length)
-      if staying.here == 0 {
-        <strong>"All left"</strong> " within {longest}."
-      } else {
-        <strong>"Too soon"</strong> " to say. The longest stay so far is {longest}."
-      }
-    } else {
-      <strong>"Not known"</strong> " how many stay over {years}."
+    outlook = staying.outlook(days_in(comparison.years))
+    <strong>{words.outlook(outlook)}</strong>
+    match outlook {
+      :share(_) => " stay over {years}."
+      :all_left(longest) => " within {words.span(longest)}."
+      :too_soon(longest) => " to say. The longest stay so far is {words.span(longest)}."
+      :not_known => " how many stay over {years}."
     }
   </p>
 }

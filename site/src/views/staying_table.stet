@@ -1,9 +1,12 @@
 // The figures behind each layer's curve.
 import fields
 import extra/data_table { column }
-import ../rules/cohorts { Cohort }
+import ../rules/cohorts { Cohort, HalfGone, Outlook }
 import ../rules/days { days_in }
 import ../words
+
+// A column is sorted by its `number`, and shows its `text`.
+data Figure { number: Int?, text: Text }
 
 // `place` counts from the oldest layer, so that the founders sort before any year.
 data LayerRow {
@@ -12,39 +15,48 @@ data LayerRow {
   joined: Int,
   here: Int,
   left_out: Int,
-  after_1: Int?,
-  after_5: Int?,
-  after_10: Int?,
-  half_gone: Int?,
-  is_half_gone: Bool,
-  longest: Int?,
+  after_1: Figure,
+  after_5: Figure,
+  after_10: Figure,
+  half_gone: Figure,
+  longest: Figure,
 }
 
 pub LayerRow is fields.Fields
 
 fn row_of(place: Int, cohort: Cohort) -> LayerRow {
-  (staying, curve) = (cohort.staying, cohort.staying.curve)
+  staying = cohort.staying
   LayerRow {
     place,
     layer: cohort.intake.label(),
     joined: staying.joined,
     here: staying.here,
     left_out: staying.left_out,
-    after_1: curve?.share_to_show(days_in(1)),
-    after_5: curve?.share_to_show(days_in(5)),
-    after_10: curve?.share_to_show(days_in(10)),
-    half_gone: if staying.half_gone() is :after(days) { days } else { none },
-    is_half_gone: staying.half_gone() != :not_yet,
-    longest: curve?.length,
+    after_1: share_figure(staying.outlook(days_in(1))),
+    after_5: share_figure(staying.outlook(days_in(5))),
+    after_10: share_figure(staying.outlook(days_in(10))),
+    half_gone: half_gone_figure(staying.half_gone()),
+    longest: length_figure(staying.curve?.length),
   }
 }
 
-fn LayerRow.share_text(self, share: Int?) -> Text {
-  if share is some(known) { return words.percent(known) }
-  if @left_out > 0 { "Not known" } else if @here == 0 { "All left" } else { "Too soon" }
+fn share_figure(outlook: Outlook) -> Figure {
+  Figure {
+    number: if outlook is :share(share) { share } else { none },
+    text: words.outlook(outlook),
+  }
 }
 
-fn span_text(length: Int?) -> Text { length.map(days => words.span(days)) else "Not known" }
+fn half_gone_figure(half_gone: HalfGone) -> Figure {
+  Figure {
+    number: if half_gone is :after(days) { days } else { none },
+    text: words.half_gone(half_gone),
+  }
+}
+
+fn length_figure(length: Int?) -> Figure {
+  Figure { number: length, text: length.map(days => words.span(days)) else words.not_known }
+}
 
 pub view StayingTable(cohorts: [Cohort], noun: Str) {
   live rows = List.filled_by(cohorts.size, i => row_of(i, cohorts[i]))
@@ -54,11 +66,11 @@ pub view StayingTable(cohorts: [Cohort], noun: Str) {
     column("joined", "Joined"),
     column("here", "Still here"),
     column("left_out", "Left out"),
-    column("after_1", "Over 1 year"),
-    column("after_5", "Over 5 years"),
-    column("after_10", "Over 10 years"),
-    column("half_gone", "Half gone after"),
-    column("longest", "Longest stay"),
+    column("after_1.number", "Over 1 year"),
+    column("after_5.number", "Over 5 years"),
+    column("after_10.number", "Over 10 years"),
+    column("half_gone.number", "Half gone after"),
+    column("longest.number", "Longest stay"),
   ].filter(it => it.field != "left_out" or @leaves_some_out)
   live table = data_table.table(@rows, row => row.layer, @columns, default_sort: "place")
 
@@ -72,12 +84,11 @@ pub view StayingTable(cohorts: [Cohort], noun: Str) {
     view cell(row, field) {
       match field {
         "place" => <strong>{row.layer}</strong>
-        "after_1" => "{row.share_text(row.after_1)}"
-        "after_5" => "{row.share_text(row.after_5)}"
-        "after_10" => "{row.share_text(row.after_10)}"
-        "half_gone" if not row.is_half_gone => "Not yet"
-        "half_gone" => "{span_text(row.half_gone)}"
-        "longest" => "{span_text(row.longest)}"
+        "after_1.number" => "{row.after_1.text}"
+        "after_5.number" => "{row.after_5.text}"
+        "after_10.number" => "{row.after_10.text}"
+        "half_gone.number" => "{row.half_gone.text}"
+        "longest.number" => "{row.longest.text}"
         else => "{@table.cell_text(row, field)}"
       }
     }
