@@ -6,10 +6,9 @@ import ./rules/cohorts { Cohort, Staying, cohorts_of, staying_of }
 import ./rules/history { Grouping, Intake }
 
 const seconds_per_stop = 1.3
-const everyone_label = "Everyone"
 
-// One layer, or all of them together.
-pub data Group { label: Text, staying: Staying }
+// One layer, or with no intake, all of them together.
+pub data Group { intake: Intake?, staying: Staying }
 
 pub table Arrangement | stop: F64 | label: Str {
   as_laid             | 0.0       | "As they were laid"
@@ -20,31 +19,30 @@ pub table Arrangement | stop: F64 | label: Str {
 // How far the layers have moved, on the scale of the arrangements' stops.
 pub var progress = 0.0
 pub var grouping = Grouping.by_year
-var picked: List<Text> = [Intake.founders.label(), everyone_label]
+var picked: List<Intake?> = [:founders, none]
 var wanted_years = 5
 
 pub live layers = cohorts_of(records.history, grouping: @grouping)
 pub live arrangement = Arrangement.all[@progress.round().to_int_clamped(0, 2)]
 
 live everyone = staying_of(records.history, none)
-pub live labels: List<Text> = [Text(everyone_label)] + @layers.map(layer => layer.intake.label())
-pub live groups = @picked.map(label => group_called(label))
+pub live groups = @picked.map(intake => group_of(intake))
 
 pub live most_years = max((Int(records.today) - records.history.first_day()) / 366, 1)
 pub live years = min(@wanted_years, @most_years)
 
-fn layer_called(label: Str) -> Cohort? { @layers.first_where(it => it.intake.label() == label) }
+fn layer_of(intake: Intake?) -> Cohort? { @layers.first_where(layer => layer.intake == intake) }
 
 // A layer that was picked may since have been edited away, and then everyone stands in for it.
-fn group_called(label: Str) -> Group {
-  layer = layer_called(label) else return Group { label: everyone_label, staying: @everyone }
-  Group { label, staying: layer.staying }
+fn group_of(intake: Intake?) -> Group {
+  layer = layer_of(intake) else return Group { intake: none, staying: @everyone }
+  Group { intake, staying: layer.staying }
 }
 
-pub fn pick(side: Size, label: Str) { @picked[side] = label }
+pub fn pick(side: Size, intake: Intake?) { @picked[side] = intake }
 
 pub fn regroup(chosen: Grouping) {
-  @picked = @picked.map(label => layer_called(label)?.regrouped(chosen).label() else everyone_label)
+  @picked = @picked.map(intake => layer_of(intake)?.regrouped(chosen))
   @grouping = chosen
 }
 

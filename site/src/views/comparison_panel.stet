@@ -4,6 +4,8 @@ import ../rules/cohorts { Staying }
 import ../rules/days { days_in }
 import ../words
 
+const everyone = "Everyone"
+
 pub view ComparisonPanel() {
   <div class="panel">
     for side, group in comparison.groups key side { <GroupCard side={side} group={group}/> }
@@ -25,11 +27,19 @@ pub view ComparisonPanel() {
 }
 
 view GroupCard(side: Size, group: Group) {
+  // A select can only give back text. No layer has everyone's label, so that picks none.
+  fn pick(label: Str) {
+    comparison.pick(side, comparison.layers.first_where(it => it.intake.label() == label)?.intake)
+  }
+
   <div class="group side-{side}">
     <label>
       if side == 0 { "Compare" } else { "With" }
-      <select value={group.label} on.change={comparison.pick(side, value)}>
-        for label in comparison.labels { <option value={label}>{label}</option> }
+      <select value={group.intake?.label() else everyone} on.change={pick(value)}>
+        <option value={everyone}>{everyone}</option>
+        for label in comparison.layers.map(it => it.intake.label()) {
+          <option value={label}>{label}</option>
+        }
       </select>
     </label>
     <Estimate staying={group.staying}/>

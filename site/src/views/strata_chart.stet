@@ -41,7 +41,7 @@ pub view StrataChart() {
 
   // Everyone's curve has no row of its own, so it fades in as the layers are overlaid.
   fn paint_group(pen: Pen, group: Group, color: Str) {
-    if @layers.first_where(it => it.intake.label() == group.label) is some(layer) {
+    if @layers.first_where(it => it.intake == group.intake) is some(layer) {
       paint_compared(pen, layer.trace, color, 1.0)
     } else if group.staying.curve is some(curve) {
       whole_height = @chart.trace_of(curve, @chart.time.left, @chart.top, @chart.bottom)
@@ -51,7 +51,7 @@ pub view StrataChart() {
 
   fn compare_layer_at(x: F64, y: F64) {
     intake = @chart.layer_at(@layers, xy(x, y)) else return
-    comparison.pick(0, intake.label())
+    comparison.pick(0, intake)
   }
 
   <figure>
