@@ -27,34 +27,32 @@ pub live can_undo = @steps.can_undo()
 pub live can_redo = @steps.can_redo()
 pub live history = History(@club.roll, @club.founders_by, @today)
 
-pub fn add_member(name: Str, dates: Dates) {
-  (before, day) = (@club, @today)
-  @saved.change(it => entry.enter(edit it.roll, name, dates, day))
+// Makes a change as one step for Undo. One that's refused is no step, and leaves Redo as it was.
+fn change_club<E>(make_change: pure fn(edit Club) fails E) fails E {
+  before = @club
+  @saved.change(make_change)
   @steps.record(before)
+}
+
+pub fn add_member(name: Str, dates: Dates) {
+  day = @today
+  change_club(it => entry.enter(edit it.roll, name, dates, day))
 }
 
 pub fn correct_member(seen: Person, name: Str, spells: [Dates]) {
-  (before, day) = (@club, @today)
-  @saved.change(it => entry.correct(edit it.roll, seen, name, spells, day))
-  @steps.record(before)
+  day = @today
+  change_club(it => entry.correct(edit it.roll, seen, name, spells, day))
 }
 
-pub fn erase_member(seen: Person) {
-  before = @club
-  @saved.change(it => entry.erase(edit it.roll, seen))
-  @steps.record(before)
-}
+pub fn erase_member(seen: Person) { change_club(it => entry.erase(edit it.roll, seen)) }
 
 pub fn set_details(seen: Details, wanted: Details) {
-  before = @club
-  @saved.change(it => it.set_details(seen, wanted))
-  @steps.record(before)
+  change_club(it => it.set_details(seen, wanted))
 }
 
 pub fn add_sheet(text: Str, order: DateOrder) {
-  (before, day) = (@club, @today)
-  @saved.change(it => it = read_sheet(text, order, copy it.roll, day).applied_to(it))
-  @steps.record(before)
+  day = @today
+  change_club(it => it = read_sheet(text, order, copy it.roll, day).applied_to(it))
 }
 
 // Asks first if anything would be lost, and returns whether the club was replaced.
