@@ -68,14 +68,16 @@ pub fn Roll.fit_in(edit self, name: Str, dates: Dates, today: Day) {
   // same spells as `add`, which is quicker, and is proved to refuse nothing but an overlap.
   if edit @people.get(key_of(name)) is some(person)
       and (person.has_rough_dates() or dates.are_rough()) {
+    prove person.dates() == (old self).dates_under(key_of(name))
     person.recount_with(dates, today)
+    spec recounted = person.dates()
+    prove @dates_under(key_of(name)) == recounted
   } else {
     spell = counted_alone(dates, today)
     @add(name, spell)
-    prove is_permutation(
-      @dates_under(key_of(name)),
-      ((old self).spells_under(key_of(name)) + [spell]).map(it => it.dates()),
-    )
+    spec (earlier, now) = ((old self).spells_under(key_of(name)), @spells_under(key_of(name)))
+    proof permutation_map(now, earlier + [spell], it => it.dates())
+    proof map_join(earlier, [spell], it => it.dates())
   }
 }
 

@@ -25,7 +25,8 @@ pub fn share_to_show(curve: Curve, days: Int) -> Share? {
 }
 
 fn drops_by(curve: Curve, days: Int) -> Size {
-  claim result <= curve.drops.size and every i, drop in curve.drops { (i < result) == (drop.days <= days) }
+  claim result <= curve.drops.size
+    and every i, drop in curve.drops { (i < result) == (drop.days <= days) }
 
   curve.drops.find_where(drop => drop.days > days) else curve.drops.size
 }

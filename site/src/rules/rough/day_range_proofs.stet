@@ -93,6 +93,13 @@ pub proof fn minority_is_no_sooner(club: [Life], people: [Evidence], today: Day,
   ) <= club.count(life => life.known.is_founder and life.is_member_on(day))
   prove club.count(life => not life.known.is_founder and life.known.is_possible_on(day))
     >= club.count(life => not life.known.is_founder and life.is_member_on(day))
+  prove people.count(it => not it.is_founder and it.is_possible_on(day))
+    == club.count(life => not life.known.is_founder and life.known.is_possible_on(day))
+  prove people.count(it => it.is_founder and (day < it.first_leaving() or it.is_sure_on(day)))
+    == club.count(
+      life => life.known.is_founder
+        and (day < life.known.first_leaving() or life.known.is_sure_on(day))
+    )
   prove greatest_lead(people, day) > 0
   prove first_day_for_others(people) <= day
 }
