@@ -152,8 +152,10 @@ fn settled(order: [Dates], today: Day) -> List<Spell>? {
   var spells = List<Spell>(), free_from = long_ago
   for at, dates in order {
     invariant spells.size == at and every done in 0..at { spells[done].dates() == order[done] }
-    invariant at == order.size or free_from <= leeways[at].last_joining
     invariant at == order.size or spells.all(spell => spell.has_ended_by(free_from))
+
+    // Those that are settled leave room for the next.
+    invariant at == order.size or free_from <= leeways[at].last_joining
 
     next_joining = if order.get(at + 1) is some(next) { usual_days(next, today).0 } else { far_off }
     spell = spell_within(dates, leeways[at].between(free_from, far_off), next_joining, today)

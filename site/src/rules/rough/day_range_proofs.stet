@@ -67,6 +67,7 @@ pub proof fn minority_is_no_sooner(club: [Life], people: [Evidence], today: Day,
   require is_possible(club, people) and day <= today and are_outnumbered(club, day)
   claim minority_range(people, today).first <= day
 
+  // Whoever is sure to be there was, and whoever was there is possible.
   prove every life in club {
     (not life.known.is_sure_on(day) or life.is_member_on(day))
       and (not life.is_member_on(day) or life.known.is_possible_on(day))
@@ -146,6 +147,8 @@ proof fn visitor_tips(
   if visitor.known.is_founder or not tips(visitor.known.spells[at], people, start, last) { return }
   (known, real) = (visitor.known.spells[at], visitor.real[at])
   day = max(real.joined, known.first_leaving - 1)
+
+  // Every founder had joined before the visitor did.
   prove every life in club {
     not life.known.is_founder or life.real.any(spell => spell.joined < real.joined)
   }

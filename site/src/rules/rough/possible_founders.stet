@@ -33,6 +33,8 @@ pub proof fn no_founder_is_missed(club: [Life], people: [Evidence]) {
     <= count_possible_founders(people, none)
 
   latest = last_day_for_founding(people)
+
+  // A founder had really joined by then, and so had anyone who joined no later than they did.
   prove latest == far_off
     or club.any(life => life.known.is_founder and life.real.any(spell => spell.joined <= latest))
   prove every life in club {
