@@ -21,6 +21,38 @@ test "the sample club began as one layer of founders" {
   expect tab.name_of(css("#island")) == "An island of 14 reeds in 1 layer, with 0 drifting away"
 }
 
+test "the rows in README.md give the marked days and the figures that it shows" {
+  tab = open_tab("/")
+  tab.click("Start your own")
+  tab.click("Import")
+  tab.paste(
+    "Rows",
+    """
+      Name,Joined,Left
+      Ann,1980-03-01,1988-06-30
+      Bo,1980-03-01,2001
+      Cy,1984-01-15,1985-07-15
+      Di,1984-09-01,
+      Ed,May 1986,1993
+      Cy,1987-02-01,1989-02-01
+      """,
+  )
+  tab.click("Add 6 rows")
+  tab.click("Island")
+  expect tab.texts(css(".milestones li")) == [
+    "The first layer is laid March 1, 1980 2 founders begin the club.",
+    "Founders become a minority February 1, 1987 2 founders to 3 later arrivals.",
+    "The last founder leaves In 2001 Farewell to Bo.",
+    "Today March 1, 2027 1 still here, of 5 who ever joined.",
+  ]
+  tab.click("How long they stayed")
+  expect table_rows(tab) == [
+    "Founders 2 0 100% 100% 50% 8.3 years 21.3 years",
+    "1984 2 1 100% 50% 50% 3.5 years 42.5 years",
+    "1986 1 0 100% 100% All left 7.1 years 7.1 years",
+  ]
+}
+
 test "the reeds on a date are the members on that date" {
   tab = open_choir()
   for (date, headcount, island) in [
